@@ -51,11 +51,12 @@ pub fn Checkpoint.tell_sizes(self, edit sizes: [Size]) {
   }
 }
 
-// Makes room for the missing parts, given the sizes that all the other members have told.
-pub fn Checkpoint.learn_sizes(edit self, take sizes: List<Size>) {
+// Makes room for the missing parts, given the sizes that all the other members have told. It
+// returns false, and changes nothing, if they were known already.
+pub fn Checkpoint.learn_sizes(edit self, take sizes: List<Size>) -> Bool {
   require sizes.size == @place.members
 
-  if @state_sizes is not none { return }
+  if @state_sizes is not none { return false }
   if @is_on_spare {
     @state = List.filled(sizes[@place.position], u8(0))
   } else {
@@ -71,6 +72,8 @@ pub fn Checkpoint.learn_sizes(edit self, take sizes: List<Size>) {
       @unrequested.push(Slice { stripe, span: Span { start: 0, end: size } })
     }
   }
+
+  true
 }
 
 // Picks the next slice to ask the group for, or returns none if all of them have been asked for.

@@ -7,7 +7,7 @@ fn fill_in(edit group: List<Checkpoint>, asker: Size, slice_size: SliceSize) {
     if position != asker { share.tell_sizes(edit sizes) }
   }
 
-  group[asker].learn_sizes(sizes)
+  expect group[asker].learn_sizes(sizes)
   while group[asker].request_slice(slice_size) is some(slice) {
     var sum = List<u8>()
     for position, share in group {

@@ -2,11 +2,26 @@
 
 pub module
 
+import ./checkpoint
 import ./layout
+import ./message
+import ./worker
 
+// Who is in which group.
+pub type Layout = layout.Layout
 pub type WorkerId = layout.WorkerId
 pub type GroupSize = layout.GroupSize
 pub type Member = layout.Member
 pub type Seat = layout.Seat
-pub type Layout = layout.Layout
 pub type LayoutError = layout.LayoutError
+
+// Making checkpoints.
+pub type Worker = worker.Worker
+pub type Buffers = worker.Buffers
+pub type SliceSize = checkpoint.SliceSize
+pub type BufferCount = worker.BufferCount
+pub type Status = worker.Status
+pub type Step = checkpoint.Step
+pub type Saved = worker.Saved
+pub type Message = message.Message
+pub type WorkerError = worker.WorkerError

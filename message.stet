@@ -1,0 +1,28 @@
+// What workers send to each other.
+
+import ./checkpoint { Slice, Step }
+import ./layout { WorkerId }
+
+// A point that the simulation can be resumed from.
+pub type Point = start | step(Step)
+
+// All the workers make a checkpoint together, in one round. Rounds count up from 1.
+pub data Round { number: Size, point: Point }
+
+// A program only needs to know which worker a message is for.
+pub type Message { pub to: WorkerId, internal round: Round, internal body: Body }
+
+pub type Body =
+  // These two go around a group, from the member at position `asker` and back to it.
+  | roll_call(RollCall)
+  | parcel(Parcel)
+  // A worker tells the leader that its share is complete.
+  | finished(WorkerId)
+  // The leader tells everyone that every share is.
+  | commit
+
+// Collects the size of each member's state.
+pub data RollCall { asker: Size, sizes: List<Size> }
+
+// Collects the XOR of what the members have in one slice.
+pub data Parcel { asker: Size, slice: Slice, sum: List<u8> }

@@ -1,0 +1,211 @@
+// One worker's side of the protocol. It does no input or output: it's handed the messages that
+// arrive, and hands back the ones to send.
+//
+// To make a checkpoint, each worker sends a roll call around its group, and then a few parcels that
+// keep going around until its parity is complete. It tells the leader when it has finished, and
+// keeps its previous checkpoint until the leader says that everyone has.
+
+import ./checkpoint { Checkpoint, SliceSize, Step }
+import ./layout { Layout, WorkerId }
+import ./message { Body, Message, Parcel, Point, RollCall, Round }
+import ./parity { Place }
+
+// The leader only counts who has finished, so nothing is lost when it dies.
+const leader = 0
+
+pub type BufferCount = Size where it >= 1
+
+// A worker has at most `count` buffers going around its group, of at most `size` bytes each.
+pub data Buffers { size: SliceSize = 64 * 1024, count: BufferCount = 2 }
+
+pub type Status =
+  // No checkpoint is being made, so the worker may save one.
+  | idle
+  // The worker has saved, and hasn't yet heard that every group has finished.
+  | saving
+
+// A state as it was saved.
+pub data Saved { step: Step, state: [u8] }
+
+pub type WorkerError = not_now(Status) | step_too_old(Step) | steps_differ | bad_message
+
+WorkerError is Shown {
+  fn text(self) -> Text {
+    match self {
+      :not_now(status) => "the worker can't do that while it's {status}"
+      :step_too_old(step) => "step {step} doesn't come after the last checkpoint"
+      :steps_differ => "the workers saved different steps for one checkpoint"
+      :bad_message => "no worker of this layout could have sent that message"
+    }
+  }
+}
+
+pub type Worker {
+  pub readonly id: WorkerId,
+  pub readonly status: Status = :idle,
+  place: Place,
+  next_in_group: WorkerId,
+  worker_count: Size,
+  buffers: Buffers,
+  round: Round = Round { number: 0, point: :start },
+  completed: Checkpoint? = none,
+  pending: Checkpoint? = none,
+  // The workers that have finished this round, which only the leader hears about.
+  finished: Set<WorkerId> = Set(),
+  // Messages of a round that this worker hasn't joined yet.
+  early: List<Message> = [],
+  outbox: Deque<Message> = Deque(),
+}
+
+pub fn Worker.new(layout: Layout, id: WorkerId, buffers: Buffers = Buffers {}) -> Worker {
+  require id < layout.worker_count()
+
+  seat = layout.seat(id)
+  group = layout.groups[seat.group]
+  Worker {
+    id,
+    place: Place { position: seat.position, members: group.size },
+    next_in_group: group[(seat.position + 1) % group.size].worker,
+    worker_count: layout.worker_count(),
+    buffers,
+  }
+}
+
+// Returns this worker's state in the last checkpoint that it knows every group to have finished.
+pub fn Worker.checkpoint(self) -> Saved? {
+  some(share) = @completed else return none
+  Saved { step: share.step, state: share.state }
+}
+
+// Returns how much state and parity this worker is keeping.
+pub fn Worker.bytes_held(self) -> Int {
+  (@completed?.bytes_held() else 0) + (@pending?.bytes_held() else 0)
+}
+
+// Begins a checkpoint. Every worker has to save the same step, though not at the same moment, and
+// may go on computing while its messages travel.
+pub fn Worker.save(edit self, step: Step, take state: List<u8>) fails WorkerError {
+  claim identical(@completed, old @completed)
+  claim if fails { identical(self, old self) }
+  claim if succeeds {
+    @pending is some(share) and share.step == step and share.state == old state
+  }
+
+  if @status != :idle { fail :not_now(@status) }
+  if @completed is some(last) and step <= last.step { fail :step_too_old(step) }
+
+  @status = :saving
+  @pending = Checkpoint.of_state(@place, step, state)
+  @join_round(:step(step))
+  @call_roll()
+}
+
+// Returns the next message to send. Some are addressed to this worker itself.
+pub fn Worker.next_message(edit self) -> Message? { @outbox.pop_front() }
+
+// Handles a message. Messages may arrive in any order, and more than once.
+pub fn Worker.receive(edit self, take message: Message) fails WorkerError {
+  // Only the leader's commit discards a checkpoint, and only if its replacement is complete.
+  claim identical(@completed, old @completed)
+    or ((old message).body is :commit
+      and identical(@completed, old @pending)
+      and @completed is some(share)
+      and share.is_complete())
+
+  if not @is_well_formed(message) { fail :bad_message }
+  if message.round.number > @round.number {
+    @early.push(message)
+    return
+  }
+
+  if message.round.number < @round.number or @status != :saving { return }
+  if message.round.point != @round.point { fail :steps_differ }
+
+  match take message.body {
+    :roll_call(call) => @on_roll_call(call)
+    :parcel(parcel) => @on_parcel(parcel)
+    :finished(worker) => @on_finished(worker)
+    :commit => @on_commit()
+  }
+}
+
+fn Worker.is_well_formed(self, message: Message) -> Bool {
+  message.to == @id and match message.body {
+    :roll_call(call) => call.asker < @place.members and call.sizes.size == @place.members
+    :parcel(parcel) => parcel.asker < @place.members and parcel.slice.stripe < @place.members
+    :finished(worker) => @id == leader and worker < @worker_count
+    :commit => true
+  }
+}
+
+fn Worker.join_round(edit self, point: Point) {
+  @round = Round { number: @round.number + 1, point }
+  @finished.clear()
+
+  // They're sent again to this worker, so that all messages are handled in one place.
+  for message in take replace(edit @early, []) { @outbox.push_back(message) }
+}
+
+fn Worker.call_roll(edit self) {
+  sizes = List.filled(@place.members, Size(0))
+  @send(@next_in_group, :roll_call(RollCall { asker: @place.position, sizes }))
+}
+
+fn Worker.on_roll_call(edit self, take call: RollCall) fails WorkerError {
+  edit share = @pending else fail :bad_message
+  if call.asker != @place.position {
+    share.tell_sizes(edit call.sizes)
+    @send(@next_in_group, :roll_call(call))
+    return
+  }
+
+  if not share.learn_sizes(take call.sizes) { return }
+  if share.is_complete() { @send(leader, :finished(@id)) }
+  for _ in 0..@buffers.count {
+    if not @request_slice([]) { break }
+  }
+}
+
+// Sends a buffer around the group for the next missing slice, or returns false if there's none.
+fn Worker.request_slice(edit self, take buffer: List<u8>) -> Bool {
+  edit share = @pending else return false
+  slice = share.request_slice(@buffers.size) else return false
+  buffer.clear()
+  buffer.reserve(slice.span.size())
+  @send(@next_in_group, :parcel(Parcel { asker: @place.position, slice, sum: buffer }))
+  true
+}
+
+fn Worker.on_parcel(edit self, take parcel: Parcel) fails WorkerError {
+  edit share = @pending else fail :bad_message
+  if parcel.asker != @place.position {
+    share.contribute(parcel.slice, edit parcel.sum)
+    @send(@next_in_group, :parcel(parcel))
+    return
+  }
+
+  if parcel.sum.size != parcel.slice.span.size() { fail :bad_message }
+  if not share.store_slice(parcel.slice, parcel.sum) { return }
+  if share.is_complete() {
+    @send(leader, :finished(@id))
+  } else {
+    _ = @request_slice(take parcel.sum)
+  }
+}
+
+fn Worker.on_finished(edit self, worker: WorkerId) {
+  if @finished.has(worker) { return }
+  _ = @finished.add(worker)
+  if @finished.size < @worker_count { return }
+  for each_worker in 0..@worker_count { @send(each_worker, :commit) }
+}
+
+fn Worker.on_commit(edit self) fails WorkerError {
+  if not (@pending is some(share) and share.is_complete()) { fail :bad_message }
+  @completed = @pending.take()
+  @status = :idle
+}
+
+fn Worker.send(edit self, to: WorkerId, take body: Body) {
+  @outbox.push_back(Message { to, round: @round, body })
+}

@@ -1,0 +1,101 @@
+import ./checkpoint { Slice }
+import ./layout { Layout }
+import ./message { Body, Message, Parcel, RollCall, Round }
+import ./parity { Span }
+
+// Workers 0 and 2 are one group, and 1 and 3 are the other.
+fn two_pairs() -> List<Worker> {
+  layout = Layout.new(["a", "a", "b", "b"])
+  List.filled_by(4, id => Worker.new(layout, id, Buffers { size: 2, count: 2 }))
+}
+
+// Delivers messages until there are none left, and each of them `copies` times.
+fn settle(edit workers: List<Worker>, copies: Int = 1) {
+  var network = Deque<Message>()
+  loop {
+    for edit worker in workers {
+      while worker.next_message() is some(message) { network.push_back(message) }
+    }
+
+    message = network.pop_front() else return
+    for _ in 0..copies { workers[message.to].receive(message) }
+  }
+}
+
+fn state_of(id: Int, step: Int) -> List<u8> { concat(["{step}:", "{id}".repeat(3 * id)]) }
+
+fn save(edit workers: List<Worker>, ids: [Int], step: Int) {
+  for id in ids { workers[id].save(step, state_of(id, step)) }
+}
+
+fn are_all_at(workers: [Worker], step: Int) -> Bool {
+  workers.all(worker => {
+    worker.checkpoint() is some(saved)
+      and saved.step == step
+      and saved.state == state_of(worker.id, step)
+  })
+}
+
+test "a checkpoint completes, even if every message arrives twice" {
+  var workers = two_pairs()
+  save(edit workers, [0, 1, 2, 3], 10)
+  expect workers.all(worker => worker.status == :saving and worker.checkpoint() is none)
+
+  settle(edit workers, copies: each(1, 2))
+  expect are_all_at(workers, 10) and workers.all(worker => worker.status == :idle)
+}
+
+test "the previous checkpoint is kept until every group has finished" {
+  var workers = two_pairs()
+  save(edit workers, [0, 1, 2, 3], 10)
+  settle(edit workers)
+  held = workers[0].bytes_held()
+
+  save(edit workers, [0, 1, 2], 20)
+  settle(edit workers, copies: each(1, 2))
+  expect are_all_at(workers, 10) and workers[0].bytes_held() == 2 * held
+
+  save(edit workers, [3], 20)
+  settle(edit workers)
+  expect are_all_at(workers, 20) and workers[0].bytes_held() == held
+}
+
+test "a worker saves one checkpoint at a time, and only of a later step" {
+  var workers = two_pairs()
+  save(edit workers, [0, 1, 2, 3], 10)
+  expect workers[0].save(20, []) fails :not_now(:saving)
+
+  settle(edit workers)
+  expect workers[0].save(10, []) fails :step_too_old(10)
+}
+
+test "different steps never make one checkpoint, within a group or between groups" {
+  var workers = two_pairs()
+  (some_ids, other_ids) = each(([0, 1], [2, 3]), ([0, 2], [1, 3]))
+  save(edit workers, some_ids, 10)
+  save(edit workers, other_ids, 11)
+  expect settle(edit workers) fails :steps_differ
+  expect workers.all(worker => worker.checkpoint() is none)
+}
+
+test "a message that makes no sense is refused" {
+  var workers = two_pairs()
+  save(edit workers, [0], 10)
+  span = Span { start: 0, end: 2 }
+  bodies: List<Body> = [
+    :commit,
+    :finished(4),
+    :roll_call(RollCall { asker: 2, sizes: [0, 0] }),
+    :roll_call(RollCall { asker: 1, sizes: [0] }),
+    :parcel(Parcel { asker: 2, slice: Slice { stripe: 0, span }, sum: [] }),
+    :parcel(Parcel { asker: 1, slice: Slice { stripe: 2, span }, sum: [] }),
+    :parcel(Parcel { asker: 0, slice: Slice { stripe: 0, span }, sum: [1] }),
+  ]
+
+  round = workers[0].round
+  for body in bodies {
+    expect workers[0].receive(Message { to: 0, round, body }) fails :bad_message
+  }
+
+  expect workers[0].receive(Message { to: 1, round, body: :finished(1) }) fails :bad_message
+}
