@@ -6,8 +6,12 @@ import ./layout { WorkerId }
 // A point that the simulation can be resumed from.
 pub type Point = start | step(Step)
 
-// All the workers make a checkpoint together, in one round. Rounds count up from 1.
-pub data Round { number: Size, point: Point }
+// Numbers the attempts to recover. Each has to have a higher number than the one before.
+pub type Epoch = Size
+
+// All the workers make a checkpoint together, or recover one, in a round. Each epoch's rounds count
+// up from 1, so a message that's still in flight from before a failure can't pass for a new one.
+pub data Round { epoch: Epoch, number: Size, point: Point }
 
 // A program only needs to know which worker a message is for.
 pub type Message { pub to: WorkerId, internal round: Round, internal body: Body }

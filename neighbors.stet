@@ -5,6 +5,7 @@ pub module
 import ./checkpoint
 import ./layout
 import ./message
+import ./recovery
 import ./worker
 
 // Who is in which group.
@@ -25,3 +26,9 @@ pub type Step = checkpoint.Step
 pub type Saved = worker.Saved
 pub type Message = message.Message
 pub type WorkerError = worker.WorkerError
+
+// Recovering from a failure.
+pub type Epoch = message.Epoch
+pub type Report = recovery.Report
+pub type Plan = recovery.Plan
+pub type PlanError = recovery.PlanError

@@ -4,11 +4,15 @@
 // To make a checkpoint, each worker sends a roll call around its group, and then a few parcels that
 // keep going around until its parity is complete. It tells the leader when it has finished, and
 // keeps its previous checkpoint until the leader says that everyone has.
+//
+// A recovery is the same kind of round. There the survivors have finished from the start, and the
+// spares collect their states as well as their parity.
 
 import ./checkpoint { Checkpoint, SliceSize, Step }
 import ./layout { Layout, WorkerId }
-import ./message { Body, Message, Parcel, Point, RollCall, Round }
+import ./message { Body, Epoch, Message, Parcel, Point, RollCall, Round }
 import ./parity { Place }
+import ./recovery { Plan, Report }
 
 // The leader only counts who has finished, so nothing is lost when it dies.
 const leader = 0
@@ -23,11 +27,23 @@ pub type Status =
   | idle
   // The worker has saved, and hasn't yet heard that every group has finished.
   | saving
+  // A machine has died, and the worker is waiting for a plan.
+  | halted
+  // The spares are being rebuilt.
+  | recovering
+  // Every share is complete again, and the worker has to go back to that checkpoint.
+  | resumable
 
 // A state as it was saved.
-pub data Saved { step: Step, state: [u8] }
+pub data Saved { step: Step, state: List<u8> }
 
-pub type WorkerError = not_now(Status) | step_too_old(Step) | steps_differ | bad_message
+pub type WorkerError =
+  | not_now(Status)
+  | step_too_old(Step)
+  | steps_differ
+  | bad_message
+  | wrong_epoch
+  | bad_plan
 
 WorkerError is Shown {
   fn text(self) -> Text {
@@ -36,6 +52,8 @@ WorkerError is Shown {
       :step_too_old(step) => "step {step} doesn't come after the last checkpoint"
       :steps_differ => "the workers saved different steps for one checkpoint"
       :bad_message => "no worker of this layout could have sent that message"
+      :wrong_epoch => "that isn't the epoch that the worker expects"
+      :bad_plan => "the plan wasn't made from this worker's report"
     }
   }
 }
@@ -47,7 +65,9 @@ pub type Worker {
   next_in_group: WorkerId,
   worker_count: Size,
   buffers: Buffers,
-  round: Round = Round { number: 0, point: :start },
+  round: Round = Round { epoch: 0, number: 0, point: :start },
+  // Unlike a new worker, a spare can't tell that no checkpoint came before it.
+  is_spare: Bool = false,
   completed: Checkpoint? = none,
   pending: Checkpoint? = none,
   // The workers that have finished this round, which only the leader hears about.
@@ -71,7 +91,18 @@ pub fn Worker.new(layout: Layout, id: WorkerId, buffers: Buffers = Buffers {}) -
   }
 }
 
-// Returns this worker's state in the last checkpoint that it knows every group to have finished.
+// Makes the replacement for a worker whose machine has died. It then halts, reports and recovers
+// along with the survivors.
+pub fn Worker.spare(layout: Layout, id: WorkerId, buffers: Buffers = Buffers {}) -> Worker {
+  require id < layout.worker_count()
+
+  Worker { ..Worker.new(layout, id, buffers), status: :halted, is_spare: true }
+}
+
+// Returns the step of the last checkpoint that this worker knows every group to have finished.
+pub fn Worker.completed_step(self) -> Step? { @completed?.step }
+
+// Returns a copy of this worker's state in that checkpoint.
 pub fn Worker.checkpoint(self) -> Saved? {
   some(share) = @completed else return none
   Saved { step: share.step, state: share.state }
@@ -100,6 +131,67 @@ pub fn Worker.save(edit self, step: Step, take state: List<u8>) fails WorkerErro
   @call_roll()
 }
 
+// Stops work on any checkpoint or recovery, and reports what this worker could resume from. Every
+// worker has to be given the same epoch. Halting twice with it gives the same report.
+pub fn Worker.halt(edit self, epoch: Epoch) -> Report fails WorkerError {
+  claim identical(@completed, old @completed) and identical(@pending, old @pending)
+
+  if epoch < @round.epoch or (epoch == @round.epoch and @status != :halted) { fail :wrong_epoch }
+  if epoch > @round.epoch {
+    @status = :halted
+    @round = Round { epoch, number: 0, point: :start }
+    @early.clear()
+    @outbox.clear()
+  }
+
+  Report { worker: @id, epoch, held: @points_held() }
+}
+
+fn Worker.points_held(self) -> List<Point> {
+  var held = List<Point>()
+  if not @is_spare { held.push(point_of(@completed)) }
+  if @pending is some(share) and share.is_complete() { held.push(:step(share.step)) }
+  held
+}
+
+fn point_of(share: Checkpoint?) -> Point {
+  if share is some(kept) { :step(kept.step) } else { :start }
+}
+
+// Begins the recovery that a plan describes. The status becomes :resumable when it's over.
+pub fn Worker.recover(edit self, plan: Plan) fails WorkerError {
+  claim identical(@completed, old @completed)
+  claim if fails { identical(self, old self) }
+
+  if @status != :halted { fail :not_now(@status) }
+  if plan.epoch != @round.epoch { fail :wrong_epoch }
+  held = @points_held()
+  if not held.is_empty() and not held.has(plan.point) { fail :bad_plan }
+
+  @status = :recovering
+  @join_round(plan.point)
+  if plan.point == :start { @is_spare = false }
+  if held.is_empty() and plan.point is :step(step) {
+    @pending = Checkpoint.to_rebuild(@place, step)
+    @call_roll()
+  } else {
+    // An abandoned checkpoint has to go now. Once anyone resumes, its step may be saved again with
+    // other bytes, and a later recovery mustn't mix the two.
+    if point_of(@pending) != plan.point { @pending = none }
+    @send(leader, :finished(@id))
+  }
+}
+
+// Ends a recovery, and returns the step and state to go on from. It returns none if no checkpoint
+// was ever completed, and then every worker has to start from the beginning.
+pub fn Worker.resume(edit self) -> Saved? fails WorkerError {
+  claim identical(@completed, old @completed)
+
+  if @status != :resumable { fail :not_now(@status) }
+  @status = :idle
+  @checkpoint()
+}
+
 // Returns the next message to send. Some are addressed to this worker itself.
 pub fn Worker.next_message(edit self) -> Message? { @outbox.pop_front() }
 
@@ -113,12 +205,13 @@ pub fn Worker.receive(edit self, take message: Message) fails WorkerError {
       and share.is_complete())
 
   if not @is_well_formed(message) { fail :bad_message }
+  if message.round.epoch != @round.epoch { return }
   if message.round.number > @round.number {
     @early.push(message)
     return
   }
 
-  if message.round.number < @round.number or @status != :saving { return }
+  if message.round.number < @round.number or @status is not :saving | :recovering { return }
   if message.round.point != @round.point { fail :steps_differ }
 
   match take message.body {
@@ -139,11 +232,17 @@ fn Worker.is_well_formed(self, message: Message) -> Bool {
 }
 
 fn Worker.join_round(edit self, point: Point) {
-  @round = Round { number: @round.number + 1, point }
+  @round = Round { ..@round, number: @round.number + 1, point }
   @finished.clear()
 
   // They're sent again to this worker, so that all messages are handled in one place.
   for message in take replace(edit @early, []) { @outbox.push_back(message) }
+}
+
+// Returns the share that this round is about. Only a recovery can be about the completed one.
+fn Worker.newest_share(self) -> read Checkpoint fails WorkerError {
+  if @pending is some(share) { return share }
+  @completed else fail :bad_message
 }
 
 fn Worker.call_roll(edit self) {
@@ -152,13 +251,13 @@ fn Worker.call_roll(edit self) {
 }
 
 fn Worker.on_roll_call(edit self, take call: RollCall) fails WorkerError {
-  edit share = @pending else fail :bad_message
   if call.asker != @place.position {
-    share.tell_sizes(edit call.sizes)
+    @newest_share().tell_sizes(edit call.sizes)
     @send(@next_in_group, :roll_call(call))
     return
   }
 
+  edit share = @pending else fail :bad_message
   if not share.learn_sizes(take call.sizes) { return }
   if share.is_complete() { @send(leader, :finished(@id)) }
   for _ in 0..@buffers.count {
@@ -177,13 +276,13 @@ fn Worker.request_slice(edit self, take buffer: List<u8>) -> Bool {
 }
 
 fn Worker.on_parcel(edit self, take parcel: Parcel) fails WorkerError {
-  edit share = @pending else fail :bad_message
   if parcel.asker != @place.position {
-    share.contribute(parcel.slice, edit parcel.sum)
+    @newest_share().contribute(parcel.slice, edit parcel.sum)
     @send(@next_in_group, :parcel(parcel))
     return
   }
 
+  edit share = @pending else fail :bad_message
   if parcel.sum.size != parcel.slice.span.size() { fail :bad_message }
   if not share.store_slice(parcel.slice, parcel.sum) { return }
   if share.is_complete() {
@@ -201,9 +300,13 @@ fn Worker.on_finished(edit self, worker: WorkerId) {
 }
 
 fn Worker.on_commit(edit self) fails WorkerError {
-  if not (@pending is some(share) and share.is_complete()) { fail :bad_message }
-  @completed = @pending.take()
-  @status = :idle
+  if @pending is some(share) {
+    if not share.is_complete() { fail :bad_message }
+    @completed = @pending.take()
+  }
+
+  @is_spare = false
+  @status = if @status == :recovering { :resumable } else { :idle }
 }
 
 fn Worker.send(edit self, to: WorkerId, take body: Body) {

@@ -2,12 +2,14 @@ import ./checkpoint { Slice }
 import ./layout { Layout }
 import ./message { Body, Message, Parcel, RollCall, Round }
 import ./parity { Span }
+import ./recovery { Plan }
 
 // Workers 0 and 2 are one group, and 1 and 3 are the other.
-fn two_pairs() -> List<Worker> {
-  layout = Layout.new(["a", "a", "b", "b"])
-  List.filled_by(4, id => Worker.new(layout, id, Buffers { size: 2, count: 2 }))
-}
+fn layout() -> Layout { Layout.new(["a", "a", "b", "b"]) }
+
+const tiny = Buffers { size: 2, count: 2 }
+
+fn two_pairs() -> List<Worker> { List.filled_by(4, id => Worker.new(layout(), id, tiny)) }
 
 // Delivers messages until there are none left, and each of them `copies` times.
 fn settle(edit workers: List<Worker>, copies: Int = 1) {
@@ -98,4 +100,63 @@ test "a message that makes no sense is refused" {
   }
 
   expect workers[0].receive(Message { to: 1, round, body: :finished(1) }) fails :bad_message
+}
+
+// Replaces some workers with spares, halts everyone, and returns the plan.
+fn lose(edit workers: List<Worker>, dead: [Int], epoch: Size) -> Plan {
+  for id in dead { workers[id] = Worker.spare(layout(), id, tiny) }
+  Plan.new(layout(), List.filled_by(workers.size, id => workers[id].halt(epoch)))
+}
+
+fn recover_all(edit workers: List<Worker>, plan: Plan) {
+  for edit worker in workers { worker.recover(plan) }
+  settle(edit workers)
+  for edit worker in workers { expect worker.resume()?.step == plan.step() }
+}
+
+test "a machine's workers are rebuilt while the next checkpoint is half made" {
+  var workers = two_pairs()
+  save(edit workers, [0, 1, 2, 3], 10)
+  settle(edit workers)
+  save(edit workers, [0, 1, 2], 20)
+  settle(edit workers)
+
+  recover_all(edit workers, lose(edit workers, each([0, 1], [2, 3]), 1))
+  expect are_all_at(workers, 10)
+
+  save(edit workers, [0, 1, 2, 3], 20)
+  settle(edit workers)
+  expect are_all_at(workers, 20)
+}
+
+test "a failure during the first checkpoint sends everyone back to the beginning" {
+  var workers = two_pairs()
+  save(edit workers, [0, 2], 10)
+  settle(edit workers)
+
+  recover_all(edit workers, lose(edit workers, [0, 1], 1))
+  expect workers.all(worker => worker.checkpoint() is none and worker.bytes_held() == 0)
+}
+
+test "a worker can't save again until it has gone back to the checkpoint" {
+  var workers = two_pairs()
+  plan = lose(edit workers, [2, 3], 1)
+  expect workers[0].save(10, []) fails :not_now(:halted)
+
+  for edit worker in workers { worker.recover(plan) }
+  expect workers[0].resume() fails :not_now(:recovering)
+
+  settle(edit workers)
+  expect workers[0].save(10, []) fails :not_now(:resumable)
+}
+
+test "an old epoch, an old plan and another job's plan are refused" {
+  var workers = two_pairs()
+  expect workers[0].halt(0) fails :wrong_epoch
+
+  old_plan = lose(edit workers, [], 1)
+  expect workers[0].halt(2) == workers[0].halt(2)
+  expect workers[0].halt(1) fails :wrong_epoch
+  expect workers[0].recover(old_plan) fails :wrong_epoch
+  expect workers[0].recover(Plan { epoch: 2, point: :step(99) }) fails :bad_plan
 }

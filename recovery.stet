@@ -1,0 +1,111 @@
+// Decides where to resume after a failure. It goes only by what the workers say they hold, so
+// there's no coordinator whose memory could be lost with the machine.
+
+import ./checkpoint { Step }
+import ./layout { Layout, WorkerId }
+import ./message { Epoch, Point }
+
+// What a halted worker could resume from without help. For a new spare, that's nothing.
+pub type Report { pub worker: WorkerId, internal epoch: Epoch, internal held: List<Point> }
+
+pub type Plan { internal epoch: Epoch, internal point: Point }
+
+pub type PlanError = bad_reports | lost
+
+PlanError is Shown {
+  fn text(self) -> Text {
+    match self {
+      :bad_reports => "a plan needs one report from each worker, all from the same epoch"
+      :lost => "more was lost than the parity can rebuild"
+    }
+  }
+}
+
+// Plans a recovery from every worker's report, in any order.
+//
+// It picks the newest checkpoint that every survivor has finished, whether or not any of them has
+// heard that it's committed, since a worker on the dead machine may have.
+pub fn Plan.new(layout: Layout, reports: [Report]) -> Plan fails PlanError {
+  claim if succeeds { survivors_hold(reports, result.point) }
+  claim if succeeds {
+    every point: Point {
+      if survivors_hold(reports, point) { not is_newer(point, result.point) }
+    }
+  }
+
+  claim if succeeds and result.point != :start { can_rebuild(layout, reports) }
+  claim if is_one_from_each(reports, layout.worker_count()) and can_rebuild(layout, reports) {
+    every survivor in reports {
+      every point in survivor.held {
+        if survivors_hold(reports, point) { succeeds }
+      }
+    }
+  }
+
+  if not is_one_from_each(reports, layout.worker_count()) { fail :bad_reports }
+  point = newest_common_point(reports) else fail :lost
+  if point != :start and not is_within_parity(layout, reports) { fail :lost }
+
+  Plan { epoch: reports[0].epoch, point }
+}
+
+// Returns the step that the workers will resume from, or none if they have to start from the
+// beginning because no checkpoint was ever completed.
+pub fn Plan.step(self) -> Step? {
+  match @point {
+    :start => none
+    :step(step) => step
+  }
+}
+
+fn is_one_from_each(reports: [Report], worker_count: Size) -> Bool {
+  reports.size == worker_count
+    and Set.of(reports.map(report => report.worker)).size == worker_count
+    and reports.all(report => report.worker < worker_count and report.epoch == reports[0].epoch)
+}
+
+fn is_within_parity(layout: Layout, reports: [Report]) -> Bool {
+  claim result == can_rebuild(layout, reports)
+
+  lost = lost_workers(reports)
+  layout.groups.all(group => group.count(member => lost.has(member.worker)) <= 1)
+}
+
+fn lost_workers(reports: [Report]) -> Set<WorkerId> {
+  claim every worker: WorkerId { result.has(worker) == has_nothing(reports, worker) }
+
+  var lost = Set<WorkerId>()
+  for report in reports {
+    if report.held.is_empty() { _ = lost.add(report.worker) }
+  }
+
+  lost
+}
+
+fn newest_common_point(reports: [Report]) -> Point? {
+  survivor = try reports.first_where(report => not report.held.is_empty())
+  survivor.held
+    .filter(point => reports.all(report => report.held.is_empty() or report.held.has(point)))
+    .max_by(point => match point {
+      :start => (0, 0)
+      :step(step) => (1, step)
+    })
+}
+
+spec fn survivors_hold(reports: [Report], point: Point) -> Bool {
+  every report in reports { report.held.size == 0 or report.held.has(point) }
+}
+
+spec fn can_rebuild(layout: Layout, reports: [Report]) -> Bool {
+  every group in layout.groups {
+    group.count(member => has_nothing(reports, member.worker)) <= 1
+  }
+}
+
+spec fn has_nothing(reports: [Report], worker: WorkerId) -> Bool {
+  any report in reports { report.worker == worker and report.held.size == 0 }
+}
+
+spec fn is_newer(point: Point, other: Point) -> Bool {
+  point is :step(step) and (other is :start or (other is :step(other_step) and step > other_step))
+}
