@@ -3,6 +3,7 @@
 pub module
 
 import ./checkpoint
+import ./cluster
 import ./layout
 import ./message
 import ./recovery
@@ -32,3 +33,7 @@ pub type Epoch = message.Epoch
 pub type Report = recovery.Report
 pub type Plan = recovery.Plan
 pub type PlanError = recovery.PlanError
+
+// A whole job, simulated in one process.
+pub type Cluster = cluster.Cluster
+pub type ClusterError = cluster.ClusterError

@@ -1,0 +1,144 @@
+// Simulates a whole job in one process: its workers, the network between them, and the launcher
+// that replaces dead machines. A machine can be killed between any two messages.
+
+import ./checkpoint { Step }
+import ./layout { GroupSize, Layout, LayoutError, WorkerId }
+import ./message { Epoch, Message }
+import ./recovery { Plan, PlanError, Report }
+import ./worker { Buffers, Saved, Worker, WorkerError }
+
+pub type Cluster {
+  pub readonly layout: Layout,
+  // The idle machines, in the order that they'll be used.
+  pub readonly spares: List<Text> = [],
+  buffers: Buffers,
+  // A worker is none from when its machine dies until a spare takes over.
+  workers: List<Worker?>,
+  dead_machines: List<Text> = [],
+  network: Deque<Message> = Deque(),
+  epoch: Epoch = 0,
+}
+
+pub type ClusterError = dead_worker(WorkerId) | not_running(Text) | already_added(Text) | no_spare
+
+ClusterError is Shown {
+  fn text(self) -> Text {
+    match self {
+      :dead_worker(id) => "worker {id} is on a dead machine"
+      :not_running(machine) => "{machine} isn't a running machine of this cluster"
+      :already_added(machine) => "{machine} is already part of this cluster"
+      :no_spare => "there aren't enough spares for the machines that have died"
+    }
+  }
+}
+
+// Starts a worker for each entry of `machines`, which names the machine that it runs on.
+pub fn Cluster.new(
+  machines: [Text],
+  group_size: GroupSize = 8,
+  buffers: Buffers = Buffers {},
+) -> Cluster fails LayoutError {
+  layout = Layout.new(machines, group_size)
+  workers = List.filled_by(machines.size, id => some(Worker.new(layout, id, buffers)))
+  Cluster { layout, buffers, workers }
+}
+
+pub fn Cluster.add_spare(edit self, machine: Str) fails ClusterError {
+  if @layout.has_machine(machine) or @spares.has(machine) {
+    fail ClusterError.already_added(machine)
+  }
+
+  @spares.push(machine)
+}
+
+pub fn Cluster.worker(self, id: WorkerId) -> read Worker fails ClusterError {
+  require id < @layout.worker_count()
+
+  @workers[id] else fail ClusterError.dead_worker(id)
+}
+
+// Has a worker begin a checkpoint, as `Worker.save` does.
+pub fn Cluster.save(edit self, id: WorkerId, step: Step, take state: List<u8>)
+    fails ClusterError | WorkerError {
+  require id < @layout.worker_count()
+
+  edit worker = @workers[id] else fail ClusterError.dead_worker(id)
+  worker.save(step, state)
+  send_all(edit worker, edit @network)
+}
+
+// Has a worker go back to the recovered checkpoint, as `Worker.resume` does.
+pub fn Cluster.resume(edit self, id: WorkerId) -> Saved? fails ClusterError | WorkerError {
+  require id < @layout.worker_count()
+
+  edit worker = @workers[id] else fail ClusterError.dead_worker(id)
+  worker.resume()
+}
+
+pub fn Cluster.messages_in_flight(self) -> Size { @network.size }
+
+// Delivers one message. Index 0 is the oldest, and any other overtakes it. A message for a dead
+// worker is lost.
+pub fn Cluster.deliver(edit self, index: Size = 0) fails WorkerError {
+  require index < @messages_in_flight()
+
+  var message = @network.pop_front() else panic("a message is in flight")
+  if index > 0 { swap(edit message, edit @network[index - 1]) }
+
+  edit worker = @workers[message.to] else return
+  worker.receive(message)
+  send_all(edit worker, edit @network)
+}
+
+// Delivers messages until there are none left.
+pub fn Cluster.run(edit self) fails WorkerError {
+  while @messages_in_flight() > 0 { @deliver() }
+}
+
+// Wipes a machine's memory. What it has already sent may still arrive, and the other workers carry
+// on unaware until `recover` is called.
+pub fn Cluster.kill(edit self, machine: Str) fails ClusterError {
+  if @spares.has(machine) {
+    @spares.retain(spare => spare != machine)
+    return
+  }
+
+  if not @layout.has_machine(machine) or @dead_machines.has(machine) {
+    fail ClusterError.not_running(machine)
+  }
+
+  @dead_machines.push(machine)
+  for id in 0..@workers.size {
+    if @layout.machine_of(id) == machine { @workers[id] = none }
+  }
+}
+
+// Moves the dead machines' workers to spares, and begins to rebuild them. Once the messages have
+// been delivered, every worker has to `resume`, from the step that this returns.
+pub fn Cluster.recover(edit self) -> Step? fails ClusterError | PlanError {
+  if @spares.size < @dead_machines.size { fail ClusterError.no_spare }
+  for dead in take replace(edit @dead_machines, []) {
+    @layout.replace(dead, @spares.remove(0)) catch _ { panic("a spare has no workers") }
+  }
+
+  @epoch += 1
+  var reports = List<Report>()
+  for id, edit slot in @workers {
+    var worker = slot.take() else Worker.spare(@layout, id, @buffers)
+    reports.push(worker.halt(@epoch) catch _ { panic("the epoch is new") })
+    slot = worker
+  }
+
+  plan = Plan.new(@layout, reports)
+  for edit slot in @workers {
+    edit worker = slot else panic("every dead worker was replaced")
+    worker.recover(plan) catch _ { panic("the plan was made from this worker's report") }
+    send_all(edit worker, edit @network)
+  }
+
+  plan.step()
+}
+
+fn send_all(edit worker: Worker, edit network: Deque<Message>) {
+  while worker.next_message() is some(message) { network.push_back(message) }
+}

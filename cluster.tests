@@ -1,0 +1,80 @@
+import ./recovery { PlanError }
+import ./worker { Saved, WorkerError }
+
+const states: List<Text> = ["inlet", "", "the long middle of the channel", "x", "bend", "outlet"]
+
+// Has a checkpoint of step 10 on machines a, b and c, with two workers each.
+fn saved_cluster() -> Cluster {
+  var cluster = Cluster.new(["a", "a", "b", "b", "c", "c"])
+  for id, state in states { cluster.save(id, 10, copy state.bytes) }
+  cluster.run()
+  cluster
+}
+
+fn expect_recovery(edit cluster: Cluster) {
+  expect cluster.recover() == 10
+  cluster.run()
+  for id, state in states {
+    expect cluster.resume(id) == Saved { step: 10, state: copy state.bytes }
+  }
+}
+
+test "a dead machine's workers are rebuilt on a spare" {
+  var cluster = saved_cluster()
+  cluster.add_spare("s")
+  cluster.kill("b")
+  expect cluster.save(2, 20, []) fails ClusterError.dead_worker(2)
+
+  expect_recovery(edit cluster)
+  expect cluster.layout.machine_of(2) == "s" and cluster.spares.is_empty()
+}
+
+test "a recovered checkpoint is protected again, until every first machine has been replaced" {
+  var cluster = saved_cluster()
+  for machine in ["a", "b", "c"] {
+    cluster.add_spare("new {machine}")
+    cluster.kill(machine)
+    expect_recovery(edit cluster)
+  }
+}
+
+test "a recovery waits for a spare" {
+  var cluster = saved_cluster()
+  cluster.add_spare("s")
+  cluster.kill("s")
+  cluster.kill("a")
+  expect cluster.recover() fails ClusterError.no_spare
+
+  cluster.add_spare("t")
+  expect_recovery(edit cluster)
+}
+
+test "losing two members of a group is reported" {
+  var cluster = saved_cluster()
+  for machine in ["a", "c"] {
+    cluster.add_spare("new {machine}")
+    cluster.kill(machine)
+  }
+
+  expect cluster.recover() fails PlanError.lost
+  cluster.run()
+  expect cluster.resume(0) fails WorkerError.not_now(:halted)
+}
+
+test "a recovery with no dead machine abandons a checkpoint that's stuck" {
+  var cluster = saved_cluster()
+  for id in 0..states.size { cluster.save(id, 20 + id, []) }
+  expect cluster.run() fails WorkerError.steps_differ
+  expect_recovery(edit cluster)
+}
+
+test "a machine can't be added twice or killed twice" {
+  var cluster = saved_cluster()
+  cluster.add_spare("s")
+  expect cluster.add_spare("s") fails ClusterError.already_added("s")
+  expect cluster.add_spare("a") fails ClusterError.already_added("a")
+
+  cluster.kill("a")
+  expect cluster.kill("a") fails ClusterError.not_running("a")
+  expect cluster.kill("z") fails ClusterError.not_running("z")
+}
