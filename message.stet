@@ -1,5 +1,6 @@
 // What workers send to each other.
 
+import bytes { Bytes }
 import ./checkpoint { Slice, Step }
 import ./layout { WorkerId }
 
@@ -15,6 +16,8 @@ pub data Round { epoch: Epoch, number: Size, point: Point }
 
 // A program only needs to know which worker a message is for.
 pub type Message { pub to: WorkerId, internal round: Round, internal body: Body }
+
+pub Message is Bytes
 
 pub type Body =
   // These two go around a group, from the member at position `asker` and back to it.

@@ -1,6 +1,7 @@
 // Decides where to resume after a failure. It goes only by what the workers say they hold, so
 // there's no coordinator whose memory could be lost with the machine.
 
+import bytes { Bytes }
 import ./checkpoint { Step }
 import ./layout { Layout, WorkerId }
 import ./message { Epoch, Point }
@@ -9,6 +10,9 @@ import ./message { Epoch, Point }
 pub type Report { pub worker: WorkerId, internal epoch: Epoch, internal held: List<Point> }
 
 pub type Plan { internal epoch: Epoch, internal point: Point }
+
+pub Report is Bytes
+pub Plan is Bytes
 
 pub type PlanError = bad_reports | lost
 
