@@ -160,3 +160,28 @@ test "an old epoch, an old plan and another job's plan are refused" {
   expect workers[0].recover(old_plan) fails :wrong_epoch
   expect workers[0].recover(Plan { epoch: 2, point: :step(99) }) fails :bad_plan
 }
+
+test "a spare that was told to start from the beginning counts as a survivor" {
+  var workers = two_pairs()
+  plan = lose(edit workers, [0], 1)
+  workers[0].recover(plan)
+  expect workers[0].recover(plan) fails :not_now(:recovering)
+  expect workers[0].halt(2).held == [:start]
+}
+
+test "parity travels in a few small buffers, however large the states are" {
+  var workers = two_pairs(), network = Deque<Message>(), most_parcels = 0
+  for edit worker in workers { worker.save(10, List.filled(1000, u8(7))) }
+  loop {
+    for edit worker in workers {
+      while worker.next_message() is some(message) { network.push_back(message) }
+    }
+
+    most_parcels = max(most_parcels, network.count(message => message.body is :parcel(_)))
+    message = network.pop_front() else break
+    if message.body is :parcel(parcel) { expect parcel.sum.size <= 2 }
+    workers[message.to].receive(message)
+  }
+
+  expect most_parcels == 4 * 2 and workers.all(worker => worker.completed_step() == 10)
+}
