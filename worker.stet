@@ -13,6 +13,7 @@ import ./layout { Layout, WorkerId }
 import ./message { Body, Epoch, Message, Parcel, Point, RollCall, Round }
 import ./parity { Place }
 import ./recovery { Plan, Report }
+import ./tally { Tally }
 
 // The leader only counts who has finished, so nothing is lost when it dies.
 const leader = 0
@@ -63,7 +64,6 @@ pub type Worker {
   pub readonly status: Status = :idle,
   place: Place,
   next_in_group: WorkerId,
-  worker_count: Size,
   buffers: Buffers,
   round: Round = Round { epoch: 0, number: 0, point: :start },
   // Unlike a new worker, a spare can't tell that no checkpoint came before it.
@@ -71,7 +71,7 @@ pub type Worker {
   completed: Checkpoint? = none,
   pending: Checkpoint? = none,
   // The workers that have finished this round, which only the leader hears about.
-  finished: Set<WorkerId> = Set(),
+  tally: Tally,
   // Messages of a round that this worker hasn't joined yet.
   early: List<Message> = [],
   outbox: Deque<Message> = Deque(),
@@ -86,8 +86,8 @@ pub fn Worker.new(layout: Layout, id: WorkerId, buffers: Buffers = Buffers {}) -
     id,
     place: Place { position: seat.position, members: group.size },
     next_in_group: group[(seat.position + 1) % group.size].worker,
-    worker_count: layout.worker_count(),
     buffers,
+    tally: Tally.new(layout.worker_count()),
   }
 }
 
@@ -226,14 +226,14 @@ fn Worker.is_well_formed(self, message: Message) -> Bool {
   message.to == @id and match message.body {
     :roll_call(call) => call.asker < @place.members and call.sizes.size == @place.members
     :parcel(parcel) => parcel.asker < @place.members and parcel.slice.stripe < @place.members
-    :finished(worker) => @id == leader and worker < @worker_count
+    :finished(worker) => @id == leader and worker < @tally.worker_count
     :commit => true
   }
 }
 
 fn Worker.join_round(edit self, point: Point) {
   @round = Round { ..@round, number: @round.number + 1, point }
-  @finished.clear()
+  @tally = Tally.new(@tally.worker_count)
 
   // They're sent again to this worker, so that all messages are handled in one place.
   for message in take replace(edit @early, []) { @outbox.push_back(message) }
@@ -293,10 +293,12 @@ fn Worker.on_parcel(edit self, take parcel: Parcel) fails WorkerError {
 }
 
 fn Worker.on_finished(edit self, worker: WorkerId) {
-  if @finished.has(worker) { return }
-  _ = @finished.add(worker)
-  if @finished.size < @worker_count { return }
-  for each_worker in 0..@worker_count { @send(each_worker, :commit) }
+  // No commit goes out until every worker has finished.
+  claim @outbox.size == old @outbox.size
+    or every id in 0..@tally.worker_count { @tally.finished.has(id) }
+
+  if not @tally.add(worker) { return }
+  for each_worker in 0..@tally.worker_count { @send(each_worker, :commit) }
 }
 
 fn Worker.on_commit(edit self) fails WorkerError {
