@@ -162,6 +162,7 @@ fn point_of(share: Checkpoint?) -> Point {
 pub fn Worker.recover(edit self, plan: Plan) fails WorkerError {
   claim identical(@completed, old @completed)
   claim if fails { identical(self, old self) }
+  claim if (old self).points_held().has(plan.point) { @points_held().has(plan.point) }
 
   if @status != :halted { fail :not_now(@status) }
   if plan.epoch != @round.epoch { fail :wrong_epoch }
