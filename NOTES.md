@@ -13,3 +13,11 @@
 5. Once any worker has been told that a checkpoint is complete, nobody resumes from an older one.
 6. If more is lost than parity can rebuild, I'm told so, and never given wrong bytes.
 7. Parity travels in a few small buffers, however large the states are.
+
+## Other rules
+- Machine names are compared exactly, so "Node1" and "node1" are two machines.
+- A state may be empty, and may change size from one checkpoint to the next.
+- A saved step has to be later than the last completed one. After a recovery, the steps that were rolled back can be saved again.
+- If workers save different steps for one checkpoint, it never completes, and `receive` fails with `:steps_differ`. A recovery with no dead machine goes back to the last good one.
+- If a group loses a second member before the first is rebuilt, planning fails with `:lost` and the workers stay halted, unless a survivor never finished the first checkpoint, in which case everyone starts from the beginning. Several deaths that cost each group at most one member are survived.
+- A cluster uses its spares in the order that they were added. With too few, `recover` fails with `:no_spare` and changes nothing, so it can be called again after `add_spare`.
