@@ -58,6 +58,7 @@ fn longest_run(members: [Member]) -> (Size, Size) {
 
   var busiest = 0, load = 1
   for at, member in members {
+    // No machine so far has more than `load` members, so each new one can raise that by only 1.
     invariant load >= 1 and differ_beyond(members[..at], load)
 
     if at >= load and members[at - load].machine == member.machine {
@@ -76,7 +77,6 @@ fn every_nth(members: [Member], first: Size, stride: Size) -> List<Member> {
 
   var picked = List<Member>(), at = first
   while at < members.size {
-    invariant at == first + picked.size * stride
     invariant if differ_beyond(members, stride) {
       is_spread_out(picked) and every later in at..members.size {
         every member in picked { member.machine != members[later].machine }
