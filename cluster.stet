@@ -77,14 +77,15 @@ pub fn Cluster.resume(edit self, id: WorkerId) -> Saved? fails ClusterError | Wo
 
 pub fn Cluster.messages_in_flight(self) -> Size { @network.size }
 
-// Delivers one message. Index 0 is the oldest, and any other overtakes it. A message for a dead
-// worker is lost.
+// Delivers one message. They're numbered from the oldest, at 0, so any other overtakes some. A
+// message for a dead worker is lost.
 pub fn Cluster.deliver(edit self, index: Size = 0) fails WorkerError {
   require index < @messages_in_flight()
 
-  var message = @network.pop_front() else panic("a message is in flight")
-  if index > 0 { swap(edit message, edit @network[index - 1]) }
+  // Just that message leaves the network, and the rest stay in order, ahead of any replies.
+  claim (old @network).items().without(index).is_prefix_of(@network.items())
 
+  message = @network.remove(index)
   edit worker = @workers[message.to] else return
   worker.receive(message)
   send_all(edit worker, edit @network)
@@ -140,5 +141,7 @@ pub fn Cluster.recover(edit self) -> Step? fails ClusterError | PlanError {
 }
 
 fn send_all(edit worker: Worker, edit network: Deque<Message>) {
+  claim (old network).items().is_prefix_of(network.items())
+
   while worker.next_message() is some(message) { network.push_back(message) }
 }

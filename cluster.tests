@@ -78,3 +78,24 @@ test "a machine can't be added twice or killed twice" {
   expect cluster.kill("a") fails ClusterError.not_running("a")
   expect cluster.kill("z") fails ClusterError.not_running("z")
 }
+
+// Each worker has sent a roll call, so message n is worker n's.
+fn saving_cluster() -> Cluster {
+  var cluster = saved_cluster()
+  for id in 0..states.size { cluster.save(id, 20, []) }
+  cluster
+}
+
+test "the message at an index is delivered, and the others keep their order" {
+  var cluster = saving_cluster()
+  var expected = cluster.network.map(message => copy message)
+  index = each(0..6)
+  delivered = expected.remove(index)
+
+  var receiver = copy cluster.worker(delivered.to)
+  receiver.receive(delivered)
+  expected.push(receiver.next_message() else panic("a roll call is passed on"))
+
+  cluster.deliver(index)
+  expect cluster.network.map(message => copy message) == expected
+}
