@@ -14,6 +14,8 @@ pub data Seat { group: Size, position: Size }
 pub type Layout { pub readonly groups: List<List<Member>>, seats: List<Seat> }
   // No group has two workers from the same machine, and no worker is without a neighbor.
   claim every group in @groups { is_spread_out(group) and group.size >= 2 }
+  // Every worker is in exactly one group, and just once.
+  claim are_seated(@groups, @seats)
 
 pub type LayoutError = no_workers | crowded(Text) | unknown_machine(Text) | spare_in_use(Text)
 
@@ -31,24 +33,77 @@ LayoutError is Shown {
 // Groups the workers, given the name of each one's machine. A group has at least group_size
 // members, unless the workers are spread over too few machines for that.
 pub fn Layout.new(machines: [Text], group_size: GroupSize = 8) -> Layout fails LayoutError {
-  if machines.is_empty() { fail :no_workers }
-  var members = List.filled_by(machines.size, id => Member { worker: id, machine: machines[id] })
-  members.sort_by(member => member.machine[..])
+  claim if succeeds {
+    result.worker_count() == machines.size
+      and every id, machine in machines { result.machine_of(id) == machine }
+  }
 
+  if machines.is_empty() { fail :no_workers }
+  members = by_machine(machines)
   (busiest, load) = longest_run(members)
   if load > members.size / 2 { fail :crowded(members[busiest].machine) }
 
-  // The members are dealt out like cards. A machine's workers are next to each other, and there
-  // are no more of them than there are groups, so each lands in a different group.
-  group_count = max(load, members.size / group_size)
-  groups = List.filled_by(group_count, first => every_nth(members, first, group_count))
+  // A machine's workers are next to each other, and there are no more of them than there are
+  // groups, so each lands in a different group.
+  groups = deal(members, max(load, members.size / group_size))
+  Layout { groups, seats: seats_in(groups, members.size) }
+}
 
-  var seats = List.filled(members.size, Seat { group: 0, position: 0 })
-  for group, its_members in groups {
-    for position, member in its_members { seats[member.worker] = Seat { group, position } }
+fn by_machine(machines: [Text]) -> List<Member> {
+  claim result.size == machines.size and is_by_machine(result) and are_distinct(result)
+  claim every member in result {
+    member.worker < machines.size and member.machine == machines[member.worker]
   }
 
-  Layout { groups, seats }
+  claim every id in 0..machines.size {
+    any member in result { member.worker == id }
+  }
+
+  var members = List.filled_by(machines.size, id => Member { worker: id, machine: machines[id] })
+  spec unsorted = members
+  members.sort_by(member => member.machine[..])
+  prove every id in 0..machines.size { members.has(unsorted[id]) }
+  members
+}
+
+// Deals the members out like cards.
+fn deal(members: [Member], group_count: Size) -> List<List<Member>> {
+  proved require group_count >= 1 and 2 * group_count <= members.size
+  proved require differ_beyond(members, group_count) and are_distinct(members)
+  claim every group in result { is_spread_out(group) and group.size >= 2 }
+  claim every group in result {
+    every member in group { members.has(member) }
+  }
+
+  claim every member in members { is_in_a_group(result, member.worker) }
+  claim has_no_repeat(result)
+
+  groups = List.filled_by(group_count, first => every_nth(members, first, group_count))
+  prove every at in 0..members.size { is_in_a_group(groups, members[at].worker) } by {
+    prove groups[at % group_count][at / group_count] == members[at]
+  }
+
+  groups
+}
+
+fn seats_in(groups: [List<Member>], worker_count: Size) -> List<Seat> {
+  proved require has_no_repeat(groups)
+  proved require every id in 0..worker_count { is_in_a_group(groups, id) }
+  claim result.size == worker_count and are_seated(groups, result)
+
+  var seats = List.filled(worker_count, Seat { group: 0, position: 0 })
+  for group, members in groups {
+    invariant every done in 0..group { has_seats(groups[done], done, seats) }
+
+    for position, member in members {
+      invariant every done in 0..group { has_seats(groups[done], done, seats) }
+      invariant has_seats(members[..position], group, seats)
+
+      seats[member.worker] = Seat { group, position }
+    }
+  }
+
+  seats
 }
 
 // Returns the position of a member of the busiest machine, and how many members that machine has.
@@ -74,9 +129,18 @@ fn every_nth(members: [Member], first: Size, stride: Size) -> List<Member> {
   require stride >= 1
   claim if differ_beyond(members, stride) { is_spread_out(result) }
   claim if first + stride < members.size { result.size >= 2 }
+  claim first + result.size * stride >= members.size
+  claim every n, member in result {
+    first + n * stride < members.size and member == members[first + n * stride]
+  }
 
   var picked = List<Member>(), at = first
   while at < members.size {
+    invariant at == first + picked.size * stride
+    invariant every n, member in picked {
+      first + n * stride < members.size and member == members[first + n * stride]
+    }
+
     invariant if differ_beyond(members, stride) {
       is_spread_out(picked) and every later in at..members.size {
         every member in picked { member.machine != members[later].machine }
@@ -92,7 +156,15 @@ fn every_nth(members: [Member], first: Size, stride: Size) -> List<Member> {
 
 // Moves all the workers of a machine to a spare that has none. The groups keep their members.
 pub fn Layout.replace(edit self, dead: Str, spare: Str) fails LayoutError {
+  claim succeeds == ((old self).has_machine(dead) and not (old self).has_machine(spare))
   claim if fails { identical(self, old self) }
+  claim @seats == old @seats
+  claim if succeeds {
+    every id in 0..@worker_count() {
+      was_on = (old self).machine_of(id)
+      @machine_of(id) == if was_on == dead { spare } else { was_on }
+    }
+  }
 
   if not @has_machine(dead) { fail :unknown_machine(dead) }
   if @has_machine(spare) { fail :spare_in_use(spare) }
@@ -108,6 +180,8 @@ fn moved(group: [Member], dead: Str, spare: Str) -> List<Member> {
 }
 
 pub fn Layout.has_machine(self, machine: Str) -> Bool {
+  claim result == any id in 0..@worker_count() { @machine_of(id) == machine }
+
   @groups.any(group => group.any(member => member.machine == machine))
 }
 
@@ -130,6 +204,47 @@ pub fn Layout.machine_of(self, worker: WorkerId) -> Str {
 spec fn is_spread_out(group: [Member]) -> Bool {
   every j in 0..group.size {
     every i in 0..j { group[i].machine != group[j].machine }
+  }
+}
+
+// Whether each worker is in its seat, and each member of a group is the worker with that seat.
+spec fn are_seated(groups: [List<Member>], seats: [Seat]) -> Bool {
+  (every worker, seat in seats {
+    seat.group < groups.size
+      and seat.position < groups[seat.group].size
+      and groups[seat.group][seat.position].worker == worker
+  }) and every group, members in groups { has_seats(members, group, seats) }
+}
+
+spec fn has_seats(members: [Member], group: Int, seats: [Seat]) -> Bool {
+  every position, member in members {
+    member.worker < seats.size
+      and seats[member.worker].group == group
+      and seats[member.worker].position == position
+  }
+}
+
+spec fn is_in_a_group(groups: [List<Member>], worker: Int) -> Bool {
+  any group in groups {
+    any member in group { member.worker == worker }
+  }
+}
+
+spec fn has_no_repeat(groups: [List<Member>]) -> Bool {
+  every g, group in groups {
+    every i, member in group {
+      every h, other_group in groups {
+        every j, other in other_group {
+          if member.worker == other.worker { g == h and i == j }
+        }
+      }
+    }
+  }
+}
+
+spec fn are_distinct(members: [Member]) -> Bool {
+  every j in 0..members.size {
+    every i in 0..j { members[i].worker != members[j].worker }
   }
 }
 
