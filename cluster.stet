@@ -18,6 +18,7 @@ pub type Cluster {
   network: Deque<Message> = Deque(),
   epoch: Epoch = 0,
 }
+  claim @workers.size == @layout.worker_count()
 
 pub type ClusterError = dead_worker(WorkerId) | not_running(Text) | already_added(Text) | no_spare
 
@@ -38,6 +39,10 @@ pub fn Cluster.new(
   group_size: GroupSize = 8,
   buffers: Buffers = Buffers {},
 ) -> Cluster fails LayoutError {
+  claim if Layout.new(machines, group_size) returns asked_for {
+    succeeds and result.layout == asked_for and result.buffers == buffers
+  }
+
   layout = Layout.new(machines, group_size)
   workers = List.filled_by(machines.size, id => some(Worker.new(layout, id, buffers)))
   Cluster { layout, buffers, workers }
@@ -99,6 +104,20 @@ pub fn Cluster.run(edit self) fails WorkerError {
 // Wipes a machine's memory. What it has already sent may still arrive, and the other workers carry
 // on unaware until `recover` is called.
 pub fn Cluster.kill(edit self, machine: Str) fails ClusterError {
+  spec is_running = (old @layout).has_machine(machine) and not (old @dead_machines).has(machine)
+  spec is_spare = (old @spares).has(machine)
+
+  claim succeeds == (is_running or is_spare)
+  claim identical(@network, old @network)
+  claim @workers.size == old @workers.size
+  claim every id, slot in @workers {
+    if is_running and not is_spare and @layout.machine_of(id) == machine {
+      slot is none
+    } else {
+      identical(slot, (old @workers)[id])
+    }
+  }
+
   if @spares.has(machine) {
     @spares.retain(spare => spare != machine)
     return

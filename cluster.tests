@@ -99,3 +99,46 @@ test "the message at an index is delivered, and the others keep their order" {
   cluster.deliver(index)
   expect cluster.network.map(message => copy message) == expected
 }
+
+test "a death wipes every worker of that machine, the leader too, and no other" {
+  var cluster = saving_cluster()
+  before = copy cluster
+  machine = each("a", "b", "c")
+  cluster.kill(machine)
+  for id in 0..states.size {
+    if cluster.layout.machine_of(id) == machine {
+      expect cluster.worker(id) fails ClusterError.dead_worker(_)
+    } else {
+      expect cluster.worker(id).bytes_held() == before.worker(id).bytes_held()
+    }
+  }
+}
+
+test "the messages in flight outlive a death and a recovery" {
+  var cluster = saving_cluster()
+  in_flight = cluster.network.map(message => copy message)
+  cluster.add_spare("s")
+  cluster.kill(each("a", "b", "c"))
+  expect cluster.network.map(message => copy message) == in_flight
+
+  _ = cluster.recover()
+  expect cluster.network.map(message => copy message).first_items(6) == in_flight
+}
+
+test "a dead worker's messages still arrive, and those that are sent to it are lost" {
+  var cluster = saving_cluster()
+  cluster.kill("a")
+  expect cluster.network[0].to == 2 and cluster.network[4].to == 0
+
+  cluster.deliver(4)
+  expect cluster.messages_in_flight() == 5
+
+  cluster.deliver(0)
+  expect cluster.messages_in_flight() == 5 and cluster.network[4].to == 4
+}
+
+test "the groups are of the size that was asked for" {
+  size = each(2, 3, 6, 12)
+  cluster = Cluster.new(List.filled_by(24, n => "m{n}"), size)
+  expect cluster.layout.groups.all(group => group.size == size)
+}
