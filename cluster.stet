@@ -19,6 +19,10 @@ pub type Cluster {
   epoch: Epoch = 0,
 }
   claim @workers.size == @layout.worker_count()
+  // Every worker uses the caller's buffers, even on a spare.
+  claim every slot in @workers {
+    if slot is some(worker) { worker.buffers == @buffers }
+  }
 
 pub type ClusterError = dead_worker(WorkerId) | not_running(Text) | already_added(Text) | no_spare
 
@@ -136,6 +140,17 @@ pub fn Cluster.kill(edit self, machine: Str) fails ClusterError {
 // Moves the dead machines' workers to spares, and begins to rebuild them. Once the messages have
 // been delivered, every worker has to `resume`, from the step that this returns.
 pub fn Cluster.recover(edit self) -> Step? fails ClusterError | PlanError {
+  spec needed = old @dead_machines.size
+
+  claim (fails ClusterError.no_spare) == (old @spares.size < needed)
+  claim if old @spares.size < needed {
+    identical(self, old self)
+  } else {
+    @spares == (old @spares)[needed..]
+  }
+
+  claim (old @network).items().is_prefix_of(@network.items())
+
   if @spares.size < @dead_machines.size { fail ClusterError.no_spare }
   for dead in take replace(edit @dead_machines, []) {
     @layout.replace(dead, @spares.remove(0)) catch _ { panic("a spare has no workers") }

@@ -1,5 +1,5 @@
 import ./recovery { PlanError }
-import ./worker { Saved, WorkerError }
+import ./worker { Buffers, Saved, WorkerError }
 
 const states: List<Text> = ["inlet", "", "the long middle of the channel", "x", "bend", "outlet"]
 
@@ -141,4 +141,51 @@ test "the groups are of the size that was asked for" {
   size = each(2, 3, 6, 12)
   cluster = Cluster.new(List.filled_by(24, n => "m{n}"), size)
   expect cluster.layout.groups.all(group => group.size == size)
+}
+
+// Has a checkpoint of step 10, in two groups of two. Machines a and b can both die.
+fn two_pairs(buffers: Buffers = Buffers {}) -> Cluster {
+  var cluster = Cluster.new(["a", "b", "c", "d"], 2, buffers)
+  for id in 0..4 { cluster.save(id, 10, List.filled(100, u8(id))) }
+  cluster.run()
+  cluster
+}
+
+test "spares are used in the order that they were added" {
+  var cluster = two_pairs()
+  for spare in ["u", "s", "t"] { cluster.add_spare(spare) }
+  cluster.kill("b")
+  cluster.kill("a")
+  expect cluster.recover() == 10
+  expect cluster.layout.machine_of(1) == "u" and cluster.layout.machine_of(0) == "s"
+  expect cluster.spares == ["t"]
+}
+
+test "one spare for two dead machines changes nothing, and a second one lets them recover" {
+  var cluster = two_pairs()
+  cluster.add_spare("s")
+  cluster.kill("a")
+  cluster.kill("b")
+  before = copy cluster
+  expect cluster.recover() fails ClusterError.no_spare
+  expect cluster == before
+
+  cluster.add_spare("t")
+  expect cluster.recover() == 10
+  cluster.run()
+  for id in 0..4 { expect cluster.resume(id)?.state == List.filled(100, u8(id)) }
+}
+
+test "a spare is rebuilt through the buffers that the caller chose" {
+  var cluster = two_pairs(Buffers { size: 3, count: 5 }), most_parcels = 0, largest = 0
+  cluster.add_spare("s")
+  cluster.kill("a")
+  _ = cluster.recover()
+  while cluster.messages_in_flight() > 0 {
+    most_parcels = max(most_parcels, cluster.network.count(message => message.body is :parcel(_)))
+    if cluster.network[0].body is :parcel(parcel) { largest = max(largest, parcel.sum.size) }
+    cluster.deliver()
+  }
+
+  expect most_parcels == 5 and largest == 3
 }

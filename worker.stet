@@ -64,7 +64,7 @@ pub type Worker {
   pub readonly status: Status = :idle,
   place: Place,
   next_in_group: WorkerId,
-  buffers: Buffers,
+  internal readonly buffers: Buffers,
   round: Round = Round { epoch: 0, number: 0, point: :start },
   // Unlike a new worker, a spare can't tell that no checkpoint came before it.
   is_spare: Bool = false,
