@@ -20,19 +20,50 @@ pub data Place { position: Size, members: Size } where members >= 2 and position
 // Returns the piece of this member's state that goes into another member's stripe.
 pub fn Place.piece(self, stripe: Size, state_size: Size) -> Span {
   require stripe < @members, stripe != @position
-  claim result.end <= state_size
+  claim result.start == cut_before(stripe, @position, @members, state_size)
+  claim result.end == cut_before(stripe + 1, @position, @members, state_size)
 
   index = if stripe < @position { stripe } else { stripe - 1 }
   stride = state_size.ceil_div(@members - 1)
   Span { start: min(index * stride, state_size), end: min((index + 1) * stride, state_size) }
 }
 
+// Returns how much of a member's state goes into the stripes before this one.
+pub spec fn cut_before(stripe: Int, position: Int, members: Int, state_size: Int) -> Int {
+  opaque
+
+  claim if state_size >= 0 { 0 <= result <= state_size }
+
+  pieces = if stripe <= position { stripe } else { stripe - 1 }
+  if pieces <= 0 or members < 2 { return 0 }
+  min(pieces * ((state_size + members - 2) / (members - 1)), state_size)
+}
+
+pub spec fn piece_size(stripe: Int, position: Int, members: Int, state_size: Int) -> Int {
+  cut_before(stripe + 1, position, members, state_size)
+    - cut_before(stripe, position, members, state_size)
+}
+
 // Returns the size of this member's parity, which is that of the longest piece in its stripe.
 pub fn Place.parity_size(self, state_sizes: [Size]) -> Size {
   require state_sizes.size == @members
+  claim every position in 0..@members {
+    if position != @position {
+      piece_size(@position, position, @members, state_sizes[position]) <= result
+    }
+  }
+
+  claim result == 0 or any position in 0..@members {
+    position != @position
+      and piece_size(@position, position, @members, state_sizes[position]) == result
+  }
 
   var longest = 0
   for position, state_size in state_sizes {
+    invariant longest == 0 or any done in 0..position {
+      done != @position and piece_size(@position, done, @members, state_sizes[done]) == longest
+    }
+
     if position == @position { continue }
     longest = max(longest, Place { ..self, position }.piece(@position, state_size).size())
   }
@@ -68,4 +99,12 @@ pub proof fn pieces_tile_the_state(place: Place, stripe: Size, state_size: Size)
   claim if stripe == first { piece.start == 0 }
   claim piece.end
     == if next < place.members { place.piece(next, state_size).start } else { state_size }
+}
+
+// The same, in terms of the cuts. A member's own stripe gets none of its state.
+pub proof fn cuts_span_the_state(position: Int, members: Int, state_size: Int) {
+  require 0 <= position < members and members >= 2 and state_size >= 0
+  claim cut_before(0, position, members, state_size) == 0
+  claim cut_before(members, position, members, state_size) == state_size
+  claim piece_size(position, position, members, state_size) == 0
 }
