@@ -6,6 +6,10 @@ import ./parity { cut_before, piece_size }
 // The states that a group's members saved for one checkpoint, in the order of their positions.
 pub spec data Stripes { states: List<List<u8>> }
 
+pub spec fn Stripes.has_sizes(self, sizes: [Size]) -> Bool {
+  sizes.size == @states.size and every member, state in @states { sizes[member] == state.size }
+}
+
 // Returns a byte of the piece that a member puts into a stripe, or 0 beyond that piece.
 pub spec fn Stripes.piece_byte(self, member: Int, stripe: Int, at: Int) -> u8 {
   opaque
@@ -92,6 +96,19 @@ pub proof fn the_rest_give_a_lost_part(stripes: Stripes, lost: Int, stripe: Int,
   claim stripes.gathered(lost, lost, stripe, at) == stripes.byte(lost, stripe, at)
 
   parts_are_pieces_and_parity(stripes, stripes.states.size, stripe, at)
+}
+
+// Beyond the longest piece in a stripe, there's no parity to keep.
+pub proof fn parity_ends_with_the_pieces(stripes: Stripes, members: Int, stripe: Int, at: Int) {
+  require every member, state in stripes.states {
+    member == stripe or piece_size(stripe, member, stripes.states.size, state.size) <= at
+  }
+
+  claim stripes.xor_of_pieces(members, stripe, at) == 0
+
+  if members > 0 {
+    parity_ends_with_the_pieces(stripes, members - 1, stripe, at)
+  }
 }
 
 proof fn parts_are_pieces_and_parity(stripes: Stripes, members: Int, stripe: Int, at: Int) {
