@@ -8,6 +8,8 @@
 // A recovery is the same kind of round. There the survivors have finished from the start, and the
 // spares collect their states as well as their parity.
 
+part transitions
+
 import ./checkpoint { Checkpoint, SliceSize, Step }
 import ./layout { Layout, WorkerId }
 import ./message { Body, Epoch, Message, Parcel, Point, RollCall, Round }
@@ -62,19 +64,19 @@ WorkerError is Shown {
 pub type Worker {
   pub readonly id: WorkerId,
   pub readonly status: Status = :idle,
-  place: Place,
-  next_in_group: WorkerId,
+  internal readonly place: Place,
+  internal readonly next_in_group: WorkerId,
   internal readonly buffers: Buffers,
-  round: Round = Round { epoch: 0, number: 0, point: :start },
+  internal readonly round: Round = Round { epoch: 0, number: 0, point: :start },
   // Unlike a new worker, a spare can't tell that no checkpoint came before it.
-  is_spare: Bool = false,
-  completed: Checkpoint? = none,
-  pending: Checkpoint? = none,
+  internal readonly is_spare: Bool = false,
+  internal readonly completed: Checkpoint? = none,
+  internal readonly pending: Checkpoint? = none,
   // The workers that have finished this round, which only the leader hears about.
-  tally: Tally,
+  internal readonly tally: Tally,
   // Messages of a round that this worker hasn't joined yet.
-  early: List<Message> = [],
-  outbox: Deque<Message> = Deque(),
+  internal readonly early: List<Message> = [],
+  internal readonly outbox: Deque<Message> = Deque(),
 }
 
 pub fn Worker.new(layout: Layout, id: WorkerId, buffers: Buffers = Buffers {}) -> Worker {
@@ -117,6 +119,7 @@ pub fn Worker.bytes_held(self) -> Int {
 // may go on computing while its messages travel.
 pub fn Worker.save(edit self, step: Step, take state: List<u8>) fails WorkerError {
   claim identical(@completed, old @completed)
+  claim succeeds == (old @status == :idle and if old @completed is some(last) { step > last.step })
   claim if fails { identical(self, old self) }
   claim if succeeds {
     @pending is some(share) and share.step == step and share.state == old state
@@ -135,6 +138,9 @@ pub fn Worker.save(edit self, step: Step, take state: List<u8>) fails WorkerErro
 // worker has to be given the same epoch. Halting twice with it gives the same report.
 pub fn Worker.halt(edit self, epoch: Epoch) -> Report fails WorkerError {
   claim identical(@completed, old @completed) and identical(@pending, old @pending)
+  claim succeeds
+    == (epoch > old @round.epoch or (epoch == old @round.epoch and old @status == :halted))
+  claim if succeeds { @status == :halted and is_report_of(result, self) }
 
   if epoch < @round.epoch or (epoch == @round.epoch and @status != :halted) { fail :wrong_epoch }
   if epoch > @round.epoch {
@@ -148,6 +154,9 @@ pub fn Worker.halt(edit self, epoch: Epoch) -> Report fails WorkerError {
 }
 
 fn Worker.points_held(self) -> List<Point> {
+  claim result.is_empty() == is_lost(self)
+  claim every point: Point { result.has(point) == holds(self, point) }
+
   var held = List<Point>()
   if not @is_spare { held.push(point_of(@completed)) }
   if @pending is some(share) and share.is_complete() { held.push(:step(share.step)) }
@@ -163,6 +172,10 @@ pub fn Worker.recover(edit self, plan: Plan) fails WorkerError {
   claim identical(@completed, old @completed)
   claim if fails { identical(self, old self) }
   claim if (old self).points_held().has(plan.point) { @points_held().has(plan.point) }
+  claim succeeds
+    == (old @status == :halted
+      and plan.epoch == old @round.epoch
+      and (is_lost(old self) or holds(old self, plan.point)))
 
   if @status != :halted { fail :not_now(@status) }
   if plan.epoch != @round.epoch { fail :wrong_epoch }
@@ -187,6 +200,14 @@ pub fn Worker.recover(edit self, plan: Plan) fails WorkerError {
 // was ever completed, and then every worker has to start from the beginning.
 pub fn Worker.resume(edit self) -> Saved? fails WorkerError {
   claim identical(@completed, old @completed)
+  claim succeeds == (old @status == :resumable)
+  claim if succeeds {
+    match @completed {
+      some(share) =>
+        result is some(saved) and saved.step == share.step and saved.state == share.state
+      none => result is none
+    }
+  }
 
   if @status != :resumable { fail :not_now(@status) }
   @status = :idle
@@ -194,7 +215,15 @@ pub fn Worker.resume(edit self) -> Saved? fails WorkerError {
 }
 
 // Returns the next message to send. Some are addressed to this worker itself.
-pub fn Worker.next_message(edit self) -> Message? { @outbox.pop_front() }
+pub fn Worker.next_message(edit self) -> Message? {
+  claim is_unchanged(old self, self)
+  claim if result is some(message) { has_queued(old self, message) }
+  claim every queued: Message {
+    if has_queued(self, queued) { has_queued(old self, queued) }
+  }
+
+  @outbox.pop_front()
+}
 
 // Handles a message. Messages may arrive in any order, and more than once.
 pub fn Worker.receive(edit self, take message: Message) fails WorkerError {
@@ -204,6 +233,15 @@ pub fn Worker.receive(edit self, take message: Message) fails WorkerError {
       and identical(@completed, old @pending)
       and @completed is some(share)
       and share.is_complete())
+
+  claim may_become(old self, old message, self)
+  claim every queued: Message {
+    if has_queued(self, queued) {
+      has_queued(old self, queued)
+        or queued == old message
+        or may_reply(old self, old message, self, queued)
+    }
+  }
 
   if not @is_well_formed(message) { fail :bad_message }
   if message.round.epoch != @round.epoch { return }
@@ -233,6 +271,10 @@ fn Worker.is_well_formed(self, message: Message) -> Bool {
 }
 
 fn Worker.join_round(edit self, point: Point) {
+  claim every queued: Message {
+    if has_queued(self, queued) { has_queued(old self, queued) }
+  }
+
   @round = Round { ..@round, number: @round.number + 1, point }
   @tally = Tally.new(@tally.worker_count)
 
