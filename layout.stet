@@ -15,7 +15,7 @@ pub type Layout { pub readonly groups: List<List<Member>>, seats: List<Seat> }
   // No group has two workers from the same machine, and no worker is without a neighbor.
   claim every group in @groups { is_spread_out(group) and group.size >= 2 }
   // Every worker is in exactly one group, and just once.
-  claim are_seated(@groups, @seats)
+  claim @seats.size > 0 and are_seated(@groups, @seats)
 
 pub type LayoutError = no_workers | crowded(Text) | unknown_machine(Text) | spare_in_use(Text)
 

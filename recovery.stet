@@ -110,6 +110,6 @@ spec fn has_nothing(reports: [Report], worker: WorkerId) -> Bool {
   any report in reports { report.worker == worker and report.held.size == 0 }
 }
 
-spec fn is_newer(point: Point, other: Point) -> Bool {
+pub spec fn is_newer(point: Point, other: Point) -> Bool {
   point is :step(step) and (other is :start or (other is :step(other_step) and step > other_step))
 }

@@ -1,0 +1,135 @@
+// Proves SPEC.md's promises about a whole job, whatever happens to it and in whatever order.
+//
+// A Job runs the real Workers, and each of its methods is one thing that can happen. It's only here
+// to be proved and tested, and isn't part of what the package's users import.
+
+part proofs/agreement
+
+import ./checkpoint { Step }
+import ./layout { Layout, WorkerId }
+import ./message { Epoch, Message, Point }
+import ./recovery { Plan, Report, is_newer }
+import ./worker {
+  Buffers, Saved, Worker, has_finished, has_heard_from_all, has_queued, holds, is_lost, is_of,
+  is_report_of, is_unchanged, may_become, may_reply, newest_share,
+}
+
+pub type Job {
+  layout: Layout,
+  workers: List<Worker>,
+  // Every message that was ever sent. Any of them can arrive at any time, or again, or never.
+  network: List<Message> = [],
+  epoch: Epoch = 0,
+  // The plan for the latest failure, unless it was refused.
+  plan: Plan? = none,
+  // The newest checkpoint that any worker, even one that has since died, was told is complete.
+  promised: Point = :start,
+  progress: ProofOnly<Progress> = proof_only(Progress { epoch: 0, decided: 0, point: :start }),
+}
+  claim are_seated(@layout, @workers)
+  claim @progress.epoch == @epoch and not is_newer(@promised, @progress.point)
+  claim are_in_step(@workers, @plan, @progress)
+  claim every message: Message {
+    if is_in_flight(@network, @workers, message) { is_timely(message, @workers, @progress) }
+  }
+
+pub fn Job.new(layout: Layout, buffers: Buffers) -> Job {
+  Job {
+    layout,
+    workers: List.filled_by(layout.worker_count(), id => Worker.new(layout, id, buffers)),
+  }
+}
+
+// A worker tries to save, whether or not the others save the same step.
+pub fn Job.save(edit self, id: WorkerId, step: Step, state: List<u8>) {
+  require id < @workers.size
+
+  @workers[id].save(step, state) catch _ { return }
+}
+
+// A worker puts its next message on the network.
+pub fn Job.send(edit self, id: WorkerId) {
+  require id < @workers.size
+
+  if @workers[id].next_message() is some(message) { @network.push(message) }
+}
+
+// A message arrives. The job goes on even if the worker refuses it.
+pub fn Job.deliver(edit self, index: Size) {
+  require index < @network.size
+
+  // A worker only gives up its checkpoint once every worker, in every group, holds the next one.
+  claim every id, worker in @workers {
+    identical(worker.completed, (old @workers)[id].completed)
+      or (worker.completed is some(share)
+        and every other in @workers { holds(other, :step(share.step)) })
+  }
+
+  message = @network[index]
+  edit worker = @workers.get(message.to) else return
+  worker.receive(message) catch _ {}
+  if worker.completed_step() is some(step) and not (@promised is :step(newest) and newest >= step) {
+    @promised = :step(step)
+  }
+
+  @progress = proof_only(after_leader(@progress, @workers[0]))
+  proof everyone_holds_the_point(@workers, @plan, @progress)
+}
+
+// Any set of workers dies, and spares take their places. Everyone halts, and a plan is made.
+pub fn Job.lose(edit self, dead: [WorkerId], buffers: Buffers) {
+  proof everyone_holds_the_point(@workers, @plan, @progress)
+  (workers, reports) = @halted(dead, buffers)
+  @workers = workers
+  @epoch += 1
+  @plan = some(Plan.new(@layout, reports)) catch _ { none }
+  @progress =
+    proof_only(Progress { epoch: @epoch, decided: 0, point: @plan?.point else @progress.point })
+}
+
+fn Job.halted(self, dead: [WorkerId], buffers: Buffers) -> (List<Worker>, List<Report>) {
+  claim result.0.size == @workers.size and result.1.size == @workers.size
+  claim every id, worker in result.0 {
+    is_halted_from(@workers[id], dead.has(id), @epoch + 1, worker)
+      and is_report_of(result.1[id], worker)
+  }
+
+  var workers = List<Worker>(), reports = List<Report>()
+  for id, before in @workers {
+    invariant workers.size == id and reports.size == id
+    invariant every done, worker in workers {
+      is_halted_from(@workers[done], dead.has(done), @epoch + 1, worker)
+        and is_report_of(reports[done], worker)
+    }
+
+    var worker = if dead.has(id) { Worker.spare(@layout, id, buffers) } else { copy before }
+    reports.push(worker.halt(@epoch + 1) catch _ { panic("the epoch is new") })
+    workers.push(worker)
+  }
+
+  (workers, reports)
+}
+
+// A worker is given the plan.
+pub fn Job.recover(edit self, id: WorkerId) {
+  require id < @workers.size
+
+  if @plan is some(plan) {
+    @workers[id].recover(plan) catch _ {}
+  }
+}
+
+// A worker goes back to the recovered checkpoint, if it's ready to.
+pub fn Job.resume(edit self, id: WorkerId) -> Saved? {
+  require id < @workers.size
+
+  // Every worker resumes from the plan's step.
+  claim if succeeds { @plan is some(plan) and result?.step == plan.step() }
+
+  // That's never older than one that any worker was told is complete.
+  claim if succeeds and @promised is :step(promised) {
+    result is some(saved) and saved.step >= promised
+  }
+
+  @workers[id].resume()
+}

@@ -1,0 +1,56 @@
+// The proofs would hold of a Job in which nothing ever got done, so these show that things do.
+import ./layout { Layout }
+import ./worker { Buffers, Saved }
+
+const tiny = Buffers { size: 2, count: 2 }
+
+fn state_of(id: Int, step: Int) -> List<u8> { concat(["{step}:", "{id}".repeat(3 * id)]) }
+
+// Sends and delivers each new message once, until there are no more.
+fn Job.settle(edit self) {
+  var next = @network.size
+  loop {
+    for id in 0..@workers.size {
+      while not @workers[id].outbox.is_empty() { @send(id) }
+    }
+
+    if next == @network.size { return }
+    @deliver(next)
+    next += 1
+  }
+}
+
+// Has a checkpoint of step 10. The even workers are one group, and the odd ones are the other.
+fn saved_job() -> Job {
+  var job = Job.new(Layout.new(["a", "a", "b", "b", "c", "c"]), tiny)
+  for id in 0..6 { job.save(id, 10, state_of(id, 10)) }
+  job.settle()
+  job
+}
+
+test "a job resumes after a failure, even if every message so far then arrives again" {
+  var job = saved_job()
+  savers = each(0, 5, 6)
+  for id in 0..savers { job.save(id, 20, state_of(id, 20)) }
+  job.settle()
+
+  job.lose(each([0, 1], [4, 5]), tiny)
+  for id in 0..6 { job.recover(id) }
+  job.settle()
+  for index in reverse 0..job.network.size { job.deliver(index) }
+
+  step = if savers == 6 { 20 } else { 10 }
+  expect job.promised == :step(step)
+  for id in 0..6 {
+    expect job.resume(id) == Saved { step, state: state_of(id, step) }
+  }
+}
+
+test "a job that has lost two members of a group has no plan, and can't resume" {
+  var job = saved_job()
+  job.lose([0, 2], tiny)
+  for id in 0..6 { job.recover(id) }
+  job.settle()
+  expect job.plan is none
+  expect job.resume(1) fails :not_now(:halted)
+}
