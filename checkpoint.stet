@@ -134,12 +134,24 @@ pub fn Checkpoint.bytes_held(self) -> Int { @state.size + @parity.size }
 // Writes the sizes that this member knows into a list with an entry for each member.
 pub fn Checkpoint.tell_sizes(self, edit sizes: [Size]) {
   require sizes.size == @place.members
-  claim sizes == (@state_sizes else (old sizes).with_item_at(@place.position, @state.size))
+  claim @has_told(old sizes, sizes)
 
   if @state_sizes is some(known) {
     sizes.copy_from(known)
   } else {
     sizes[@place.position] = @state.size
+  }
+}
+
+pub spec fn Checkpoint.has_told(self, before: [Size], after: [Size]) -> Bool {
+  before.size == @place.members
+    and after == (@state_sizes else before.with_item_at(@place.position, @state.size))
+}
+
+// Whether a roll call has brought back every size that this member doesn't know by itself.
+pub spec fn Checkpoint.is_told_right(self, sizes: [Size], stripes: Stripes) -> Bool {
+  every member, state in stripes.states {
+    (member == @place.position and not @is_on_spare) or sizes.get(member) == state.size
   }
 }
 
@@ -150,11 +162,9 @@ pub fn Checkpoint.learn_sizes(edit self, take sizes: List<Size>) -> Bool {
   claim result == (old @state_sizes is none) and @state_sizes is not none
   claim result or identical(self, old self)
   claim every stripes: Stripes {
-    is_told = every member, state in stripes.states {
-      (member == @place.position and not @is_on_spare) or (old sizes).get(member) == state.size
+    if (old self).agrees_with(stripes) and @is_told_right(old sizes, stripes) {
+      @agrees_with(stripes)
     }
-
-    if (old self).agrees_with(stripes) and is_told { @agrees_with(stripes) }
   }
 
   if @state_sizes is not none { return false }
@@ -213,18 +223,22 @@ pub fn Checkpoint.request_slice(edit self, max_size: SliceSize) -> Slice? {
 pub fn Checkpoint.contribute(self, slice: Slice, edit sum: List<u8>) {
   require slice.stripe < @place.members
   claim sum.size <= max(old sum.size, slice.span.size())
-  claim every stripes: Stripes {
-    if @agrees_with(stripes) and @has_all_of(slice.stripe) {
-      every at in 0..slice.span.size() {
-        (sum.get(at) else 0)
-          == ((old sum).get(at) else 0)
-            ^ stripes.byte(@place.position, slice.stripe, slice.span.start + at)
-      }
-    }
-  }
+  claim @has_contributed(slice, old sum, sum)
 
   part = @part(slice.stripe)
   accumulate(edit sum, part[min(slice.span.start, part.size)..min(slice.span.end, part.size)])
+}
+
+// Whether a sum has had just what this member ought to hold in a slice XORed into it.
+pub spec fn Checkpoint.has_contributed(self, slice: Slice, before: [u8], after: [u8]) -> Bool {
+  every stripes: Stripes {
+    if @agrees_with(stripes) and @has_all_of(slice.stripe) {
+      every at in 0..slice.span.size() {
+        own = stripes.byte(@place.position, slice.stripe, slice.span.start + at)
+        (after.get(at) else 0) == (before.get(at) else 0) ^ own
+      }
+    }
+  }
 }
 
 // Whether this member's part of a stripe has nothing missing.

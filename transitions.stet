@@ -53,13 +53,13 @@ pub spec fn has_heard_from_all(worker: Worker) -> Bool {
 pub spec fn may_become(before: Worker, message: Message, after: Worker) -> Bool {
   is_unchanged(before, after)
     or (is_listening(before, message) and match message.body {
-      :roll_call(_) | :parcel(_) => is_filled_further(before, after)
+      :roll_call(_) | :parcel(_) => is_filled_further(before, message.body, after)
       :finished(id) => is_counted(before, id, after)
       :commit => is_committed(before, after)
     })
 }
 
-pub spec fn is_filled_further(before: Worker, after: Worker) -> Bool {
+pub spec fn is_filled_further(before: Worker, body: Body, after: Worker) -> Bool {
   is_unchanged(Worker { ..before, pending: after.pending }, after)
     and before.pending is some(share)
     and not share.is_complete()
@@ -67,6 +67,24 @@ pub spec fn is_filled_further(before: Worker, after: Worker) -> Bool {
     and fuller.step == share.step
     and fuller.place == share.place
     and fuller.is_on_spare == share.is_on_spare
+    and asker_of(body) == before.place.position
+    and every stripes: Stripes {
+      if share.agrees_with(stripes) and has_right_answer(share, body, stripes) {
+        fuller.agrees_with(stripes)
+      }
+    }
+}
+
+// Whether a roll call or a parcel has come back to this share's worker with what it ought to have.
+pub spec fn has_right_answer(share: Checkpoint, body: Body, stripes: Stripes) -> Bool {
+  match body {
+    :roll_call(call) => share.is_told_right(call.sizes, stripes)
+    :parcel(parcel) => every at in 0..parcel.slice.span.size() {
+      (parcel.sum.get(at) else 0)
+        == stripes.byte(share.place.position, parcel.slice.stripe, parcel.slice.span.start + at)
+    }
+    :finished(_) | :commit => false
+  }
 }
 
 pub spec fn is_counted(before: Worker, id: Int, after: Worker) -> Bool {
@@ -102,9 +120,42 @@ pub spec fn has_finished(worker: Worker) -> Bool {
 // Whether a worker may send this reply to a message.
 pub spec fn may_reply(before: Worker, message: Message, after: Worker, reply: Message) -> Bool {
   is_listening(before, message) and reply.round == before.round and match reply.body {
-    :roll_call(_) | :parcel(_) => true
-    :finished(id) =>
-      id == before.id and has_finished(after) and message.body is :roll_call(_) | :parcel(_)
+    :roll_call(_) | :parcel(_) => reply.to == before.next_in_group
+      and asker_of(reply.body) == asker_of(message.body)
+      and is_passed_on(before, message.body, after, reply.body)
+    :finished(id) => id == before.id and has_finished(after) and asker_of(message.body) is not none
     :commit => before.id == leader and has_heard_from_all(after) and message.body is :finished(_)
+  }
+}
+
+// Returns the position of the member that sent this around its group.
+pub spec fn asker_of(body: Body) -> Int? {
+  match body {
+    :roll_call(call) => call.asker
+    :parcel(parcel) => parcel.asker
+    :finished(_) | :commit => none
+  }
+}
+
+// Whether a reply is the same roll call or parcel one member further on, or else the asker's next
+// parcel.
+pub spec fn is_passed_on(before: Worker, body: Body, after: Worker, reply: Body) -> Bool {
+  if asker_of(body) == before.place.position {
+    return not has_finished(before)
+      and after.pending is some(share)
+      and share.state_sizes is not none
+      and reply is :parcel(parcel)
+      and parcel.sum.is_empty()
+      and (share.is_on_spare or parcel.slice.stripe == share.place.position)
+  }
+
+  share = newest_share(before) else return false
+  match body {
+    :roll_call(call) => reply is :roll_call(next) and share.has_told(call.sizes, next.sizes)
+    :parcel(parcel) => reply is :parcel(next)
+      and next.slice == parcel.slice
+      and parcel.slice.stripe < before.place.members
+      and share.has_contributed(parcel.slice, parcel.sum, next.sum)
+    :finished(_) | :commit => false
   }
 }

@@ -15,6 +15,7 @@ import ./layout { Layout, WorkerId }
 import ./message { Body, Epoch, Message, Parcel, Point, RollCall, Round }
 import ./parity { Place }
 import ./recovery { Plan, Report }
+import ./stripes { Stripes }
 import ./tally { Tally }
 
 // The leader only counts who has finished, so nothing is lost when it dies.
