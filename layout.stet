@@ -201,6 +201,37 @@ pub fn Layout.machine_of(self, worker: WorkerId) -> Str {
   @groups[seat.group][seat.position].machine
 }
 
+// Returns the members of a worker's group, or none of them if there's no such worker.
+internal spec fn Layout.group_of(self, worker: Int) -> [Member] {
+  opaque
+
+  claim if 0 <= worker < @seats.size {
+    result.size >= 2
+      and 0 <= @position_of(worker) < result.size
+      and result[@position_of(worker)].worker == worker
+  } else {
+    result.size == 0
+  }
+
+  claim every position, member in result {
+    member.worker < @seats.size and @position_of(member.worker) == position
+  }
+
+  claim result.size == 0 or @groups.has(result)
+
+  seat = @seats.get(worker) else return []
+  @groups[seat.group]
+}
+
+internal spec fn Layout.position_of(self, worker: Int) -> Int {
+  @seats.get(worker)?.position else 0
+}
+
+internal proof fn neighbors_share_a_group(layout: Layout, worker: Int, position: Int) {
+  require 0 <= position < layout.group_of(worker).size
+  claim layout.group_of(layout.group_of(worker)[position].worker) == layout.group_of(worker)
+}
+
 spec fn is_spread_out(group: [Member]) -> Bool {
   every j in 0..group.size {
     every i in 0..j { group[i].machine != group[j].machine }

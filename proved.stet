@@ -3,16 +3,21 @@
 // A Job runs the real Workers, and each of its methods is one thing that can happen. It's only here
 // to be proved and tested, and isn't part of what the package's users import.
 
-part proofs/agreement
+part proofs/agreement, proofs/bytes
 
-import ./checkpoint { Step }
-import ./layout { Layout, WorkerId }
-import ./message { Epoch, Message, Point }
-import ./recovery { Plan, Report, is_newer }
+import ./checkpoint { Checkpoint, Step, a_complete_share_has_the_saved_state }
+import ./layout { Layout, WorkerId, neighbors_share_a_group }
+import ./message { Epoch, Message, Parcel, Point, RollCall }
+import ./recovery { Plan, Report, can_rebuild, has_nothing, is_newer }
+import ./stripes { Stripes, gathering_goes_around, next_position, the_rest_give_a_lost_part }
 import ./worker {
-  Buffers, Saved, Worker, has_finished, has_heard_from_all, has_queued, holds, is_lost, is_of,
-  is_report_of, is_unchanged, may_become, may_reply, newest_share,
+  Buffers, Saved, Worker, asker_of, has_handled, has_saved, has_taken_plan, is_own_roll_call,
+  has_right_answer, is_filled_further, is_listening, has_finished, has_heard_from_all, has_queued,
+  holds, is_lost, is_of, is_report_of, may_become, may_reply, newest_share,
 }
+
+// The state that each worker last saved for each step.
+type History = Map<(WorkerId, Step), List<u8>>
 
 pub type Job {
   layout: Layout,
@@ -22,6 +27,7 @@ pub type Job {
   epoch: Epoch = 0,
   // The plan for the latest failure, unless it was refused.
   plan: Plan? = none,
+  saved: History = Map(),
   // The newest checkpoint that any worker, even one that has since died, was told is complete.
   promised: Point = :start,
   progress: ProofOnly<Progress> = proof_only(Progress { epoch: 0, decided: 0, point: :start }),
@@ -32,6 +38,14 @@ pub type Job {
   claim every message: Message {
     if is_in_flight(@network, @workers, message) { is_timely(message, @workers, @progress) }
   }
+  claim @scene().is_right(@network)
+  claim if @plan is some(plan) and plan.point != :start and @progress.is_rebuilding() {
+    @scene().can_be_rebuilt()
+  }
+
+spec fn Job.scene(self) -> Scene {
+  Scene { layout: @layout, workers: @workers, saved: @saved, progress: @progress }
+}
 
 pub fn Job.new(layout: Layout, buffers: Buffers) -> Job {
   Job {
@@ -44,14 +58,24 @@ pub fn Job.new(layout: Layout, buffers: Buffers) -> Job {
 pub fn Job.save(edit self, id: WorkerId, step: Step, state: List<u8>) {
   require id < @workers.size
 
+  spec before = @scene()
   @workers[id].save(step, state) catch _ { return }
+  @saved[(id, step)] = state
+  proof saving_keeps_it_right(before, @plan, @network, id, step, Scene {
+    ..before,
+    workers: @workers,
+    saved: @saved,
+  })
 }
 
 // A worker puts its next message on the network.
 pub fn Job.send(edit self, id: WorkerId) {
   require id < @workers.size
 
-  if @workers[id].next_message() is some(message) { @network.push(message) }
+  spec before = @scene()
+  next = @workers[id].next_message()
+  proof nothing_else_matters(before, @network, id, @workers[id])
+  if next is some(message) { @network.push(message) }
 }
 
 // A message arrives. The job goes on even if the worker refuses it.
@@ -66,25 +90,36 @@ pub fn Job.deliver(edit self, index: Size) {
   }
 
   message = @network[index]
-  edit worker = @workers.get(message.to) else return
-  worker.receive(message) catch _ {}
-  if worker.completed_step() is some(step) and not (@promised is :step(newest) and newest >= step) {
+  if message.to >= @workers.size { return }
+
+  spec before = @scene()
+  @workers[message.to].receive(message) catch _ {}
+  proof delivery_keeps_it_right(before, @plan, @network, message, @workers[message.to])
+  if @workers[message.to].completed_step() is some(step)
+      and not (@promised is :step(newest) and newest >= step) {
     @promised = :step(step)
   }
 
   @progress = proof_only(after_leader(@progress, @workers[0]))
   proof everyone_holds_the_point(@workers, @plan, @progress)
+  proof if @progress != before.progress {
+    deciding_keeps_it_right(Scene { ..before, workers: @workers }, @plan, @network, @progress)
+  }
 }
 
 // Any set of workers dies, and spares take their places. Everyone halts, and a plan is made.
 pub fn Job.lose(edit self, dead: [WorkerId], buffers: Buffers) {
   proof everyone_holds_the_point(@workers, @plan, @progress)
+  spec before = @scene()
   (workers, reports) = @halted(dead, buffers)
   @workers = workers
   @epoch += 1
   @plan = some(Plan.new(@layout, reports)) catch _ { none }
   @progress =
     proof_only(Progress { epoch: @epoch, decided: 0, point: @plan?.point else @progress.point })
+  spec after = Scene { ..before, workers: @workers, progress: @progress }
+  proof halting_keeps_it_right(before, @network, dead, after)
+  proof if can_rebuild(@layout, reports) { a_plan_can_be_carried_out(after, reports) }
 }
 
 fn Job.halted(self, dead: [WorkerId], buffers: Buffers) -> (List<Worker>, List<Report>) {
@@ -114,9 +149,10 @@ fn Job.halted(self, dead: [WorkerId], buffers: Buffers) -> (List<Worker>, List<R
 pub fn Job.recover(edit self, id: WorkerId) {
   require id < @workers.size
 
-  if @plan is some(plan) {
-    @workers[id].recover(plan) catch _ {}
-  }
+  plan = @plan else return
+  spec before = @scene()
+  @workers[id].recover(plan) catch _ { return }
+  proof plan_keeps_it_right(before, @network, id, plan.point, @workers[id])
 }
 
 // A worker goes back to the recovered checkpoint, if it's ready to.
@@ -131,5 +167,15 @@ pub fn Job.resume(edit self, id: WorkerId) -> Saved? {
     result is some(saved) and saved.step >= promised
   }
 
-  @workers[id].resume()
+  // It gets back exactly the bytes that it last saved for that step.
+  claim if succeeds and result is some(saved) { @saved.get((id, saved.step)) == saved.state }
+
+  spec before = @scene()
+  resumed = @workers[id].resume()
+  proof nothing_else_matters(before, @network, id, @workers[id])
+  proof if @workers[id].completed is some(share) {
+    a_complete_share_has_the_saved_state(share, before.stripes(id, share.step))
+  }
+
+  resumed
 }

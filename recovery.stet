@@ -100,13 +100,13 @@ spec fn survivors_hold(reports: [Report], point: Point) -> Bool {
   every report in reports { report.held.size == 0 or report.held.has(point) }
 }
 
-spec fn can_rebuild(layout: Layout, reports: [Report]) -> Bool {
+pub spec fn can_rebuild(layout: Layout, reports: [Report]) -> Bool {
   every group in layout.groups {
     group.count(member => has_nothing(reports, member.worker)) <= 1
   }
 }
 
-spec fn has_nothing(reports: [Report], worker: WorkerId) -> Bool {
+pub spec fn has_nothing(reports: [Report], worker: WorkerId) -> Bool {
   any report in reports { report.worker == worker and report.held.size == 0 }
 }
 

@@ -50,6 +50,10 @@ pub spec fn Stripes.gathered(self, asker: Int, holder: Int, stripe: Int, at: Int
   if holder > asker { between } else { between ^ @xor_of_parts(@states.size, stripe, at) }
 }
 
+pub spec fn next_position(position: Int, members: Int) -> Int {
+  if position + 1 == members { 0 } else { position + 1 }
+}
+
 // A parcel sets out empty, and each member that it passes XORs its own part in.
 pub proof fn gathering_goes_around(
   stripes: Stripes,
@@ -59,7 +63,7 @@ pub proof fn gathering_goes_around(
   at: Int,
 ) {
   spec members = stripes.states.size
-  spec next = if holder + 1 == members { 0 } else { holder + 1 }
+  spec next = next_position(holder, members)
 
   require 0 <= asker < members and 0 <= holder < members
 

@@ -1,5 +1,5 @@
-// Says what a worker holds, and what it may do when it's handed a message. Worker.receive is proved
-// to do no more than this.
+// Says what a worker holds, and what each call may do to it. Worker's methods are proved to do no
+// more than this, and the proof about a whole job builds on that.
 
 part of worker
 
@@ -30,7 +30,7 @@ pub spec fn is_of(share: Checkpoint?, point: Point) -> Bool {
 
 // Whether a message belongs to the round that a worker is working on.
 pub spec fn is_listening(worker: Worker, message: Message) -> Bool {
-  message.to == worker.id
+  worker.is_well_formed(message)
     and message.round == worker.round
     and worker.status is :saving | :recovering
 }
@@ -47,6 +47,90 @@ pub spec fn is_unchanged(before: Worker, after: Worker) -> Bool {
 
 pub spec fn has_heard_from_all(worker: Worker) -> Bool {
   every id in 0..worker.tally.worker_count { worker.tally.finished.has(id) }
+}
+
+// Whether a worker has begun a checkpoint, and done nothing else.
+pub spec fn has_saved(before: Worker, step: Step, state: [u8], after: Worker) -> Bool {
+  is_unchanged(
+    Worker {
+      ..before,
+      status: :saving,
+      pending: after.pending,
+      round: after.round,
+      tally: after.tally,
+    },
+    after,
+  )
+    and has_joined(before, :step(step), after)
+    and after.pending is some(share)
+    and is_new_share(share, before, step)
+    and not share.is_on_spare
+    and share.state == state
+    and every queued: Message {
+      if has_queued(after, queued) {
+        has_queued(before, queued) or is_own_roll_call(after, queued)
+      }
+    }
+}
+
+// Whether a worker has begun to recover a point, and done nothing else.
+pub spec fn has_taken_plan(before: Worker, point: Point, after: Worker) -> Bool {
+  is_unchanged(
+    Worker {
+      ..before,
+      status: :recovering,
+      is_spare: before.is_spare and point != :start,
+      pending: after.pending,
+      round: after.round,
+      tally: after.tally,
+    },
+    after,
+  )
+    and has_joined(before, point, after)
+    and (if is_lost(before) and point is :step(step) {
+      after.pending is some(share) and is_new_share(share, before, step) and share.is_on_spare
+    } else if is_of(before.pending, point) {
+      identical(after.pending, before.pending)
+    } else {
+      after.pending is none
+    })
+    and every queued: Message {
+      if has_queued(after, queued) and not has_queued(before, queued) {
+        if is_lost(after) {
+          is_own_roll_call(after, queued)
+        } else {
+          queued.round == after.round and queued.body == :finished(after.id)
+        }
+      }
+    }
+}
+
+pub spec fn has_joined(before: Worker, point: Point, after: Worker) -> Bool {
+  after.round.epoch == before.round.epoch
+    and after.round.number == before.round.number + 1
+    and after.round.point == point
+    and after.tally.worker_count == before.tally.worker_count
+    and after.tally.finished.is_empty()
+}
+
+pub spec fn is_new_share(share: Checkpoint, worker: Worker, step: Step) -> Bool {
+  share.step == step and share.place == worker.place and share.state_sizes is none
+}
+
+pub spec fn is_own_roll_call(worker: Worker, message: Message) -> Bool {
+  message.to == worker.next_in_group
+    and message.round == worker.round
+    and message.body is :roll_call(call)
+    and call.asker == worker.place.position
+}
+
+// Whether a worker has handled a message, and done nothing else.
+pub spec fn has_handled(before: Worker, message: Message, after: Worker) -> Bool {
+  may_become(before, message, after) and every queued: Message {
+    if has_queued(after, queued) {
+      has_queued(before, queued) or queued == message or may_reply(before, message, after, queued)
+    }
+  }
 }
 
 // Whether handling a message may change a worker in this way.
@@ -154,7 +238,6 @@ pub spec fn is_passed_on(before: Worker, body: Body, after: Worker, reply: Body)
     :roll_call(call) => reply is :roll_call(next) and share.has_told(call.sizes, next.sizes)
     :parcel(parcel) => reply is :parcel(next)
       and next.slice == parcel.slice
-      and parcel.slice.stripe < before.place.members
       and share.has_contributed(parcel.slice, parcel.sum, next.sum)
     :finished(_) | :commit => false
   }

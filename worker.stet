@@ -15,7 +15,7 @@ import ./layout { Layout, WorkerId }
 import ./message { Body, Epoch, Message, Parcel, Point, RollCall, Round }
 import ./parity { Place }
 import ./recovery { Plan, Report }
-import ./stripes { Stripes }
+import ./stripes { Stripes, next_position }
 import ./tally { Tally }
 
 // The leader only counts who has finished, so nothing is lost when it dies.
@@ -82,6 +82,10 @@ pub type Worker {
 
 pub fn Worker.new(layout: Layout, id: WorkerId, buffers: Buffers = Buffers {}) -> Worker {
   require id < layout.worker_count()
+  claim result.place.position == layout.position_of(id)
+    and result.place.members == layout.group_of(id).size
+  claim result.next_in_group
+    == layout.group_of(id)[next_position(result.place.position, result.place.members)].worker
 
   seat = layout.seat(id)
   group = layout.groups[seat.group]
@@ -122,9 +126,7 @@ pub fn Worker.save(edit self, step: Step, take state: List<u8>) fails WorkerErro
   claim identical(@completed, old @completed)
   claim succeeds == (old @status == :idle and if old @completed is some(last) { step > last.step })
   claim if fails { identical(self, old self) }
-  claim if succeeds {
-    @pending is some(share) and share.step == step and share.state == old state
-  }
+  claim if succeeds { has_saved(old self, step, old state, self) }
 
   if @status != :idle { fail :not_now(@status) }
   if @completed is some(last) and step <= last.step { fail :step_too_old(step) }
@@ -173,6 +175,7 @@ pub fn Worker.recover(edit self, plan: Plan) fails WorkerError {
   claim identical(@completed, old @completed)
   claim if fails { identical(self, old self) }
   claim if (old self).points_held().has(plan.point) { @points_held().has(plan.point) }
+  claim if succeeds { has_taken_plan(old self, plan.point, self) }
   claim succeeds
     == (old @status == :halted
       and plan.epoch == old @round.epoch
@@ -201,6 +204,7 @@ pub fn Worker.recover(edit self, plan: Plan) fails WorkerError {
 // was ever completed, and then every worker has to start from the beginning.
 pub fn Worker.resume(edit self) -> Saved? fails WorkerError {
   claim identical(@completed, old @completed)
+  claim if fails { identical(self, old self) }
   claim succeeds == (old @status == :resumable)
   claim if succeeds {
     match @completed {
@@ -235,14 +239,7 @@ pub fn Worker.receive(edit self, take message: Message) fails WorkerError {
       and @completed is some(share)
       and share.is_complete())
 
-  claim may_become(old self, old message, self)
-  claim every queued: Message {
-    if has_queued(self, queued) {
-      has_queued(old self, queued)
-        or queued == old message
-        or may_reply(old self, old message, self, queued)
-    }
-  }
+  claim has_handled(old self, old message, self)
 
   if not @is_well_formed(message) { fail :bad_message }
   if message.round.epoch != @round.epoch { return }

@@ -24,7 +24,13 @@ spec fn after_leader(progress: Progress, leader: Worker) -> Progress {
 
 spec fn are_seated(layout: Layout, workers: [Worker]) -> Bool {
   workers.size == layout.worker_count() and workers.size > 0 and every id, worker in workers {
-    worker.id == id and worker.tally.worker_count == workers.size
+    group = layout.group_of(id)
+    worker.id == id
+      and worker.tally.worker_count == workers.size
+      and worker.place.position == layout.position_of(id)
+      and worker.place.members == group.size
+      and group.get(next_position(worker.place.position, group.size))?.worker
+        == worker.next_in_group
   }
 }
 
@@ -90,6 +96,8 @@ spec fn has_shares_in_order(worker: Worker) -> Bool {
 // Whether this is a worker that has halted, or the spare that has taken its place if it died.
 spec fn is_halted_from(before: Worker, has_died: Bool, epoch: Int, after: Worker) -> Bool {
   after.id == before.id
+    and after.place == before.place
+    and after.next_in_group == before.next_in_group
     and after.tally.worker_count == before.tally.worker_count
     and after.status == :halted
     and after.round.epoch == epoch
