@@ -3,12 +3,14 @@
 // A Job runs the real Workers, and each of its methods is one thing that can happen. It's only here
 // to be proved and tested, and isn't part of what the package's users import.
 
-part proofs/agreement, proofs/bytes
+part proofs/agreement, proofs/bytes, proofs/survival
 
 import ./checkpoint { Checkpoint, Step, a_complete_share_has_the_saved_state }
-import ./layout { Layout, WorkerId, neighbors_share_a_group }
+import ./layout { Layout, Member, WorkerId, neighbors_share_a_group }
 import ./message { Epoch, Message, Parcel, Point, RollCall }
-import ./recovery { Plan, Report, can_rebuild, has_nothing, is_newer }
+import ./recovery {
+  Plan, Report, can_rebuild, has_nothing, is_newer, is_one_from_each, survivors_hold,
+}
 import ./stripes { Stripes, gathering_goes_around, next_position, the_rest_give_a_lost_part }
 import ./worker {
   Buffers, Saved, Worker, asker_of, has_handled, has_saved, has_taken_plan, is_own_roll_call,
@@ -109,6 +111,15 @@ pub fn Job.deliver(edit self, index: Size) {
 
 // Any set of workers dies, and spares take their places. Everyone halts, and a plan is made.
 pub fn Job.lose(edit self, dead: [WorkerId], buffers: Buffers) {
+  // There's always a plan, unless a group has now lost two members.
+  claim if loses_one_at_most(@layout, old @workers, dead) { @plan is not none }
+
+  // In particular, there's one if just one machine died, and no rebuilding was under way.
+  claim if are_on_one_machine(@layout, dead)
+      and every worker in old @workers { worker.status is :idle | :saving | :resumable } {
+    @plan is not none
+  }
+
   proof everyone_holds_the_point(@workers, @plan, @progress)
   spec before = @scene()
   (workers, reports) = @halted(dead, buffers)
@@ -120,6 +131,11 @@ pub fn Job.lose(edit self, dead: [WorkerId], buffers: Buffers) {
   spec after = Scene { ..before, workers: @workers, progress: @progress }
   proof halting_keeps_it_right(before, @network, dead, after)
   proof if can_rebuild(@layout, reports) { a_plan_can_be_carried_out(after, reports) }
+  proof if loses_one_at_most(@layout, before.workers, dead) {
+    a_plan_is_possible(before, dead, after, reports)
+  }
+
+  proof if are_on_one_machine(@layout, dead) { a_machine_is_one_at_most(before, old @plan, dead) }
 }
 
 fn Job.halted(self, dead: [WorkerId], buffers: Buffers) -> (List<Worker>, List<Report>) {
@@ -148,6 +164,11 @@ fn Job.halted(self, dead: [WorkerId], buffers: Buffers) -> (List<Worker>, List<R
 // A worker is given the plan.
 pub fn Job.recover(edit self, id: WorkerId) {
   require id < @workers.size
+
+  // No worker refuses it.
+  claim if @plan is not none and (old @workers)[id].status == :halted {
+    @workers[id].status == :recovering
+  }
 
   plan = @plan else return
   spec before = @scene()
@@ -178,4 +199,24 @@ pub fn Job.resume(edit self, id: WorkerId) -> Saved? {
   }
 
   resumed
+}
+
+spec fn are_on_one_machine(layout: Layout, ids: [WorkerId]) -> Bool {
+  every id in ids { id < layout.worker_count() }
+    and every id in ids { layout.machine_of(id) == layout.machine_of(ids[0]) }
+}
+
+// Whether no group has two members that have just died, or are still being rebuilt.
+spec fn loses_one_at_most(layout: Layout, workers: [Worker], dead: [WorkerId]) -> Bool {
+  every group in layout.groups {
+    every j in 0..group.size {
+      every i in 0..j {
+        not (is_gone(workers, dead, group[i].worker) and is_gone(workers, dead, group[j].worker))
+      }
+    }
+  }
+}
+
+spec fn is_gone(workers: [Worker], dead: [WorkerId], id: WorkerId) -> Bool {
+  dead.has(id) or (workers.get(id) is some(worker) and is_lost(worker))
 }

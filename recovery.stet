@@ -56,13 +56,22 @@ pub fn Plan.new(layout: Layout, reports: [Report]) -> Plan fails PlanError {
 // Returns the step that the workers will resume from, or none if they have to start from the
 // beginning because no checkpoint was ever completed.
 pub fn Plan.step(self) -> Step? {
+  claim every step: Step { (result == step) == (@point == :step(step)) }
+
   match @point {
     :start => none
     :step(step) => step
   }
 }
 
-fn is_one_from_each(reports: [Report], worker_count: Size) -> Bool {
+internal fn is_one_from_each(reports: [Report], worker_count: Size) -> Bool {
+  claim result
+    == (reports.size == worker_count and every j, report in reports {
+      report.worker < worker_count
+        and report.epoch == reports[0].epoch
+        and every i in 0..j { reports[i].worker != report.worker }
+    })
+
   reports.size == worker_count
     and Set.of(reports.map(report => report.worker)).size == worker_count
     and reports.all(report => report.worker < worker_count and report.epoch == reports[0].epoch)
@@ -96,7 +105,7 @@ fn newest_common_point(reports: [Report]) -> Point? {
     })
 }
 
-spec fn survivors_hold(reports: [Report], point: Point) -> Bool {
+pub spec fn survivors_hold(reports: [Report], point: Point) -> Bool {
   every report in reports { report.held.size == 0 or report.held.has(point) }
 }
 
