@@ -24,7 +24,7 @@ pub type Checkpoint {
   // The size of every member's state, once it's known. A spare learns its own size from this.
   pub readonly state_sizes: List<Size>? = none,
   unrequested: List<Slice> = [],
-  requested: List<Slice> = [],
+  pub readonly requested: List<Slice> = [],
 }
   claim if @state_sizes is none { @unrequested.is_empty() and @requested.is_empty() }
   claim every slice in @unrequested {
@@ -160,6 +160,7 @@ pub spec fn Checkpoint.is_told_right(self, sizes: [Size], stripes: Stripes) -> B
 pub fn Checkpoint.learn_sizes(edit self, take sizes: List<Size>) -> Bool {
   require sizes.size == @place.members
   claim result == (old @state_sizes is none) and @state_sizes is not none
+  claim if result { @requested.is_empty() }
   claim result or identical(self, old self)
   claim every stripes: Stripes {
     if (old self).agrees_with(stripes) and @is_told_right(old sizes, stripes) {
@@ -201,6 +202,7 @@ pub fn Checkpoint.learn_sizes(edit self, take sizes: List<Size>) -> Bool {
 // Picks the next slice to ask the group for, or returns none if all of them have been asked for.
 pub fn Checkpoint.request_slice(edit self, max_size: SliceSize) -> Slice? {
   claim if result is some(slice) { slice.span.size() <= max_size }
+  claim if result is some(slice) { @requested == old @requested + [slice] }
   claim (result is none) == (old @unrequested).is_empty()
   claim if result is none { identical(self, old self) } else { not @is_complete() }
   claim if result is some(slice) { @is_on_spare or slice.stripe == @place.position }
@@ -251,6 +253,8 @@ pub spec fn Checkpoint.has_all_of(self, stripe: Int) -> Bool {
 pub fn Checkpoint.store_slice(edit self, slice: Slice, sum: [u8]) -> Bool {
   require sum.size == slice.span.size()
   claim result == (old @requested).has(slice)
+  claim if result { @requested.size == old @requested.size - 1 }
+  claim every awaited in @requested { (old @requested).has(awaited) }
   claim result or identical(self, old self)
   claim every stripes: Stripes {
     is_right = every at, byte in sum {

@@ -79,6 +79,12 @@ pub type Worker {
   internal readonly early: List<Message> = [],
   internal readonly outbox: Deque<Message> = Deque(),
 }
+  // However large the states are, a worker never awaits more slices than it has buffers, or one
+  // that's larger than a buffer.
+  claim if @pending is some(share) {
+    share.requested.size <= @buffers.count
+      and every slice in share.requested { slice.span.size() <= @buffers.size }
+  }
 
 pub fn Worker.new(layout: Layout, id: WorkerId, buffers: Buffers = Buffers {}) -> Worker {
   require id < layout.worker_count()
@@ -301,13 +307,17 @@ fn Worker.on_roll_call(edit self, take call: RollCall) fails WorkerError {
   edit share = @pending else fail :bad_message
   if not share.learn_sizes(take call.sizes) { return }
   if share.is_complete() { @send(leader, :finished(@id)) }
-  for _ in 0..@buffers.count {
+  for used in 0..@buffers.count {
+    invariant if @pending is some(filling) { filling.requested.size <= used }
+
     if not @request_slice([]) { break }
   }
 }
 
 // Sends a buffer around the group for the next missing slice, or returns false if there's none.
 fn Worker.request_slice(edit self, take buffer: List<u8>) -> Bool {
+  proved require if @pending is some(share) { share.requested.size < @buffers.count }
+
   edit share = @pending else return false
   slice = share.request_slice(@buffers.size) else return false
   buffer.clear()
