@@ -18,7 +18,7 @@ import ./worker {
   holds, is_lost, is_of, is_report_of, may_become, may_reply, newest_share,
 }
 
-// The state that each worker last saved for each step.
+// The state that each worker last saved for each step, unless that has been rolled back.
 type History = Map<(WorkerId, Step), List<u8>>
 
 pub type Job {
@@ -180,6 +180,8 @@ pub fn Job.recover(edit self, id: WorkerId) {
 pub fn Job.resume(edit self, id: WorkerId) -> Saved? {
   require id < @workers.size
 
+  claim succeeds == ((old @workers)[id].status == :resumable)
+
   // Every worker resumes from the plan's step.
   claim if succeeds { @plan is some(plan) and result?.step == plan.step() }
 
@@ -188,14 +190,23 @@ pub fn Job.resume(edit self, id: WorkerId) -> Saved? {
     result is some(saved) and saved.step >= promised
   }
 
-  // It gets back exactly the bytes that it last saved for that step.
+  // It gets back exactly the bytes that it saved for that step.
   claim if succeeds and result is some(saved) { @saved.get((id, saved.step)) == saved.state }
 
   spec before = @scene()
+  is_first = not @workers.any(worker => worker.status is :idle | :saving)
   resumed = @workers[id].resume()
   proof nothing_else_matters(before, @network, id, @workers[id])
   proof if @workers[id].completed is some(share) {
     a_complete_share_has_the_saved_state(share, before.stripes(id, share.step))
+  }
+
+  // Later steps may now be saved again with other bytes. Forgetting the old ones makes the claims
+  // rule out a checkpoint that mixes the two.
+  if is_first {
+    spec unforgotten = Scene { ..before, workers: @workers }
+    @saved.retain((key, _) => resumed is some(kept) and key.1 <= kept.step)
+    proof forgetting_keeps_it_right(unforgotten, @network, @saved)
   }
 
   resumed

@@ -54,3 +54,17 @@ test "a job that has lost two members of a group has no plan, and can't resume" 
   expect job.plan is none
   expect job.resume(1) fails :not_now(:halted)
 }
+
+test "what was rolled back is forgotten, and what's saved since is kept" {
+  var job = saved_job()
+  for id in 0..5 { job.save(id, 20, [1]) }
+  job.settle()
+  job.lose([], tiny)
+  for id in 0..6 { job.recover(id) }
+  job.settle()
+
+  _ = job.resume(0)
+  job.save(0, 20, [2])
+  _ = job.resume(1)
+  expect job.saved.get((0, 20)) == [2] and not job.saved.has((1, 20)) and job.saved.has((1, 10))
+}

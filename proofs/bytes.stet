@@ -482,6 +482,23 @@ proof fn nothing_else_matters(before: Scene, network: [Message], id: WorkerId, w
   all_stays_right(before, after)
 }
 
+// Once a recovery is decided, and until someone saves again, nothing depends on a later step.
+proof fn forgetting_keeps_it_right(before: Scene, network: [Message], saved: History) {
+  spec after = Scene { ..before, saved }
+
+  require are_seated(before.layout, before.workers) and before.is_right(network)
+  require not before.progress.is_rebuilding()
+  require every worker in before.workers { worker.round.number <= before.progress.decided }
+  require every key: (WorkerId, Step) {
+    is_newer(:step(key.1), before.progress.point) or saved.get(key) == before.saved.get(key)
+  }
+
+  claim after.is_right(network)
+
+  prove moves_on(before, after)
+  all_stays_right(before, after)
+}
+
 proof fn halting_keeps_it_right(before: Scene, network: [Message], dead: [WorkerId], after: Scene) {
   require are_seated(before.layout, before.workers) and before.is_right(network)
   require identical(after.layout, before.layout) and identical(after.saved, before.saved)
