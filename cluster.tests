@@ -189,3 +189,19 @@ test "a spare is rebuilt through the buffers that the caller chose" {
 
   expect most_parcels == 5 and largest == 3
 }
+
+test "a spare's death costs only that spare" {
+  var cluster = saved_cluster()
+  for spare in ["s", "t", "u"] { cluster.add_spare(spare) }
+  cluster.kill("t")
+  expect cluster.spares == ["s", "u"]
+  expect_recovery(edit cluster)
+}
+
+test "names that differ only in case are different machines" {
+  var cluster = Cluster.new(["node", "Node"])
+  for spare in ["spare", "Spare", "NODE"] { cluster.add_spare(spare) }
+  cluster.kill("Node")
+  _ = cluster.recover()
+  expect cluster.layout.machine_of(0) == "node" and cluster.layout.machine_of(1) == "spare"
+}

@@ -1,0 +1,19 @@
+// Checks the numbers that README.md gives for groups, buffers and memory.
+import neighbors { Buffers, Cluster, Layout }
+
+fn machines(count: Int) -> List<Text> { List.filled_by(count, n => "m{n}") }
+
+test "groups have 8 members, and a worker has two buffers of 64 KiB" {
+  expect Layout.new(machines(72)).groups.all(group => group.size == 8)
+  expect Cluster.new(machines(72)).layout.groups.all(group => group.size == 8)
+  expect Buffers {} == Buffers { size: 65_536, count: 2 }
+}
+
+test "in a group of 5, the parity is a quarter of the largest neighbor's state" {
+  var cluster = Cluster.new(machines(5))
+  for id, size in [4000, 400, 40, 4, 0] { cluster.save(id, 1, List.filled(size, u8(7))) }
+  cluster.run()
+  expect cluster.worker(0).bytes_held() == 4000 + 100
+  expect cluster.worker(1).bytes_held() == 400 + 1000
+  expect cluster.worker(4).bytes_held() == 1000
+}
