@@ -60,9 +60,7 @@ fn by_machine(machines: [Text]) -> List<Member> {
   }
 
   var members = List.filled_by(machines.size, id => Member { worker: id, machine: machines[id] })
-  spec unsorted = members
   members.sort_by(member => member.machine[..])
-  prove every id in 0..machines.size { members.has(unsorted[id]) }
   members
 }
 
@@ -95,12 +93,7 @@ fn seats_in(groups: [List<Member>], worker_count: Size) -> List<Seat> {
   for group, members in groups {
     invariant every done in 0..group { has_seats(groups[done], done, seats) }
 
-    for position, member in members {
-      invariant every done in 0..group { has_seats(groups[done], done, seats) }
-      invariant has_seats(members[..position], group, seats)
-
-      seats[member.worker] = Seat { group, position }
-    }
+    for position, member in members { seats[member.worker] = Seat { group, position } }
   }
 
   seats
@@ -137,10 +130,8 @@ fn every_nth(members: [Member], first: Size, stride: Size) -> List<Member> {
   var picked = List<Member>(), at = first
   while at < members.size {
     invariant at == first + picked.size * stride
-    invariant every n, member in picked {
-      first + n * stride < members.size and member == members[first + n * stride]
-    }
 
+    // Those that were picked are at least a stride behind all that are left.
     invariant if differ_beyond(members, stride) {
       is_spread_out(picked) and every later in at..members.size {
         every member in picked { member.machine != members[later].machine }

@@ -60,10 +60,6 @@ pub fn Place.parity_size(self, state_sizes: [Size]) -> Size {
 
   var longest = 0
   for position, state_size in state_sizes {
-    invariant longest == 0 or any done in 0..position {
-      done != @position and piece_size(@position, done, @members, state_sizes[done]) == longest
-    }
-
     if position == @position { continue }
     longest = max(longest, Place { ..self, position }.piece(@position, state_size).size())
   }

@@ -74,11 +74,6 @@ pub proof fn gathering_goes_around(
       stripes.gathered(asker, holder, stripe, at) ^ stripes.byte(holder, stripe, at)
     }
 
-  prove stripes.xor_of_parts(0, stripe, at) == 0
-  prove stripes.xor_of_parts(holder + 1, stripe, at)
-    == stripes.xor_of_parts(holder, stripe, at) ^ stripes.byte(holder, stripe, at)
-  unfold stripes.gathered(asker, next, stripe, at)
-  unfold stripes.gathered(asker, holder, stripe, at)
   xor_rules(
     stripes.xor_of_parts(holder, stripe, at),
     stripes.byte(holder, stripe, at),

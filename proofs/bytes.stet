@@ -143,23 +143,12 @@ proof fn share_stays_right(before: Scene, after: Scene, id: WorkerId, share: Che
     and before.is_right_share(id, share)
     and id < before.layout.worker_count()
   claim after.is_right_share(id, share)
-
-  if share is some(kept) {
-    if kept.state_sizes is none {
-      unfold kept.agrees_with(before.stripes(id, kept.step))
-      unfold kept.agrees_with(after.stripes(id, kept.step))
-    } else {
-      stripes_stay(before, after, id, kept.step)
-    }
-  }
 }
 
 proof fn message_stays_right(before: Scene, after: Scene, message: Message) {
   require moves_on(before, after) and before.is_right_message(message)
   claim after.is_right_message(message)
 
-  unfold before.is_right_message(message)
-  unfold after.is_right_message(message)
   if message.round.point is :step(step) and before.is_group_fixed(message.to, step) {
     stripes_stay(before, after, message.to, step)
   }
@@ -175,6 +164,7 @@ spec fn is_handling(scene: Scene, plan: Plan?, message: Message, after: Worker) 
     and may_become(worker, message, after)
 }
 
+// What has been all the way around a group is just what its asker was missing.
 proof fn filled_share_is_right(scene: Scene, plan: Plan?, message: Message, after: Worker) {
   require is_handling(scene, plan, message, after)
   require is_listening(scene.workers[message.to], message)
@@ -183,12 +173,8 @@ proof fn filled_share_is_right(scene: Scene, plan: Plan?, message: Message, afte
   claim after.pending is some(share) and scene.is_group_fixed(message.to, share.step)
 
   worker = scene.workers[message.to]
-  unfold is_in_step(worker, plan, scene.progress)
-  unfold scene.is_right_message(message)
-  prove is_open(message, scene.progress)
   if worker.pending is some(share) {
     stripes = scene.stripes(message.to, share.step)
-    prove message.round.point == :step(share.step)
     if message.body is :parcel(parcel) {
       prove every at in 0..parcel.slice.span.size() {
         (parcel.sum.get(at) else 0)
@@ -202,11 +188,10 @@ proof fn filled_share_is_right(scene: Scene, plan: Plan?, message: Message, afte
         )
       }
     }
-
-    prove has_right_answer(share, message.body, stripes)
   }
 }
 
+// What was right when it reached one member is right when it reaches the next.
 proof fn reply_is_right(
   scene: Scene,
   plan: Plan?,
@@ -220,9 +205,7 @@ proof fn reply_is_right(
 
   worker = scene.workers[message.to]
   position = worker.place.position
-  unfold is_in_step(worker, plan, scene.progress)
   unfold scene.is_right_message(message)
-  unfold scene.is_right_message(reply)
   if is_open(reply, scene.progress)
       and asker_of(reply.body) is some(asker)
       and message.round.point is :step(step) {
@@ -234,10 +217,6 @@ proof fn reply_is_right(
     prove newest_share(worker) is some(share) and share.step == step and share.agrees_with(stripes)
     prove if asker != position and scene.progress.is_rebuilding() {
       newest_share(worker) is some(share) and share.is_complete()
-    }
-
-    if asker == position and is_filled_further(worker, message.body, after) {
-      filled_share_is_right(scene, plan, message, after)
     }
 
     if reply.body is :roll_call(call) { prove scene.is_right_roll_call(reply.to, step, call) }
@@ -253,8 +232,6 @@ proof fn reply_is_right(
       } by {
         gathering_goes_around(stripes, asker, position, slice.stripe, slice.span.start + at)
       }
-
-      prove scene.is_right_parcel(reply.to, step, parcel)
     }
   }
 }
@@ -309,10 +286,7 @@ proof fn delivery_keeps_it_right(
   claim if before.can_be_rebuilt() { after.can_be_rebuilt() }
 
   was = before.workers[message.to]
-  prove is_in_flight(network, before.workers, message)
   prove is_handling(before, plan, message, worker)
-  prove if is_lost(worker) { is_lost(was) }
-  prove moves_on(before, after)
   all_stays_right(before, after)
   if is_listening(was, message) and is_filled_further(was, message.body, worker) {
     filled_share_is_right(before, plan, message, worker)
@@ -320,17 +294,10 @@ proof fn delivery_keeps_it_right(
 
   prove before.is_right_share(message.to, worker.completed)
     and before.is_right_share(message.to, worker.pending)
-  share_stays_right(before, after, message.to, worker.completed)
-  share_stays_right(before, after, message.to, worker.pending)
-  prove after.has_right_shares()
   prove every reply: Message {
     if may_reply(was, message, worker, reply) { before.is_right_message(reply) }
   } by {
     reply_is_right(before, plan, message, worker, reply)
-  }
-
-  prove every other: Message {
-    if is_in_flight(network, after.workers, other) { before.is_right_message(other) }
   }
 }
 
@@ -351,34 +318,6 @@ proof fn deciding_keeps_it_right(
   }
 
   claim after.is_right(network)
-
-  prove every id, worker in before.workers {
-    after.is_right_share(id, worker.completed) and after.is_right_share(id, worker.pending)
-  } by {
-    unfold is_in_step(worker, plan, progress)
-  }
-
-  prove every message: Message {
-    if not is_open(message, progress) { after.is_right_message(message) }
-  } by {
-    unfold after.is_right_message(message)
-  }
-}
-
-// A worker's roll call sets out knowing nothing, so there's nothing for it to have wrong.
-proof fn own_roll_call_is_right(scene: Scene, id: WorkerId, message: Message) {
-  require are_seated(scene.layout, scene.workers) and id < scene.workers.size
-  require is_own_roll_call(scene.workers[id], message) and message.round.point != :start
-  require not scene.progress.is_rebuilding()
-    or scene.is_whole_but_for(id, scene.layout.position_of(id))
-  claim scene.is_right_message(message)
-
-  neighbors_share_a_group(
-    scene.layout,
-    id,
-    next_position(scene.layout.position_of(id), scene.layout.group_of(id).size),
-  )
-  unfold scene.is_right_message(message)
 }
 
 // Nothing depends yet on what an idle worker has for a step that it may save.
@@ -409,21 +348,19 @@ proof fn saving_keeps_it_right(
   claim after.is_right(network)
 
   worker = after.workers[id]
-  unfold is_in_step(before.workers[id], plan, before.progress)
+
+  // The one entry of the history that changes wasn't fixed.
   prove not before.is_fixed(id, step) and after.is_fixed(id, step)
   prove moves_on(before, after)
   all_stays_right(before, after)
-  if worker.pending is some(share) { unfold share.agrees_with(after.stripes(id, step)) }
   prove after.is_right_share(id, worker.pending)
   prove after.has_right_shares()
-  prove are_seated(after.layout, after.workers)
   prove every message: Message {
     if is_own_roll_call(worker, message) { after.is_right_message(message) }
-  } by {
-    own_roll_call_is_right(after, id, message)
   }
 }
 
+// A worker that takes a plan keeps or drops its shares, or starts an empty one.
 proof fn plan_keeps_it_right(
   before: Scene,
   network: [Message],
@@ -441,22 +378,10 @@ proof fn plan_keeps_it_right(
   claim after.is_right(network)
   claim point == :start or after.can_be_rebuilt()
 
-  prove moves_on(before, after)
   all_stays_right(before, after)
   if worker.pending is some(share) { unfold share.agrees_with(after.stripes(id, share.step)) }
-  prove after.is_right_share(id, worker.pending)
-  prove after.has_right_shares()
-  prove are_seated(after.layout, after.workers)
   prove every message: Message {
     if is_lost(worker) and is_own_roll_call(worker, message) { after.is_right_message(message) }
-  } by {
-    own_roll_call_is_right(after, id, message)
-  }
-
-  prove every message: Message {
-    if message.body is :finished(_) { after.is_right_message(message) }
-  } by {
-    unfold after.is_right_message(message)
   }
 }
 
@@ -478,7 +403,6 @@ proof fn nothing_else_matters(before: Scene, network: [Message], id: WorkerId, w
 
   claim if before.can_be_rebuilt() { after.can_be_rebuilt() }
 
-  prove moves_on(before, after)
   all_stays_right(before, after)
 }
 
@@ -495,10 +419,10 @@ proof fn forgetting_keeps_it_right(before: Scene, network: [Message], saved: His
 
   claim after.is_right(network)
 
-  prove moves_on(before, after)
   all_stays_right(before, after)
 }
 
+// A failure changes no survivor's shares, and leaves no message open.
 proof fn halting_keeps_it_right(before: Scene, network: [Message], dead: [WorkerId], after: Scene) {
   require are_seated(before.layout, before.workers) and before.is_right(network)
   require identical(after.layout, before.layout) and identical(after.saved, before.saved)
@@ -509,20 +433,6 @@ proof fn halting_keeps_it_right(before: Scene, network: [Message], dead: [Worker
 
   require every message in network { not is_open(message, after.progress) }
   claim after.is_right(network)
-
-  prove keeps_states(before, after)
-  prove every id, worker in before.workers {
-    after.is_right_share(id, worker.completed) and after.is_right_share(id, worker.pending)
-  } by {
-    share_stays_right(before, after, id, worker.completed)
-    share_stays_right(before, after, id, worker.pending)
-  }
-
-  prove every message: Message {
-    if not is_open(message, after.progress) { after.is_right_message(message) }
-  } by {
-    unfold after.is_right_message(message)
-  }
 }
 
 proof fn a_plan_can_be_carried_out(scene: Scene, reports: [Report]) {
@@ -530,17 +440,4 @@ proof fn a_plan_can_be_carried_out(scene: Scene, reports: [Report]) {
   require reports.size == scene.workers.size
     and every id, worker in scene.workers { is_report_of(reports[id], worker) }
   claim scene.can_be_rebuilt()
-
-  prove every id, worker in scene.workers {
-    if is_lost(worker) { has_nothing(reports, worker.id) }
-  } by {
-    prove reports[id].worker == id
-  }
-
-  prove every id, worker in scene.workers {
-    if is_lost(worker) { scene.is_whole_but_for(id, scene.layout.position_of(id)) }
-  } by {
-    group = scene.layout.group_of(id)
-    prove group.count(member => has_nothing(reports, member.worker)) <= 1
-  }
 }

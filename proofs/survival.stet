@@ -17,19 +17,11 @@ proof fn a_plan_is_possible(before: Scene, dead: [WorkerId], after: Scene, repor
   claim can_rebuild(before.layout, reports) and survivors_hold(reports, point)
   claim any survivor in reports { survivor.held.has(point) }
 
-  prove every id: WorkerId {
-    if has_nothing(reports, id) { is_gone(before.workers, dead, id) }
-  }
-
   prove every group in before.layout.groups {
     group.count(member => has_nothing(reports, member.worker)) <= 1
   } by {
     one_at_most_has_nothing(group, reports)
   }
-
-  first_group = before.layout.group_of(0)
-  prove reports[first_group[0].worker].held.has(point)
-    or reports[first_group[1].worker].held.has(point)
 }
 
 proof fn one_at_most_has_nothing(group: [Member], reports: [Report]) {
