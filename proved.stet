@@ -34,6 +34,7 @@ pub type Job {
   promised: Point = :start,
   progress: ProofOnly<Progress> = proof_only(Progress { epoch: 0, decided: 0, point: :start }),
 }
+  // These are why the claims on the methods hold. proofs/ defines them, and shows that they last.
   claim are_seated(@layout, @workers)
   claim @progress.epoch == @epoch and not is_newer(@promised, @progress.point)
   claim are_in_step(@workers, @plan, @progress)

@@ -113,7 +113,11 @@ pub fn Worker.spare(layout: Layout, id: WorkerId, buffers: Buffers = Buffers {})
 }
 
 // Returns the step of the last checkpoint that this worker knows every group to have finished.
-pub fn Worker.completed_step(self) -> Step? { @completed?.step }
+pub fn Worker.completed_step(self) -> Step? {
+  claim if @completed is some(share) { result == share.step } else { result is none }
+
+  @completed?.step
+}
 
 // Returns a copy of this worker's state in that checkpoint.
 pub fn Worker.checkpoint(self) -> Saved? {
