@@ -67,24 +67,46 @@ of state, a checkpoint took 170 ms, and rebuilding a machine's 16 workers took 6
 and 4 GiB, a checkpoint took 0.3 to 0.8 s.
 
 ## What's proved
-- No group has two workers from the same machine, or only one member, even after spares take over.
-- A worker replaces its completed checkpoint only on a commit message, and only with one that has
-  no slice outstanding. The leader sends that message only after hearing that every worker has
-  finished.
-- A plan picks the newest checkpoint that every survivor reports holding, and a survivor still holds
-  it after taking the plan. Given one report from each worker, a plan is made if there's such a
-  checkpoint and no group has lost two members. No checkpoint is picked if a group has lost two.
-- A state's pieces cover it with no gap or overlap, and the routine that adds up slices gives their
-  XOR.
+**A whole job.** proved.stet runs the real `Worker` and `Plan` code, for any layout, states and
+buffers. Messages may be reordered, repeated or lost, and any workers may die at any point, any
+number of times, even during a recovery.
+- Every worker that resumes does so from the plan's step, with exactly the bytes that it saved for
+  that step. Bytes that were rolled back never come back. So however much is lost, nobody is given
+  wrong bytes.
+- That step is never older than one that any worker, even a dead one, was told is complete.
+- A worker gives up its completed checkpoint only once every worker, in every group, holds a
+  complete share of the next.
+- If one machine dies while no recovery is under way, a plan is made, and no worker refuses it. The
+  same goes for any deaths that leave no group with two members to rebuild.
+
+That proof stops in three places. It doesn't show that a checkpoint or a recovery ever finishes. It
+halts all the survivors at one moment, and then lets each take the plan and resume in its own time.
+And it takes messages, reports and plans to arrive as they were sent.
+
+**The parts.**
+- Every worker is in exactly one group, under the machine that you named. No group has two workers
+  from the same machine, or only one member, even after spares take over.
+- A plan picks the newest checkpoint that every survivor reports holding. No checkpoint is picked if
+  a group has lost two members.
+- A worker never awaits more slices than it has buffers, or a slice that's larger than a buffer.
+- A `Cluster` has the groups that you asked for, and every worker has your buffers, even on a spare.
+  `kill` wipes exactly that machine's workers. Neither `kill` nor `recover` takes a message off the
+  network, and `deliver` takes just the one that you name and keeps the rest in order. `recover`
+  fails with `:no_spare` exactly when there are too few spares, and then changes nothing.
 
 ## What's only tested
-- That these parts add up to the whole promise: after a failure, everyone resumes from the same
-  checkpoint, with exactly the bytes that they saved, and never from one older than any worker was
-  told was complete. Tests kill each machine at every point of a job, kill spares in mid-rebuild,
-  and reorder and repeat messages.
-- That the parity is right, by comparing it with a plain version, and stays within its buffers.
-- That every worker is in exactly one group, under the machine that you named, and that a layout is
-  refused only if it has no workers or one machine has over half of them.
+- That checkpoints and recoveries finish once their messages arrive, with none refused and no panic.
+  Tests kill each machine at every point of a job, kill spares in mid-rebuild, and reorder and
+  repeat messages.
+- That the promises still hold when workers halt one by one, and when messages, reports and plans
+  travel as bytes.
+- That a `Cluster` passes the right calls and messages to its workers, and which spare takes over
+  which machine.
+- That there's one parcel in flight for each slice that's awaited, and how much memory a worker
+  holds.
+- That a layout is refused only if it has no workers or one machine has over half of them, and that
+  its groups reach `group_size`.
 
-Indexes and sums that aren't proved are checked at run time. A worker number or a message index
-that's out of range panics.
+## What's checked at run time
+Indexes and sums that aren't proved are checked as they run, and the proofs are about calls that
+return. A worker number or a message index that's out of range panics.
