@@ -97,12 +97,17 @@ pub fn Job.deliver(edit self, index: Size) {
 
   spec before = @scene()
   @workers[message.to].receive(message) catch _ {}
+
+  // Neither the agreement nor the bytes go wrong.
+  proof delivery_keeps_them_in_step(before.workers, @plan, @progress, message, @workers[message.to])
   proof delivery_keeps_it_right(before, @plan, @network, message, @workers[message.to])
   if @workers[message.to].completed_step() is some(step)
       and not (@promised is :step(newest) and newest >= step) {
     @promised = :step(step)
   }
 
+  // The proof alone keeps track of whether that has decided the round.
+  proof deciding_keeps_them_in_step(@workers, @plan, @progress)
   @progress = proof_only(after_leader(@progress, @workers[0]))
   proof everyone_holds_the_point(@workers, @plan, @progress)
   proof if @progress != before.progress {

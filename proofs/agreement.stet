@@ -141,3 +141,24 @@ spec fn is_timely(message: Message, workers: [Worker], progress: Progress) -> Bo
       }
     }
 }
+
+// A commit only ever arrives for a round that's decided, and the leader only counts those who have
+// finished.
+proof fn delivery_keeps_them_in_step(
+  workers: [Worker],
+  plan: Plan?,
+  progress: Progress,
+  message: Message,
+  worker: Worker,
+) {
+  require message.to < workers.size and are_in_step(workers, plan, progress)
+  require is_timely(message, workers, progress) and may_become(workers[message.to], message, worker)
+  claim are_in_step(workers.with_item_at(message.to, worker), plan, progress)
+}
+
+// The leader only decides a round that every worker has finished.
+proof fn deciding_keeps_them_in_step(workers: [Worker], plan: Plan?, progress: Progress) {
+  require are_in_step(workers, plan, progress) and workers[0].tally.worker_count == workers.size
+  claim are_in_step(workers, plan, after_leader(progress, workers[0]))
+  claim not is_newer(progress.point, after_leader(progress, workers[0]).point)
+}
