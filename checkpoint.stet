@@ -178,6 +178,7 @@ pub fn Checkpoint.learn_sizes(edit self, take sizes: List<Size>) -> Bool {
   @parity = List.filled(@place.parity_size(sizes), u8(0))
   @state_sizes = sizes
 
+  // The pieces run from one end of the state to the other, so every missing byte gets a slice.
   proof cuts_span_the_state(@place.position, @place.members, @state.size)
   for stripe in 0..@place.members {
     invariant if @is_on_spare {

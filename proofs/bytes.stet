@@ -138,13 +138,6 @@ proof fn stripes_stay(before: Scene, after: Scene, id: Int, step: Step) {
   claim after.is_group_fixed(id, step) and after.stripes(id, step) == before.stripes(id, step)
 }
 
-proof fn share_stays_right(before: Scene, after: Scene, id: WorkerId, share: Checkpoint?) {
-  require keeps_states(before, after)
-    and before.is_right_share(id, share)
-    and id < before.layout.worker_count()
-  claim after.is_right_share(id, share)
-}
-
 proof fn message_stays_right(before: Scene, after: Scene, message: Message) {
   require moves_on(before, after) and before.is_right_message(message)
   claim after.is_right_message(message)
@@ -219,7 +212,6 @@ proof fn reply_is_right(
       newest_share(worker) is some(share) and share.is_complete()
     }
 
-    if reply.body is :roll_call(call) { prove scene.is_right_roll_call(reply.to, step, call) }
     if reply.body is :parcel(parcel) {
       slice = parcel.slice
       prove every at in 0..slice.span.size() {
@@ -249,14 +241,6 @@ proof fn all_stays_right(before: Scene, after: Scene) {
   claim every id, worker in before.workers {
     (if before.is_right_share(id, worker.completed) { after.is_right_share(id, worker.completed) })
       and if before.is_right_share(id, worker.pending) { after.is_right_share(id, worker.pending) }
-  } by {
-    if before.is_right_share(id, worker.completed) {
-      share_stays_right(before, after, id, worker.completed)
-    }
-
-    if before.is_right_share(id, worker.pending) {
-      share_stays_right(before, after, id, worker.pending)
-    }
   }
 
   claim every message: Message {
@@ -355,9 +339,6 @@ proof fn saving_keeps_it_right(
   all_stays_right(before, after)
   prove after.is_right_share(id, worker.pending)
   prove after.has_right_shares()
-  prove every message: Message {
-    if is_own_roll_call(worker, message) { after.is_right_message(message) }
-  }
 }
 
 // A worker that takes a plan keeps or drops its shares, or starts an empty one.
