@@ -43,3 +43,64 @@ test "a spare that made its layout from today's machines is refused, and can be 
   workers[1] = Worker.spare(layout, 1)
   expect_recovery(edit workers, layout, 2)
 }
+
+type Index = Int where 0 <= it < 12
+type SmallGroupSize = Int where 2 <= it <= 5
+type Loads = List<Load> where 4 <= it.size <= 6
+type Load = Int where 1 <= it <= 2
+type Misled = spares | launcher | both
+
+// The ways in which a process can come to pass other arguments to Layout.new.
+type Mistake =
+  | renamed(Index, Index)
+  | swapped(Index, Index)
+  | regrouped(SmallGroupSize)
+  | one_more
+  | one_fewer
+
+fn mistaken_layout(take machines: List<Text>, group_size: Int, mistake: Mistake) -> Layout {
+  match mistake {
+    :renamed(id, near) => {
+      was = copy machines[id % machines.size]
+      machines = machines.map(machine => if machine == was { "m{near} spare" } else { machine })
+    }
+    :swapped(a, b) => machines.swap(a % machines.size, b % machines.size)
+    :regrouped(size) => return Layout.new(machines, size)
+    :one_more => machines.push("new")
+    :one_fewer => _ = machines.pop()
+  }
+
+  Layout.new(machines, group_size)
+}
+
+fn workers_by_group(layout: Layout) -> List<List<Int>> {
+  layout.groups.map(group => group.map(member => Int(member.worker)))
+}
+
+test "whatever layout the spares or the launcher have, a plan restores every byte" (
+  loads: Loads,
+  group_size: SmallGroupSize,
+  mistake: Mistake,
+  victims: (Index, Index?),
+  misled: Misled,
+) {
+  var machines = List<Text>()
+  for machine, load in loads { machines.grow_by(load, "m{machine}") }
+
+  layout = Layout.new(machines, group_size)
+  other = mistaken_layout(machines, group_size, mistake)
+  dead = [victims.0, victims.1 else victims.0].map(id => copy machines[id % machines.size])
+
+  var workers = saved_workers(layout)
+  for id, machine in machines {
+    if not dead.has(machine) { continue }
+    is_misled = misled != :launcher and id < other.worker_count()
+    workers[id] = Worker.spare(if is_misled { other } else { layout }, id)
+  }
+
+  launchers_layout = if misled == :spares { layout } else { other }
+  expect_recovery(edit workers, launchers_layout, 1) catch PlanError(_) {
+    // Names alone are no reason to refuse.
+    expect dead[0] != dead[1] or workers_by_group(other) != workers_by_group(layout)
+  }
+}
