@@ -20,5 +20,6 @@
 - A saved step has to be later than the last completed one. After a recovery, the steps that were rolled back can be saved again.
 - If workers save different steps for one checkpoint, it never completes, and `receive` fails with `:steps_differ`. A recovery with no dead machine goes back to the last good one.
 - If a group loses a second member before the first is rebuilt, planning fails with `:lost` and the workers stay halted, unless a survivor never finished the first checkpoint, in which case everyone starts from the beginning. Several deaths that cost each group at most one member are survived.
+- If a worker was started with a layout that gives it another role than the planner's does, planning fails with `:wrong_layout` and names that worker. Nothing is lost: start that spare again with the right layout, and halt everyone with a higher epoch.
 - A cluster uses its spares in the order that they were added, and the machine that died first gets the first. A spare's workers have the cluster's buffers. With too few, `recover` fails with `:no_spare` and changes nothing, so it can be called again after `add_spare`.
 - A cluster's messages in flight are numbered from the oldest, and delivering one keeps the rest in order. A death or a recovery removes none of them, and one that's delivered to a dead worker is lost.

@@ -46,7 +46,8 @@ give each process a `Worker`, which does no input or output of its own.
 3. After each call, send all that `next_message()` returns to the worker `message.to`, even if that's
    the sender. Pass each message that arrives to `receive`.
 4. When a machine dies, call `layout.replace(dead, spare)` wherever messages are routed, and start a
-   `Worker.spare(layout, id)` for each worker that it had.
+   `Worker.spare(layout, id)` for each worker that it had. The groups depend on the names, so a new
+   process has to make its layout from the machines that the job *began* with.
 5. Call `halt(epoch)` on every worker, spares included, with a higher epoch than the last time. Make
    `Plan.new(layout, reports)` from what they return, and pass it to each one's `recover`.
 6. When a worker's `status` is `:resumable`, `resume()` returns the step and state to go on from.
@@ -79,15 +80,17 @@ number of times, even during a recovery.
 - If one machine dies while no recovery is under way, a plan is made, and no worker refuses it. The
   same goes for any deaths that leave no group with two members to rebuild.
 
-That proof stops in three places. It doesn't show that a checkpoint or a recovery ever finishes. It
+That proof stops in four places. It doesn't show that a checkpoint or a recovery ever finishes. It
 halts all the survivors at one moment, and then lets each take the plan and resume in its own time.
-And it takes messages, reports and plans to arrive as they were sent.
+It gives everyone the same layout. And it takes messages, reports and plans to arrive as they were
+sent.
 
 **The parts.**
 - Every worker is in exactly one group, under the machine that you named. No group has two workers
   from the same machine, or only one member, even after spares take over.
 - A plan picks the newest checkpoint that every survivor reports holding. No checkpoint is picked if
-  a group has lost two members.
+  a group has lost two members. No plan is made if a worker reports a place in its group, a next
+  neighbor or a number of workers that differs from the planner's layout.
 - A worker never awaits more slices than it has buffers, or a slice that's larger than a buffer.
 - A `Cluster` has the groups that you asked for, and every worker has your buffers, even on a spare.
   `kill` wipes exactly that machine's workers. Neither `kill` nor `recover` takes a message off the
@@ -100,6 +103,7 @@ And it takes messages, reports and plans to arrive as they were sent.
   repeat messages.
 - That the promises still hold when workers halt one by one, and when messages, reports and plans
   travel as bytes.
+- That nobody gets wrong bytes when the spares or the launcher have a different layout.
 - That a `Cluster` passes the right calls and messages to its workers, and which spare takes over
   which machine.
 - That there's one parcel in flight for each slice that's awaited, and how much memory a worker

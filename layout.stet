@@ -1,5 +1,8 @@
 // Sorts workers into groups, so that losing a machine costs each group at most one member.
 
+import ./parity { Place }
+import ./stripes { next_position }
+
 // Workers are numbered from 0, and keep their numbers when they move to a spare.
 pub type WorkerId = Size
 
@@ -10,6 +13,9 @@ pub data Member { worker: WorkerId, machine: Text }
 
 // Where to find a worker among the groups.
 pub data Seat { group: Size, position: Size }
+
+// All that a worker takes from the layout. Its parity only fits its neighbors' if they agree on it.
+pub data Role { place: Place, next_in_group: WorkerId, worker_count: Size }
 
 pub type Layout { pub readonly groups: List<List<Member>>, seats: List<Seat> }
   // No group has two workers from the same machine, and no worker is without a neighbor.
@@ -190,6 +196,27 @@ pub fn Layout.machine_of(self, worker: WorkerId) -> Str {
 
   seat = @seats[worker]
   @groups[seat.group][seat.position].machine
+}
+
+internal fn Layout.role_of(self, worker: WorkerId) -> Role {
+  require worker < @worker_count()
+  claim @gives_role(worker, result)
+
+  seat = @seats[worker]
+  group = @groups[seat.group]
+  Role {
+    place: Place { position: seat.position, members: group.size },
+    next_in_group: group[(seat.position + 1) % group.size].worker,
+    worker_count: @worker_count(),
+  }
+}
+
+internal spec fn Layout.gives_role(self, worker: Int, role: Role) -> Bool {
+  group = @group_of(worker)
+  role.worker_count == @worker_count()
+    and role.place.position == @position_of(worker)
+    and role.place.members == group.size
+    and group.get(next_position(role.place.position, group.size))?.worker == role.next_in_group
 }
 
 // Returns the members of a worker's group, or none of them if there's no such worker.

@@ -3,23 +3,30 @@
 
 import bytes { Bytes }
 import ./checkpoint { Step }
-import ./layout { Layout, WorkerId }
+import ./layout { Layout, Role, WorkerId }
 import ./message { Epoch, Point }
 
 // What a halted worker could resume from without help. For a new spare, that's nothing.
-pub type Report { pub worker: WorkerId, internal epoch: Epoch, internal held: List<Point> }
+pub type Report {
+  pub worker: WorkerId,
+  internal epoch: Epoch,
+  internal held: List<Point>,
+  // Each process makes its own layout, and this is where they're compared.
+  internal role: Role,
+}
 
 pub type Plan { internal epoch: Epoch, internal point: Point }
 
 pub Report is Bytes
 pub Plan is Bytes
 
-pub type PlanError = bad_reports | lost
+pub type PlanError = bad_reports | wrong_layout(WorkerId) | lost
 
 PlanError is Shown {
   fn text(self) -> Text {
     match self {
       :bad_reports => "a plan needs one report from each worker, all from the same epoch"
+      :wrong_layout(worker) => "worker {worker} was started with a different layout"
       :lost => "more was lost than the parity can rebuild"
     }
   }
@@ -38,7 +45,13 @@ pub fn Plan.new(layout: Layout, reports: [Report]) -> Plan fails PlanError {
   }
 
   claim if succeeds and result.point != :start { can_rebuild(layout, reports) }
-  claim if is_one_from_each(reports, layout.worker_count()) and can_rebuild(layout, reports) {
+  claim if succeeds {
+    have_layout(layout, reports) and reports.first()?.epoch == result.epoch
+  }
+
+  claim if is_one_from_each(reports, layout.worker_count())
+      and have_layout(layout, reports)
+      and can_rebuild(layout, reports) {
     every survivor in reports {
       every point in survivor.held {
         if survivors_hold(reports, point) { succeeds }
@@ -47,6 +60,7 @@ pub fn Plan.new(layout: Layout, reports: [Report]) -> Plan fails PlanError {
   }
 
   if not is_one_from_each(reports, layout.worker_count()) { fail :bad_reports }
+  if first_misplaced(layout, reports) is some(worker) { fail :wrong_layout(worker) }
   point = newest_common_point(reports) else fail :lost
   if point != :start and not is_within_parity(layout, reports) { fail :lost }
 
@@ -75,6 +89,13 @@ internal fn is_one_from_each(reports: [Report], worker_count: Size) -> Bool {
   reports.size == worker_count
     and Set.of(reports.map(report => report.worker)).size == worker_count
     and reports.all(report => report.worker < worker_count and report.epoch == reports[0].epoch)
+}
+
+fn first_misplaced(layout: Layout, reports: [Report]) -> WorkerId? {
+  proved require every report in reports { report.worker < layout.worker_count() }
+  claim (result is none) == have_layout(layout, reports)
+
+  reports.first_where(report => report.role != layout.role_of(report.worker))?.worker
 }
 
 fn is_within_parity(layout: Layout, reports: [Report]) -> Bool {
@@ -107,6 +128,10 @@ fn newest_common_point(reports: [Report]) -> Point? {
 
 pub spec fn survivors_hold(reports: [Report], point: Point) -> Bool {
   every report in reports { report.held.size == 0 or report.held.has(point) }
+}
+
+pub spec fn have_layout(layout: Layout, reports: [Report]) -> Bool {
+  every report in reports { layout.gives_role(report.worker, report.role) }
 }
 
 pub spec fn can_rebuild(layout: Layout, reports: [Report]) -> Bool {

@@ -2,10 +2,14 @@ import ./layout { Layout }
 import ./message { Point }
 
 // Workers 0 and 2 are one group, and 1 and 3 are the other.
-fn plan_for(reports: [Report]) -> Plan { Plan.new(Layout.new(["a", "a", "b", "b"]), reports) }
+fn layout() -> Layout { Layout.new(["a", "a", "b", "b"]) }
+
+fn plan_for(reports: [Report]) -> Plan { Plan.new(layout(), reports) }
 
 fn holding(held: [List<Point>]) -> List<Report> {
-  List.filled_by(held.size, worker => Report { worker, epoch: 1, held: held[worker] })
+  List.filled_by(held.size, worker => {
+    Report { worker, epoch: 1, held: held[worker], role: layout().role_of(worker) }
+  })
 }
 
 const old_only: List<Point> = [:step(10)]

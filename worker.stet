@@ -11,11 +11,11 @@
 part transitions
 
 import ./checkpoint { Checkpoint, SliceSize, Step }
-import ./layout { Layout, WorkerId }
+import ./layout { Layout, Role, WorkerId }
 import ./message { Body, Epoch, Message, Parcel, Point, RollCall, Round }
 import ./parity { Place }
 import ./recovery { Plan, Report }
-import ./stripes { Stripes, next_position }
+import ./stripes { Stripes }
 import ./tally { Tally }
 
 // The leader only counts who has finished, so nothing is lost when it dies.
@@ -88,20 +88,10 @@ pub type Worker {
 
 pub fn Worker.new(layout: Layout, id: WorkerId, buffers: Buffers = Buffers {}) -> Worker {
   require id < layout.worker_count()
-  claim result.place.position == layout.position_of(id)
-    and result.place.members == layout.group_of(id).size
-  claim result.next_in_group
-    == layout.group_of(id)[next_position(result.place.position, result.place.members)].worker
+  claim layout.gives_role(id, result.role())
 
-  seat = layout.seat(id)
-  group = layout.groups[seat.group]
-  Worker {
-    id,
-    place: Place { position: seat.position, members: group.size },
-    next_in_group: group[(seat.position + 1) % group.size].worker,
-    buffers,
-    tally: Tally.new(layout.worker_count()),
-  }
+  Role { place, next_in_group, worker_count } = layout.role_of(id)
+  Worker { id, place, next_in_group, buffers, tally: Tally.new(worker_count) }
 }
 
 // Makes the replacement for a worker whose machine has died. It then halts, reports and recovers
@@ -110,6 +100,10 @@ pub fn Worker.spare(layout: Layout, id: WorkerId, buffers: Buffers = Buffers {})
   require id < layout.worker_count()
 
   Worker { ..Worker.new(layout, id, buffers), status: :halted, is_spare: true }
+}
+
+internal fn Worker.role(self) -> Role {
+  Role { place: @place, next_in_group: @next_in_group, worker_count: @tally.worker_count }
 }
 
 // Returns the step of the last checkpoint that this worker knows every group to have finished.
@@ -163,7 +157,7 @@ pub fn Worker.halt(edit self, epoch: Epoch) -> Report fails WorkerError {
     @outbox.clear()
   }
 
-  Report { worker: @id, epoch, held: @points_held() }
+  Report { worker: @id, epoch, held: @points_held(), role: @role() }
 }
 
 fn Worker.points_held(self) -> List<Point> {

@@ -23,15 +23,9 @@ spec fn after_leader(progress: Progress, leader: Worker) -> Progress {
 }
 
 spec fn are_seated(layout: Layout, workers: [Worker]) -> Bool {
-  workers.size == layout.worker_count() and workers.size > 0 and every id, worker in workers {
-    group = layout.group_of(id)
-    worker.id == id
-      and worker.tally.worker_count == workers.size
-      and worker.place.position == layout.position_of(id)
-      and worker.place.members == group.size
-      and group.get(next_position(worker.place.position, group.size))?.worker
-        == worker.next_in_group
-  }
+  workers.size == layout.worker_count()
+    and workers.size > 0
+    and every id, worker in workers { worker.id == id and layout.gives_role(id, worker.role()) }
 }
 
 spec fn are_in_step(workers: [Worker], plan: Plan?, progress: Progress) -> Bool {

@@ -38,7 +38,7 @@ test "a spare that made its layout from today's machines is refused, and can be 
   layout.replace("birch", "spare")
 
   workers[1] = Worker.spare(Layout.new(["ash", "spare", "cedar", "elm"]), 1)
-  expect expect_recovery(edit workers, layout, 1) fails PlanError(_)
+  expect expect_recovery(edit workers, layout, 1) fails PlanError.wrong_layout(1)
 
   workers[1] = Worker.spare(layout, 1)
   expect_recovery(edit workers, layout, 2)
