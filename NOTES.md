@@ -12,7 +12,7 @@
 4. Nothing is discarded before its replacement is complete, in every group.
 5. Once any worker has been told that a checkpoint is complete, nobody resumes from an older one.
 6. If more is lost than parity can rebuild, I'm told so, and never given wrong bytes.
-7. Parity travels in a few small buffers, however large the states are.
+7. Parity travels in a few small buffers, however large the states are. The network's repeats are never multiplied.
 
 ## Other rules
 - Machine names are compared exactly, so "Node1" and "node1" are two machines.

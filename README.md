@@ -106,8 +106,8 @@ sent.
 - That nobody gets wrong bytes when the spares or the launcher have a different layout.
 - That a `Cluster` passes the right calls and messages to its workers, and which spare takes over
   which machine.
-- That there's one parcel in flight for each slice that's awaited, and how much memory a worker
-  holds.
+- That there's one parcel in flight for each slice that's awaited, that repeats never make a worker
+  send more to the others, and how much memory a worker holds.
 - That a layout is refused only if it has no workers or one machine has over half of them, and that
   its groups reach `group_size`.
 

@@ -41,9 +41,14 @@ pub spec fn has_queued(worker: Worker, message: Message) -> Bool {
   worker.outbox.items().has(message) or worker.early.has(message)
 }
 
-// Whether a worker is the same, apart from its queues.
+// Whether a worker is the same, apart from its queues and its note of what it has passed on.
 pub spec fn is_unchanged(before: Worker, after: Worker) -> Bool {
-  identical(after, Worker { ..before, outbox: after.outbox, early: after.early })
+  identical(after, Worker {
+    ..before,
+    outbox: after.outbox,
+    early: after.early,
+    relay: after.relay,
+  })
 }
 
 pub spec fn has_heard_from_all(worker: Worker) -> Bool {

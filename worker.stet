@@ -15,6 +15,7 @@ import ./layout { Layout, Role, WorkerId }
 import ./message { Body, Epoch, Message, Parcel, Point, RollCall, Round }
 import ./parity { Place }
 import ./recovery { Plan, Report }
+import ./relay { Relay }
 import ./stripes { Stripes }
 import ./tally { Tally }
 
@@ -75,6 +76,7 @@ pub type Worker {
   internal readonly pending: Checkpoint? = none,
   // The workers that have finished this round, which only the leader hears about.
   internal readonly tally: Tally,
+  internal readonly relay: Relay = Relay.new(),
   // Messages of a round that this worker hasn't joined yet.
   internal readonly early: List<Message> = [],
   internal readonly outbox: Deque<Message> = Deque(),
@@ -234,7 +236,8 @@ pub fn Worker.next_message(edit self) -> Message? {
   @outbox.pop_front()
 }
 
-// Handles a message. Messages may arrive in any order, and more than once.
+// Handles a message. Messages may arrive in any order, and more than once. A repeat isn't passed
+// on.
 pub fn Worker.receive(edit self, take message: Message) fails WorkerError {
   // Only the leader's commit discards a checkpoint, and only if its replacement is complete.
   claim identical(@completed, old @completed)
@@ -266,7 +269,9 @@ pub fn Worker.receive(edit self, take message: Message) fails WorkerError {
 fn Worker.is_well_formed(self, message: Message) -> Bool {
   message.to == @id and match message.body {
     :roll_call(call) => call.asker < @place.members and call.sizes.size == @place.members
-    :parcel(parcel) => parcel.asker < @place.members and parcel.slice.stripe < @place.members
+    :parcel(parcel) => parcel.asker < @place.members
+      and parcel.slice.stripe < @place.members
+      and parcel.slice.span.size() > 0
     :finished(worker) => @id == leader and worker < @tally.worker_count
     :commit => true
   }
@@ -279,6 +284,7 @@ fn Worker.join_round(edit self, point: Point) {
 
   @round = Round { ..@round, number: @round.number + 1, point }
   @tally = Tally.new(@tally.worker_count)
+  @relay = Relay.new()
 
   // They're sent again to this worker, so that all messages are handled in one place.
   for message in take replace(edit @early, []) { @outbox.push_back(message) }
@@ -296,7 +302,12 @@ fn Worker.call_roll(edit self) {
 }
 
 fn Worker.on_roll_call(edit self, take call: RollCall) fails WorkerError {
+  spec message = Message { to: old @id, round: old @round, body: :roll_call(old call) }
+
+  claim if is_listening(old self, message) { has_handled(old self, message, self) }
+
   if call.asker != @place.position {
+    if not @relay.add_roll_call(call.asker) { return }
     @newest_share().tell_sizes(edit call.sizes)
     @send(@next_in_group, :roll_call(call))
     return
@@ -326,6 +337,7 @@ fn Worker.request_slice(edit self, take buffer: List<u8>) -> Bool {
 
 fn Worker.on_parcel(edit self, take parcel: Parcel) fails WorkerError {
   if parcel.asker != @place.position {
+    if not @relay.add_parcel(parcel.asker, parcel.slice) { return }
     @newest_share().contribute(parcel.slice, edit parcel.sum)
     @send(@next_in_group, :parcel(parcel))
     return

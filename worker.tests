@@ -91,6 +91,11 @@ test "a message that makes no sense is refused" {
     :roll_call(RollCall { asker: 1, sizes: [0] }),
     :parcel(Parcel { asker: 2, slice: Slice { stripe: 0, span }, sum: [] }),
     :parcel(Parcel { asker: 1, slice: Slice { stripe: 2, span }, sum: [] }),
+    :parcel(Parcel {
+      asker: 1,
+      slice: Slice { stripe: 1, span: Span { start: 2, end: 2 } },
+      sum: [],
+    }),
     :parcel(Parcel { asker: 0, slice: Slice { stripe: 0, span }, sum: [1] }),
   ]
 

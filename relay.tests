@@ -1,0 +1,20 @@
+fn slice_at(stripe: Size, start: Size) -> Slice {
+  Slice { stripe, span: Span { start, end: start + 4 } }
+}
+
+test "a repeat has the same asker, stripe and bytes" {
+  var relay = Relay.new()
+  expect relay.add_roll_call(1) and relay.add_roll_call(2) and not relay.add_roll_call(1)
+  expect relay.add_parcel(1, slice_at(1, 4)) and relay.add_parcel(1, slice_at(1, 0))
+  expect relay.add_parcel(2, slice_at(1, 4)) and relay.add_parcel(1, slice_at(2, 4))
+  expect not relay.add_parcel(1, slice_at(1, each(0, 4)))
+}
+
+test "what's remembered doesn't grow with the state, even while one buffer is held up" {
+  var relay = Relay.new()
+  for n in 1..1000 { expect relay.add_parcel(1, slice_at(1, 4 * n)) }
+  expect relay.parcels.get((1, 1))?.gaps.size == 2
+
+  expect relay.add_parcel(1, slice_at(1, 0))
+  expect relay.parcels.get((1, 1))?.gaps.size == 1
+}
