@@ -95,7 +95,11 @@ sent.
 - A `Cluster` has the groups that you asked for, and every worker has your buffers, even on a spare.
   `kill` wipes exactly that machine's workers. Neither `kill` nor `recover` takes a message off the
   network, and `deliver` takes just the one that you name and keeps the rest in order. `recover`
-  fails with `:no_spare` exactly when there are too few spares, and then changes nothing.
+  fails with `:no_spare` exactly when there are too few spares, and then changes nothing. It only
+  returns a step if every worker has begun to recover that one.
+- A `Cluster`'s `save` succeeds exactly when that worker is alive and idle and the step is new, and
+  hands it your bytes. Its `resume` succeeds exactly when that worker is `:resumable`, and returns
+  that worker's checkpoint.
 
 ## What's only tested
 - That checkpoints and recoveries finish once their messages arrive, with none refused and no panic.
@@ -104,8 +108,8 @@ sent.
 - That the promises still hold when workers halt one by one, and when messages, reports and plans
   travel as bytes.
 - That nobody gets wrong bytes when the spares or the launcher have a different layout.
-- That a `Cluster` passes the right calls and messages to its workers, and which spare takes over
-  which machine.
+- That a `Cluster` passes the right messages and reports between its workers, and which spare takes
+  over which machine.
 - That there's one parcel in flight for each slice that's awaited, that repeats never make a worker
   send more to the others, and how much memory a worker holds.
 - That a layout is refused only if it has no workers or one machine has over half of them, and that

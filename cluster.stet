@@ -3,9 +3,9 @@
 
 import ./checkpoint { Step }
 import ./layout { GroupSize, Layout, LayoutError, WorkerId }
-import ./message { Epoch, Message }
+import ./message { Epoch, Message, Point }
 import ./recovery { Plan, PlanError, Report }
-import ./worker { Buffers, Saved, Worker, WorkerError }
+import ./worker { Buffers, Saved, Worker, WorkerError, is_unchanged }
 
 pub type Cluster {
   pub readonly layout: Layout,
@@ -53,6 +53,8 @@ pub fn Cluster.new(
 }
 
 pub fn Cluster.add_spare(edit self, machine: Str) fails ClusterError {
+  claim fails == ((old @layout).has_machine(machine) or (old @spares).has(machine))
+
   if @layout.has_machine(machine) or @spares.has(machine) {
     fail ClusterError.already_added(machine)
   }
@@ -70,6 +72,14 @@ pub fn Cluster.worker(self, id: WorkerId) -> read Worker fails ClusterError {
 pub fn Cluster.save(edit self, id: WorkerId, step: Step, take state: List<u8>)
     fails ClusterError | WorkerError {
   require id < @layout.worker_count()
+  claim succeeds
+    == ((old @workers)[id] is some(worker)
+      and worker.status == :idle
+      and if worker.completed is some(last) { step > last.step })
+
+  claim if succeeds {
+    @workers[id]?.pending is some(share) and share.step == step and share.state == old state
+  }
 
   edit worker = @workers[id] else fail ClusterError.dead_worker(id)
   worker.save(step, state)
@@ -79,6 +89,12 @@ pub fn Cluster.save(edit self, id: WorkerId, step: Step, take state: List<u8>)
 // Has a worker go back to the recovered checkpoint, as `Worker.resume` does.
 pub fn Cluster.resume(edit self, id: WorkerId) -> Saved? fails ClusterError | WorkerError {
   require id < @layout.worker_count()
+
+  // Nobody is given a state, or told to start from the beginning, before the recovery is over.
+  claim succeeds == ((old @workers)[id]?.status == :resumable)
+  claim if succeeds {
+    (old @workers)[id] is some(worker) and result == worker.checkpoint()
+  }
 
   edit worker = @workers[id] else fail ClusterError.dead_worker(id)
   worker.resume()
@@ -151,6 +167,13 @@ pub fn Cluster.recover(edit self) -> Step? fails ClusterError | PlanError {
 
   claim (old @network).items().is_prefix_of(@network.items())
 
+  // The caller is only given a step if every worker has begun to recover that one.
+  claim if succeeds {
+    every slot in @workers {
+      is_recovering(slot, if result is some(step) { :step(step) } else { :start })
+    }
+  }
+
   if @spares.size < @dead_machines.size { fail ClusterError.no_spare }
   for dead in take replace(edit @dead_machines, []) {
     @layout.replace(dead, @spares.remove(0)) catch _ { panic("a spare has no workers") }
@@ -165,7 +188,9 @@ pub fn Cluster.recover(edit self) -> Step? fails ClusterError | PlanError {
   }
 
   plan = Plan.new(@layout, reports)
-  for edit slot in @workers {
+  for id, edit slot in @workers {
+    invariant every done in 0..id { is_recovering(@workers[done], plan.point) }
+
     edit worker = slot else panic("every dead worker was replaced")
     worker.recover(plan) catch _ { panic("the plan was made from this worker's report") }
     send_all(edit worker, edit @network)
@@ -174,7 +199,12 @@ pub fn Cluster.recover(edit self) -> Step? fails ClusterError | PlanError {
   plan.step()
 }
 
+spec fn is_recovering(slot: Worker?, point: Point) -> Bool {
+  slot is some(worker) and worker.status == :recovering and worker.round.point == point
+}
+
 fn send_all(edit worker: Worker, edit network: Deque<Message>) {
+  claim is_unchanged(old worker, worker)
   claim (old network).items().is_prefix_of(network.items())
 
   while worker.next_message() is some(message) { network.push_back(message) }

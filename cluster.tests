@@ -205,3 +205,20 @@ test "names that differ only in case are different machines" {
   _ = cluster.recover()
   expect cluster.layout.machine_of(0) == "node" and cluster.layout.machine_of(1) == "spare"
 }
+
+test "nobody resumes or saves until the recovery is over, and nobody resumes twice" {
+  var cluster = saved_cluster()
+  cluster.add_spare("s")
+  cluster.kill("b")
+  expect cluster.resume(2) fails ClusterError.dead_worker(2)
+  expect cluster.add_spare("b") fails ClusterError.already_added("b")
+
+  _ = cluster.recover()
+  id = each(0, 2)
+  expect cluster.resume(id) fails WorkerError.not_now(:recovering)
+  expect cluster.save(id, 20, []) fails WorkerError.not_now(:recovering)
+
+  cluster.run()
+  expect cluster.resume(id)?.step == 10
+  expect cluster.resume(id) fails WorkerError.not_now(:idle)
+}
