@@ -222,3 +222,21 @@ test "nobody resumes or saves until the recovery is over, and nobody resumes twi
   expect cluster.resume(id)?.step == 10
   expect cluster.resume(id) fails WorkerError.not_now(:idle)
 }
+
+test "a checkpoint completes even if hundreds of workers finish before the leader saves" {
+  var cluster = Cluster.new(List.filled_by(600, n => "m{n}"), 2)
+  for id in 1..600 { cluster.save(id, 10, [1]) }
+  cluster.run()
+  cluster.save(0, 10, [1])
+  cluster.run()
+  for id in 0..600 { expect cluster.worker(id).completed_step() == 10 }
+}
+
+test "the largest buffers cost no more than the states need" {
+  var cluster = two_pairs(Buffers { size: Size.largest(), count: Size.largest() })
+  cluster.add_spare("s")
+  cluster.kill("a")
+  expect cluster.recover() == 10
+  cluster.run()
+  expect cluster.resume(0)?.state == List.filled(100, u8(0))
+}

@@ -46,6 +46,11 @@ test "every worker gets one seat, unless a machine has over half of them" (
 
   expect is_possible
   expect layout.groups.sum(group => group.size) == machines.size
+
+  // A group is only smaller than was asked for if there can't be any fewer groups.
+  fewest_groups = hosts.map(host => hosts.count(other => other == host)).max() else 0
+  expect layout.groups.size == fewest_groups or layout.groups.all(group => group.size >= size)
+
   for worker, machine in machines {
     seat = layout.seat(worker)
     group = layout.groups[seat.group]
