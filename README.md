@@ -54,8 +54,9 @@ give each process a `Worker`, which does no input or output of its own.
 
 If another machine dies meanwhile, go back to 4. `bytes.encode` and `bytes.try_decode` carry messages,
 reports and plans. Messages between live workers may be reordered or repeated, but have to arrive,
-and intact: there's no checksum, and workers trust each other. Noticing a death is your launcher's
-job. tests/own_network.tests goes through all of this.
+and intact: there's no checksum, and workers trust each other. Messages don't name their job either,
+so never let an earlier job's reach a new one. Noticing a death is your launcher's job.
+tests/own_network.tests goes through all of this.
 
 ## Memory and speed
 In a group of n, a worker's parity is 1/(n - 1) of the largest state among its neighbors. Groups
