@@ -50,7 +50,6 @@ fn Coverage.add(edit self, span: Span) -> Bool {
 
   // Gaps never touch, so a span that has none of its bytes covered lies inside just one.
   prove every gap in @gaps { @has(gap.end) }
-  prove @has(span.start) or any gap in @gaps { gap.start <= span.start < gap.end }
   index = @gaps.find_where(gap => gap.start <= span.start and span.end <= gap.end) else return false
   gap = @gaps.swap_remove(index)
   if gap.start < span.start { @gaps.push(Span { start: gap.start, end: span.start }) }

@@ -206,7 +206,6 @@ proof fn reply_is_right(
     neighbors_share_a_group(scene.layout, message.to, next_position(position, worker.place.members))
     prove scene.layout.group_of(reply.to) == scene.layout.group_of(message.to)
     prove scene.layout.position_of(reply.to) == next_position(position, worker.place.members)
-    prove scene.stripes(reply.to, step) == stripes
     prove newest_share(worker) is some(share) and share.step == step and share.agrees_with(stripes)
     prove if asker != position and scene.progress.is_rebuilding() {
       newest_share(worker) is some(share) and share.is_complete()
@@ -276,8 +275,6 @@ proof fn delivery_keeps_it_right(
     filled_share_is_right(before, plan, message, worker)
   }
 
-  prove before.is_right_share(message.to, worker.completed)
-    and before.is_right_share(message.to, worker.pending)
   prove every reply: Message {
     if may_reply(was, message, worker, reply) { before.is_right_message(reply) }
   } by {
@@ -361,9 +358,6 @@ proof fn plan_keeps_it_right(
 
   all_stays_right(before, after)
   if worker.pending is some(share) { unfold share.agrees_with(after.stripes(id, share.step)) }
-  prove every message: Message {
-    if is_lost(worker) and is_own_roll_call(worker, message) { after.is_right_message(message) }
-  }
 }
 
 // For a step that changes no worker's shares and sends nothing new.
