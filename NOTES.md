@@ -3,9 +3,6 @@
 ## Open questions
 - **Can your network damage a message?** It's taken not to. There's no checksum, so a flipped bit in a parcel spoils the parity, and a later recovery gives wrong bytes with no error. The alternative is a checksum on each state, tested after a rebuild, which costs another pass over the states.
 - **Can a message from one job reach another,** as when a job is started again after `:lost`? It's taken not to. Messages don't name their job, so an old one with the same epoch, round and step is accepted, and can give wrong bytes. The alternative is a job id that the launcher gives every worker.
-- **What if a machine dies before the first checkpoint is complete?** There's nothing to resume from, so every worker is told to start from the beginning.
-- **Is a spare a machine or a worker?** It's taken to be an idle machine, which takes over all the workers of one dead machine. The groups then stay as they were.
-- **Does a checkpoint count as completed if only the dead machine may not have finished it?** It does. The survivors hold all that's needed to rebuild it, and the dead machine may already have told its users that it was safe.
 
 ## Rules that must always hold
 1. No group ever contains two workers from the same machine, even after spares have taken over.
@@ -17,6 +14,10 @@
 7. Parity travels in a few small buffers, however large the states are. The network's repeats are never multiplied.
 
 ## Other rules
+- If a machine dies before any checkpoint was completed, every worker is told to start from the beginning.
+- A spare is a whole idle machine, which takes over all the workers of one dead machine. The groups stay as they were.
+- A checkpoint that every survivor has finished counts as completed, even if the dead machine may not have finished it.
+- Each worker, and each spare, may have buffers of its own size and count. They only limit what it asks for, and it passes on a neighbor's parcel of any size.
 - Machine names are compared exactly, so "Node1" and "node1" are two machines.
 - A state may be empty, and may change size from one checkpoint to the next.
 - A saved step has to be later than the last completed one. After a recovery, the steps that were rolled back can be saved again.
