@@ -62,16 +62,17 @@ tests/own_network.tests goes through all of this.
 In a group of n, a worker's parity is 1/(n - 1) of the largest state among its neighbors. Groups
 have at least `group_size` members (8 by default) where the machines allow it. While a checkpoint is
 being made, a worker holds the old one too. Its parity travels in the `Buffers` that you choose, by
-default two of 64 KiB.
+default two of 64 KiB. Each worker and each spare may have its own size and count, and it passes on
+its neighbors' parcels whatever their size.
 
 bench/main.stet times a cluster on one core, with no real network. With 1,600 workers and 1.6 GiB
 of state, a checkpoint took 170 ms, and rebuilding a machine's 16 workers took 6 ms. With 64 workers
 and 4 GiB, a checkpoint took 0.3 to 0.8 s.
 
 ## What's proved
-**A whole job.** proved.stet runs the real `Worker` and `Plan` code, for any layout, states and
-buffers. Messages may be reordered, repeated or lost, and any workers may die at any point, any
-number of times, even during a recovery.
+**A whole job.** proved.stet runs the real `Worker` and `Plan` code, for any layout and states, and
+any buffers on each worker. Messages may be reordered, repeated or lost, and any workers may die at
+any point, any number of times, even during a recovery.
 - Every worker that resumes does so from the plan's step, with exactly the bytes that it saved for
   that step. Bytes that were rolled back never come back. So however much is lost, nobody is given
   wrong bytes.
@@ -104,8 +105,8 @@ sent.
 
 ## What's only tested
 - That checkpoints and recoveries finish once their messages arrive, with none refused and no panic.
-  Tests kill each machine at every point of a job, kill spares in mid-rebuild, and reorder and
-  repeat messages.
+  Tests kill each machine at every point of a job, kill spares in mid-rebuild, reorder and repeat
+  messages, and give the workers unequal buffers.
 - That the promises still hold when workers halt one by one, and when messages, reports and plans
   travel as bytes.
 - That nobody gets wrong bytes when the spares or the launcher have a different layout.

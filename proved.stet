@@ -50,10 +50,13 @@ spec fn Job.scene(self) -> Scene {
   Scene { layout: @layout, workers: @workers, saved: @saved, progress: @progress }
 }
 
-pub fn Job.new(layout: Layout, buffers: Buffers) -> Job {
+// Each worker has its own entry in `buffers`, and so does each spare in `lose`.
+pub fn Job.new(layout: Layout, buffers: [Buffers]) -> Job {
+  require buffers.size == layout.worker_count()
+
   Job {
     layout,
-    workers: List.filled_by(layout.worker_count(), id => Worker.new(layout, id, buffers)),
+    workers: List.filled_by(layout.worker_count(), id => Worker.new(layout, id, buffers[id])),
   }
 }
 
@@ -116,7 +119,9 @@ pub fn Job.deliver(edit self, index: Size) {
 }
 
 // Any set of workers dies, and spares take their places. Everyone halts, and a plan is made.
-pub fn Job.lose(edit self, dead: [WorkerId], buffers: Buffers) {
+pub fn Job.lose(edit self, dead: [WorkerId], buffers: [Buffers]) {
+  require buffers.size == @workers.size
+
   // There's always a plan, unless a group has now lost two members.
   claim if loses_one_at_most(@layout, old @workers, dead) { @plan is not none }
 
@@ -144,7 +149,8 @@ pub fn Job.lose(edit self, dead: [WorkerId], buffers: Buffers) {
   proof if are_on_one_machine(@layout, dead) { a_machine_is_one_at_most(before, old @plan, dead) }
 }
 
-fn Job.halted(self, dead: [WorkerId], buffers: Buffers) -> (List<Worker>, List<Report>) {
+fn Job.halted(self, dead: [WorkerId], buffers: [Buffers]) -> (List<Worker>, List<Report>) {
+  require buffers.size == @workers.size
   claim result.0.size == @workers.size and result.1.size == @workers.size
   claim every id, worker in result.0 {
     is_halted_from(@workers[id], dead.has(id), @epoch + 1, worker)
@@ -159,7 +165,7 @@ fn Job.halted(self, dead: [WorkerId], buffers: Buffers) -> (List<Worker>, List<R
         and is_report_of(reports[done], worker)
     }
 
-    var worker = if dead.has(id) { Worker.spare(@layout, id, buffers) } else { copy before }
+    var worker = if dead.has(id) { Worker.spare(@layout, id, buffers[id]) } else { copy before }
     reports.push(worker.halt(@epoch + 1) catch _ { panic("the epoch is new") })
     workers.push(worker)
   }

@@ -2,7 +2,7 @@
 import ./layout { Layout }
 import ./worker { Buffers, Saved }
 
-const tiny = Buffers { size: 2, count: 2 }
+const tiny = [Buffers { size: 2, count: 2 }; 6]
 
 fn state_of(id: Int, step: Int) -> List<u8> { concat(["{step}:", "{id}".repeat(3 * id)]) }
 

@@ -1,0 +1,81 @@
+// A helper for tests. It runs workers 0, 1 and 2 on ash, birch and cedar, and everything travels
+// between them as bytes.
+import bytes
+import neighbors { Buffers, Epoch, Layout, Message, Plan, Report, Saved, Step, Worker, WorkerId }
+
+pub const first_states: List<Text> = ["AAAA", "BBBB", "CCCC"]
+
+pub data Packet { to: WorkerId, bytes: List<u8> }
+
+pub data Job { layout: Layout, workers: List<Worker>, network: Deque<Packet> = Deque() }
+
+pub fn Job.new(buffers: [Buffers] = [Buffers {}; 3]) -> Job {
+  layout = Layout.new(["ash", "birch", "cedar"])
+  Job { layout, workers: List.filled_by(3, id => Worker.new(layout, id, buffers[id])) }
+}
+
+pub fn Job.save(edit self, step: Step, states: [Text]) {
+  for id, state in states { @workers[id].save(step, copy state.bytes) }
+  @send_all()
+}
+
+fn Job.send_all(edit self) {
+  for edit worker in @workers {
+    while worker.next_message() is some(message) {
+      @network.push_back(Packet { to: message.to, bytes: bytes.encode(message) })
+    }
+  }
+}
+
+// Delivers the oldest message.
+pub fn Job.deliver(edit self) {
+  packet = @network.pop_front() else panic("a message is in flight")
+  message = bytes.try_decode<Message>(packet.bytes) else panic("a message can be decoded")
+  @workers[packet.to].receive(message)
+  @send_all()
+}
+
+pub fn Job.run(edit self) {
+  while not @network.is_empty() { @deliver() }
+}
+
+pub fn Job.complete(edit self, step: Step, states: [Text]) {
+  @save(step, states)
+  @run()
+  expect @workers.all(worker => worker.completed_step() == step)
+}
+
+pub fn Job.lose_birch(edit self, buffers: Buffers = Buffers {}) {
+  @layout.replace("birch", "dogwood")
+  @workers[1] = Worker.spare(@layout, 1, buffers)
+}
+
+// Halts everyone, and returns their reports.
+pub fn Job.halt(edit self, epoch: Epoch) -> List<List<u8>> {
+  List.filled_by(3, id => bytes.encode(@workers[id].halt(epoch)))
+}
+
+pub fn Job.plan(self, reports: [List<u8>]) -> List<u8> {
+  decoded =
+    reports.map(sent => bytes.try_decode<Report>(sent) else panic("a report can be decoded"))
+  bytes.encode(Plan.new(@layout, decoded))
+}
+
+pub fn Job.recover(edit self, plan: [u8]) {
+  decoded = bytes.try_decode<Plan>(plan) else panic("a plan can be decoded")
+  for edit worker in @workers { worker.recover(decoded) }
+  @send_all()
+}
+
+pub fn Job.begin_recovery(edit self, epoch: Epoch = 1) {
+  reports = @halt(epoch)
+  @recover(@plan(reports))
+}
+
+// Finishes the recovery, and checks what each worker resumes with.
+pub fn Job.expect_to_resume(edit self, step: Step, states: [Text]) {
+  @run()
+  for id, state in states {
+    expect @workers[id].resume() == Saved { step, state: copy state.bytes }
+  }
+}
