@@ -2,18 +2,7 @@
 //
 //     bench MACHINES WORKERS_PER_MACHINE MEAN_KIB_PER_WORKER
 import neighbors { Cluster }
-
-// States run from half of the mean size to one and a half times it.
-fn state_of(id: Int, step: Int, mean_size: Size) -> List<u8> {
-  size = mean_size / 2 + mean_size * (id * 37 % 101) / 100
-  seed = u32.wrap(id * 1000 + step)
-  List.filled_by(size, at => u8.wrap(((u32.wrap(at) +% seed) *% 2_654_435_761) >> 24))
-}
-
-fn print_time(what: Str, bytes: Int, time: Duration) {
-  speed = F64(bytes) / time.float_seconds() / 1e9
-  Console.print("{what}: {bytes >> 20} MiB in {time.ms()} ms, {speed.to_fixed(1)} GB/s")
-}
+import ./states { print_time, state_of }
 
 fn main() -> u8 {
   numbers = Env.args().map(arg => arg.to_int())

@@ -1,6 +1,8 @@
 #!/bin/sh
-# Runs large states, and then a large number of workers, through the optimized build.
+# Runs large states, and then a large number of workers, through the optimized builds.
 set -e
-stet build bench/main.stet -o tmp/bench
-tmp/bench 8 2 16384
-tmp/bench 1000 16 4
+for bench in main as_bytes; do
+  stet build bench/$bench.stet -o tmp/bench
+  tmp/bench 8 2 16384
+  tmp/bench 1000 16 4
+done
