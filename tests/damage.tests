@@ -1,6 +1,6 @@
 // The network may damage a message, a report or a plan.
-import bytes
-import neighbors { Message }
+import bytes { Bytes }
+import neighbors { Buffers, Message, Plan, Report }
 import ./job { Job, first_states }
 
 fn with_bit_flipped(sent: [u8], bit: Int) -> List<u8> {
@@ -42,4 +42,170 @@ test "a parcel with a flipped bit doesn't spoil what a spare resumes with" {
   job.lose_birch()
   job.begin_recovery()
   job.expect_to_resume(100, first_states)
+}
+
+// Returns the bytes with each bit flipped in turn, and cut short at each length.
+fn flips_and_cuts(sent: [u8]) -> List<List<u8>> {
+  List.filled_by(8 * sent.size, bit => with_bit_flipped(sent, bit))
+    + List.filled_by(sent.size, size => copy sent[..size])
+}
+
+// A damaged copy of the oldest message has to be refused and change nothing, unless it means the
+// same.
+fn Job.expect_no_harm(edit self, damaged: [u8]) {
+  intact = bytes.try_decode<Message>(@network[0].bytes)
+  before = copy @workers
+  if @is_taken(damaged) {
+    expect bytes.try_decode<Message>(damaged) == intact
+  } else {
+    expect @workers == before
+  }
+}
+
+// Tries each flip and cut of each message, ahead of the intact one, and has `finish` go on from it.
+fn Job.try_each_damage(edit self, finish: fn(edit Job)) {
+  while not @network.is_empty() {
+    for damaged in flips_and_cuts(@network[0].bytes) {
+      var job = copy self
+      job.expect_no_harm(damaged)
+      finish(edit job)
+    }
+
+    @deliver()
+  }
+}
+
+test "any message of a checkpoint may arrive flipped or cut, and then intact" {
+  set_time_limit(120s)
+  var running = Job.new()
+  running.save(100, first_states)
+  running.try_each_damage((edit job) => {
+    job.run()
+    expect job.workers.all(worker => worker.completed_step() == 100)
+
+    job.lose_birch()
+    job.begin_recovery()
+    job.expect_to_resume(100, first_states)
+  })
+}
+
+test "any message of a rebuild may arrive flipped or cut, and then intact" {
+  set_time_limit(120s)
+  var running = Job.new()
+  running.complete(100, first_states)
+  running.lose_birch()
+  running.begin_recovery()
+  running.try_each_damage((edit job) => job.expect_to_resume(100, first_states))
+}
+
+test "a checkpoint whose parcel only arrives damaged never replaces the last one" {
+  var job = Job.new()
+  job.complete(100, first_states)
+  states: List<Text> = ["DDDD", "EEEE", "FFFF"]
+  job.save(200, states)
+  at = job.deliver_up_to_parcel(states)
+  expect not job.is_taken(with_bit_flipped(job.network[0].bytes, 8 * at + each(0..16)))
+
+  _ = job.network.pop_front()
+  job.run()
+  expect job.workers.all(worker => worker.completed_step() == 100)
+
+  job.begin_recovery()
+  job.expect_to_resume(100, first_states)
+}
+
+test "a report or a plan that's flipped or cut is refused, unless it means the same" {
+  var job = Job.new()
+  job.complete(100, first_states)
+  job.lose_birch()
+
+  reports = job.halt(1)
+  for intact in reports {
+    for damaged in flips_and_cuts(intact) { expect is_refused_or_same<Report>(damaged, intact) }
+  }
+
+  plan = job.plan(reports)
+  for damaged in flips_and_cuts(plan) { expect is_refused_or_same<Plan>(damaged, plan) }
+
+  job.recover(plan)
+  job.expect_to_resume(100, first_states)
+}
+
+fn is_refused_or_same<T: Bytes<bytes.Anywhere> + Equal>(damaged: [u8], intact: [u8]) -> Bool {
+  decoded = bytes.try_decode<T>(damaged)
+  decoded is none or decoded == bytes.try_decode<T>(intact)
+}
+
+test "a flip is caught all along a parcel that fills the default buffer" {
+  var job = Job.new()
+  job.save(100, List.filled(3, "A".repeat(2 * Buffers {}.size)))
+  while job.network[0].bytes.size < Buffers {}.size { job.deliver() }
+
+  intact = copy job.network[0].bytes
+  bits = 8 * intact.size
+  for bit in 0..bits {
+    if bit < 800 or bit >= bits - 800 or bit % 997 == 0 {
+      expect not job.is_taken(with_bit_flipped(intact, bit))
+    }
+  }
+}
+
+// Each position is taken modulo the size of what's damaged.
+type Damage =
+  | overwritten(u16, List<u8>)
+  | inserted(u16, List<u8>)
+  | dropped(u16, u8)
+  | swapped(u16, u16)
+
+fn with_damage(sent: [u8], damage: Damage) -> List<u8> {
+  size = sent.size
+  match damage {
+    :overwritten(at, run) => {
+      start = Int(at) % size
+      concat([sent[..start], run, sent[min(start + run.size, size)..]])
+    }
+    :inserted(at, run) => concat([sent[..Int(at) % size], run, sent[Int(at) % size..]])
+    :dropped(at, count) => {
+      start = Int(at) % size
+      concat([sent[..start], sent[min(start + count, size)..]])
+    }
+    :swapped(a, b) => {
+      var damaged = copy sent
+      damaged.swap(Int(a) % size, Int(b) % size)
+      damaged
+    }
+  }
+}
+
+fn Job.run_with(edit self, damage: Damage) {
+  while not @network.is_empty() {
+    @expect_no_harm(with_damage(@network[0].bytes, damage))
+    @deliver()
+  }
+}
+
+test "whatever the damage, a job that also gets everything intact ends as an undisturbed one does" (
+  states: [Text; 3],
+  buffers: [Buffers; 3],
+  damage: Damage,
+) {
+  var job = Job.new(buffers), undisturbed = Job.new(buffers)
+  job.save(100, states)
+  job.run_with(damage)
+
+  job.lose_birch()
+  reports = job.halt(1)
+  plan = job.plan(reports)
+  expect reports.all(intact => is_refused_or_same<Report>(with_damage(intact, damage), intact))
+  expect is_refused_or_same<Plan>(with_damage(plan, damage), plan)
+
+  job.recover(plan)
+  job.run_with(damage)
+  job.expect_to_resume(100, states)
+
+  undisturbed.complete(100, states)
+  undisturbed.lose_birch()
+  undisturbed.begin_recovery()
+  undisturbed.expect_to_resume(100, states)
+  expect job == undisturbed
 }
