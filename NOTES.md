@@ -1,7 +1,6 @@
 # Notes
 
 ## Open questions
-- **Can your network damage a message?** It's taken not to. There's no checksum, so a flipped bit in a parcel spoils the parity, and a later recovery gives wrong bytes with no error. The alternative is a checksum on each state, tested after a rebuild, which costs another pass over the states.
 - **Can a message from one job reach another,** as when a job is started again after `:lost`? It's taken not to. Messages don't name their job, so an old one with the same epoch, round and step is accepted, and can give wrong bytes. The alternative is a job id that the launcher gives every worker.
 
 ## Rules that must always hold
@@ -12,6 +11,8 @@
 5. Once any worker has been told that a checkpoint is complete, nobody resumes from an older one.
 6. If more is lost than parity can rebuild, I'm told so, and never given wrong bytes.
 7. Parity travels in a few small buffers, however large the states are. The network's repeats are never multiplied.
+8. A damaged message, report or plan is refused when it arrives, and never changes what a worker holds, sends or resumes with.
+9. So long as every message also arrives intact, checkpoints and recoveries finish just as they would without the bad ones.
 
 ## Other rules
 - If a machine dies before any checkpoint was completed, every worker is told to start from the beginning.

@@ -52,11 +52,19 @@ give each process a `Worker`, which does no input or output of its own.
    `Plan.new(layout, reports)` from what they return, and pass it to each one's `recover`.
 6. When a worker's `status` is `:resumable`, `resume()` returns the step and state to go on from.
 
-If another machine dies meanwhile, go back to 4. `bytes.encode` and `bytes.try_decode` carry messages,
-reports and plans. Messages between live workers may be reordered or repeated, but have to arrive,
-and intact: there's no checksum, and workers trust each other. Messages don't name their job either,
-so never let an earlier job's reach a new one. Noticing a death is your launcher's job.
-tests/own_network.tests goes through all of this.
+If another machine dies meanwhile, go back to 4. Noticing a death is your launcher's job. Messages
+don't name their job, so never let an earlier job's reach a new one. tests/own_network.tests goes
+through all of this.
+
+`bytes.encode` and `bytes.try_decode` carry messages, reports and plans, each with a CRC-32C.
+`try_decode` returns none for one that was damaged, so drop it. Messages between live workers may be
+reordered, repeated or damaged, but an intact copy of each has to arrive. Workers never send one
+again, so if your network doesn't, the checkpoint stalls: go to 5 to get back to the last one.
+
+One flipped bit, or a missing end, is always caught. Other accidental damage slips by about once in
+4 billion times. Workers still trust each other, so this is no defense against someone who forges a
+message, or against damage in a worker's own memory. Builds from before the checksum can't share a
+job with this one, since each refuses the other's bytes.
 
 ## Memory and speed
 In a group of n, a worker's parity is 1/(n - 1) of the largest state among its neighbors. Groups
@@ -93,6 +101,8 @@ sent.
 - A plan picks the newest checkpoint that every survivor reports holding. No checkpoint is picked if
   a group has lost two members. No plan is made if a worker reports a place in its group, a next
   neighbor or a number of workers that differs from the planner's layout.
+- The checksum accepts bytes that it has guarded, and gives them back as they were. It refuses them
+  if any one byte has changed. That messages, reports and plans go through it is only tested.
 - A worker never awaits more slices than it has buffers, or a slice that's larger than a buffer.
 - A `Cluster` has the groups that you asked for, and every worker has your buffers, even on a spare.
   `kill` wipes exactly that machine's workers. Neither `kill` nor `recover` takes a message off the
@@ -109,6 +119,8 @@ sent.
   messages, and give the workers unequal buffers.
 - That the promises still hold when workers halt one by one, and when messages, reports and plans
   travel as bytes.
+- That a damaged message, report or plan is refused, and the job goes on as it would without it.
+  Tests flip every bit and cut at every length in a small job, and draw other kinds of damage.
 - That nobody gets wrong bytes when the spares or the launcher have a different layout.
 - That a `Cluster` passes the right messages and reports between its workers, and which spare takes
   over which machine.

@@ -2,6 +2,7 @@
 
 import bytes { Bytes }
 import ./checkpoint { Slice, Step }
+import ./checksum { intact_contents, with_checksum }
 import ./layout { WorkerId }
 
 // A point that the simulation can be resumed from.
@@ -17,7 +18,20 @@ pub data Round { epoch: Epoch, number: Size, point: Point }
 // A program only needs to know which worker a message is for.
 pub type Message { pub to: WorkerId, internal round: Round, internal body: Body }
 
-pub Message is Bytes
+data MessageFields is Bytes { to: WorkerId, round: Round, body: Body }
+
+// It's checked as it's decoded, so that a program never routes a message by a damaged `to`.
+pub Message is StandIn {
+  fn stand_in(self) -> List<u8> {
+    with_checksum(bytes.encode(MessageFields { to: @to, round: @round, body: @body }))
+  }
+
+  fn from_stand_in(take received: List<u8>) -> Message? {
+    fields = try bytes.try_decode<MessageFields>(try intact_contents(received))
+    MessageFields { to, round, body } = take fields
+    Message { to, round, body }
+  }
+}
 
 pub type Body =
   // These two go around a group, from the member at position `asker` and back to it.

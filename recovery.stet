@@ -3,6 +3,7 @@
 
 import bytes { Bytes }
 import ./checkpoint { Step }
+import ./checksum { intact_contents, with_checksum }
 import ./layout { Layout, Role, WorkerId }
 import ./message { Epoch, Point }
 
@@ -17,8 +18,32 @@ pub type Report {
 
 pub type Plan { internal epoch: Epoch, internal point: Point }
 
-pub Report is Bytes
-pub Plan is Bytes
+data ReportFields is Bytes { worker: WorkerId, epoch: Epoch, held: List<Point>, role: Role }
+data PlanFields is Bytes { epoch: Epoch, point: Point }
+
+pub Report is StandIn {
+  fn stand_in(self) -> List<u8> {
+    fields = ReportFields { worker: @worker, epoch: @epoch, held: @held, role: @role }
+    with_checksum(bytes.encode(fields))
+  }
+
+  fn from_stand_in(take received: List<u8>) -> Report? {
+    fields = try bytes.try_decode<ReportFields>(try intact_contents(received))
+    ReportFields { worker, epoch, held, role } = take fields
+    Report { worker, epoch, held, role }
+  }
+}
+
+pub Plan is StandIn {
+  fn stand_in(self) -> List<u8> {
+    with_checksum(bytes.encode(PlanFields { epoch: @epoch, point: @point }))
+  }
+
+  fn from_stand_in(take received: List<u8>) -> Plan? {
+    PlanFields { epoch, point } = try bytes.try_decode<PlanFields>(try intact_contents(received))
+    Plan { epoch, point }
+  }
+}
 
 pub type PlanError = bad_reports | wrong_layout(WorkerId) | lost
 
