@@ -8,6 +8,9 @@ import ./layout { WorkerId }
 // A point that the simulation can be resumed from.
 pub type Point = start | step(Step)
 
+// The launcher gives each start of a job a new id. Programs that give none all count as one job.
+pub type JobId = Int
+
 // Numbers the attempts to recover. Each has to have a higher number than the one before.
 pub type Epoch = Size
 
@@ -16,20 +19,25 @@ pub type Epoch = Size
 pub data Round { epoch: Epoch, number: Size, point: Point }
 
 // A program only needs to know which worker a message is for.
-pub type Message { pub to: WorkerId, internal round: Round, internal body: Body }
+pub type Message {
+  pub to: WorkerId,
+  internal job: JobId?,
+  internal round: Round,
+  internal body: Body,
+}
 
-data MessageFields is Bytes { to: WorkerId, round: Round, body: Body }
+data MessageFields is Bytes { to: WorkerId, job: JobId?, round: Round, body: Body }
 
 // It's checked as it's decoded, so that a program never routes a message by a damaged `to`.
 pub Message is StandIn {
   fn stand_in(self) -> List<u8> {
-    with_checksum(bytes.encode(MessageFields { to: @to, round: @round, body: @body }))
+    with_checksum(bytes.encode(MessageFields { to: @to, job: @job, round: @round, body: @body }))
   }
 
   fn from_stand_in(take received: List<u8>) -> Message? {
     fields = try bytes.try_decode<MessageFields>(try intact_contents(received))
-    MessageFields { to, round, body } = take fields
-    Message { to, round, body }
+    MessageFields { to, job, round, body } = take fields
+    Message { to, job, round, body }
   }
 }
 

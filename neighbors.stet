@@ -18,6 +18,7 @@ pub type Seat = layout.Seat
 pub type LayoutError = layout.LayoutError
 
 // Making checkpoints.
+pub type JobId = message.JobId
 pub type Worker = worker.Worker
 pub type Buffers = worker.Buffers
 pub type SliceSize = checkpoint.SliceSize

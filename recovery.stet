@@ -5,43 +5,52 @@ import bytes { Bytes }
 import ./checkpoint { Step }
 import ./checksum { intact_contents, with_checksum }
 import ./layout { Layout, Role, WorkerId }
-import ./message { Epoch, Point }
+import ./message { Epoch, JobId, Point }
 
 // What a halted worker could resume from without help. For a new spare, that's nothing.
 pub type Report {
   pub worker: WorkerId,
+  internal job: JobId?,
   internal epoch: Epoch,
   internal held: List<Point>,
   // Each process makes its own layout, and this is where they're compared.
   internal role: Role,
 }
 
-pub type Plan { internal epoch: Epoch, internal point: Point }
+pub type Plan { internal job: JobId?, internal epoch: Epoch, internal point: Point }
 
-data ReportFields is Bytes { worker: WorkerId, epoch: Epoch, held: List<Point>, role: Role }
-data PlanFields is Bytes { epoch: Epoch, point: Point }
+data ReportFields is Bytes {
+  worker: WorkerId,
+  job: JobId?,
+  epoch: Epoch,
+  held: List<Point>,
+  role: Role,
+}
+
+data PlanFields is Bytes { job: JobId?, epoch: Epoch, point: Point }
 
 pub Report is StandIn {
   fn stand_in(self) -> List<u8> {
-    fields = ReportFields { worker: @worker, epoch: @epoch, held: @held, role: @role }
+    fields = ReportFields { worker: @worker, job: @job, epoch: @epoch, held: @held, role: @role }
     with_checksum(bytes.encode(fields))
   }
 
   fn from_stand_in(take received: List<u8>) -> Report? {
     fields = try bytes.try_decode<ReportFields>(try intact_contents(received))
-    ReportFields { worker, epoch, held, role } = take fields
-    Report { worker, epoch, held, role }
+    ReportFields { worker, job, epoch, held, role } = take fields
+    Report { worker, job, epoch, held, role }
   }
 }
 
 pub Plan is StandIn {
   fn stand_in(self) -> List<u8> {
-    with_checksum(bytes.encode(PlanFields { epoch: @epoch, point: @point }))
+    with_checksum(bytes.encode(PlanFields { job: @job, epoch: @epoch, point: @point }))
   }
 
   fn from_stand_in(take received: List<u8>) -> Plan? {
-    PlanFields { epoch, point } = try bytes.try_decode<PlanFields>(try intact_contents(received))
-    Plan { epoch, point }
+    fields = try bytes.try_decode<PlanFields>(try intact_contents(received))
+    PlanFields { job, epoch, point } = fields
+    Plan { job, epoch, point }
   }
 }
 
@@ -61,7 +70,7 @@ PlanError is Shown {
 //
 // It picks the newest checkpoint that every survivor has finished, whether or not any of them has
 // heard that it's committed, since a worker on the dead machine may have.
-pub fn Plan.new(layout: Layout, reports: [Report]) -> Plan fails PlanError {
+pub fn Plan.new(layout: Layout, reports: [Report], job: JobId? = none) -> Plan fails PlanError {
   claim if succeeds { survivors_hold(reports, result.point) }
   claim if succeeds {
     every point: Point {
@@ -89,7 +98,7 @@ pub fn Plan.new(layout: Layout, reports: [Report]) -> Plan fails PlanError {
   point = newest_common_point(reports) else fail :lost
   if point != :start and not is_within_parity(layout, reports) { fail :lost }
 
-  Plan { epoch: reports[0].epoch, point }
+  Plan { job, epoch: reports[0].epoch, point }
 }
 
 // Returns the step that the workers will resume from, or none if they have to start from the

@@ -8,7 +8,7 @@ fn plan_for(reports: [Report]) -> Plan { Plan.new(layout(), reports) }
 
 fn holding(held: [List<Point>]) -> List<Report> {
   List.filled_by(held.size, worker => {
-    Report { worker, epoch: 1, held: held[worker], role: layout().role_of(worker) }
+    Report { worker, job: none, epoch: 1, held: held[worker], role: layout().role_of(worker) }
   })
 }
 

@@ -12,7 +12,7 @@ part transitions
 
 import ./checkpoint { Checkpoint, SliceSize, Step }
 import ./layout { Layout, Role, WorkerId }
-import ./message { Body, Epoch, Message, Parcel, Point, RollCall, Round }
+import ./message { Body, Epoch, JobId, Message, Parcel, Point, RollCall, Round }
 import ./parity { Place }
 import ./recovery { Plan, Report }
 import ./relay { Relay }
@@ -66,6 +66,7 @@ WorkerError is Shown {
 pub type Worker {
   pub readonly id: WorkerId,
   pub readonly status: Status = :idle,
+  internal readonly job: JobId?,
   internal readonly place: Place,
   internal readonly next_in_group: WorkerId,
   internal readonly buffers: Buffers,
@@ -88,20 +89,30 @@ pub type Worker {
       and every slice in share.requested { slice.span.size() <= @buffers.size }
   }
 
-pub fn Worker.new(layout: Layout, id: WorkerId, buffers: Buffers = Buffers {}) -> Worker {
+pub fn Worker.new(
+  layout: Layout,
+  id: WorkerId,
+  buffers: Buffers = Buffers {},
+  job: JobId? = none,
+) -> Worker {
   require id < layout.worker_count()
   claim layout.gives_role(id, result.role())
 
   Role { place, next_in_group, worker_count } = layout.role_of(id)
-  Worker { id, place, next_in_group, buffers, tally: Tally.new(worker_count) }
+  Worker { id, job, place, next_in_group, buffers, tally: Tally.new(worker_count) }
 }
 
 // Makes the replacement for a worker whose machine has died. It then halts, reports and recovers
 // along with the survivors.
-pub fn Worker.spare(layout: Layout, id: WorkerId, buffers: Buffers = Buffers {}) -> Worker {
+pub fn Worker.spare(
+  layout: Layout,
+  id: WorkerId,
+  buffers: Buffers = Buffers {},
+  job: JobId? = none,
+) -> Worker {
   require id < layout.worker_count()
 
-  Worker { ..Worker.new(layout, id, buffers), status: :halted, is_spare: true }
+  Worker { ..Worker.new(layout, id, buffers, job), status: :halted, is_spare: true }
 }
 
 internal fn Worker.role(self) -> Role {
@@ -159,7 +170,7 @@ pub fn Worker.halt(edit self, epoch: Epoch) -> Report fails WorkerError {
     @outbox.clear()
   }
 
-  Report { worker: @id, epoch, held: @points_held(), role: @role() }
+  Report { worker: @id, job: @job, epoch, held: @points_held(), role: @role() }
 }
 
 fn Worker.points_held(self) -> List<Point> {
@@ -302,7 +313,12 @@ fn Worker.call_roll(edit self) {
 }
 
 fn Worker.on_roll_call(edit self, take call: RollCall) fails WorkerError {
-  spec message = Message { to: old @id, round: old @round, body: :roll_call(old call) }
+  spec message = Message {
+    to: old @id,
+    job: old @job,
+    round: old @round,
+    body: :roll_call(old call),
+  }
 
   claim if is_listening(old self, message) { has_handled(old self, message, self) }
 
@@ -373,5 +389,5 @@ fn Worker.on_commit(edit self) fails WorkerError {
 }
 
 fn Worker.send(edit self, to: WorkerId, take body: Body) {
-  @outbox.push_back(Message { to, round: @round, body })
+  @outbox.push_back(Message { to, job: @job, round: @round, body })
 }

@@ -101,10 +101,15 @@ test "a message that makes no sense is refused" {
 
   round = workers[0].round
   for body in bodies {
-    expect workers[0].receive(Message { to: 0, round, body }) fails :bad_message
+    expect workers[0].receive(Message { to: 0, job: none, round, body }) fails :bad_message
   }
 
-  expect workers[0].receive(Message { to: 1, round, body: :finished(1) }) fails :bad_message
+  expect workers[0].receive(Message {
+    to: 1,
+    job: none,
+    round,
+    body: :finished(1),
+  }) fails :bad_message
 }
 
 // Replaces some workers with spares, halts everyone, and returns the plan.
@@ -155,7 +160,7 @@ test "a worker can't save again until it has gone back to the checkpoint" {
   expect workers[0].save(10, []) fails :not_now(:resumable)
 }
 
-test "an old epoch, an old plan and another job's plan are refused" {
+test "an old epoch, an old plan and a plan for a step that isn't held are refused" {
   var workers = two_pairs()
   expect workers[0].halt(0) fails :wrong_epoch
 
@@ -163,7 +168,7 @@ test "an old epoch, an old plan and another job's plan are refused" {
   expect workers[0].halt(2) == workers[0].halt(2)
   expect workers[0].halt(1) fails :wrong_epoch
   expect workers[0].recover(old_plan) fails :wrong_epoch
-  expect workers[0].recover(Plan { epoch: 2, point: :step(99) }) fails :bad_plan
+  expect workers[0].recover(Plan { job: none, epoch: 2, point: :step(99) }) fails :bad_plan
 }
 
 test "a spare that was told to start from the beginning counts as a survivor" {

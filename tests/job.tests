@@ -1,17 +1,19 @@
 // A helper for tests. It runs workers 0, 1 and 2 on ash, birch and cedar, and everything travels
 // between them as bytes.
 import bytes
-import neighbors { Buffers, Epoch, Layout, Message, Plan, Report, Saved, Step, Worker, WorkerId }
+import neighbors {
+  Buffers, Epoch, JobId, Layout, Message, Plan, Report, Saved, Step, Worker, WorkerId,
+}
 
 pub const first_states: List<Text> = ["AAAA", "BBBB", "CCCC"]
 
 pub data Packet { to: WorkerId, bytes: List<u8> }
 
-pub data Job { layout: Layout, workers: List<Worker>, network: Deque<Packet> = Deque() }
+pub data Job { id: JobId?, layout: Layout, workers: List<Worker>, network: Deque<Packet> = Deque() }
 
-pub fn Job.new(buffers: [Buffers] = [Buffers {}; 3]) -> Job {
+pub fn Job.new(buffers: [Buffers] = [Buffers {}; 3], id: JobId? = none) -> Job {
   layout = Layout.new(["ash", "birch", "cedar"])
-  Job { layout, workers: List.filled_by(3, id => Worker.new(layout, id, buffers[id])) }
+  Job { id, layout, workers: List.filled_by(3, n => Worker.new(layout, n, buffers[n], job: id)) }
 }
 
 pub fn Job.save(edit self, step: Step, states: [Text]) {
@@ -47,7 +49,7 @@ pub fn Job.complete(edit self, step: Step, states: [Text]) {
 
 pub fn Job.lose_birch(edit self, buffers: Buffers = Buffers {}) {
   @layout.replace("birch", "dogwood")
-  @workers[1] = Worker.spare(@layout, 1, buffers)
+  @workers[1] = Worker.spare(@layout, 1, buffers, job: @id)
 }
 
 // Halts everyone, and returns their reports.
@@ -58,7 +60,7 @@ pub fn Job.halt(edit self, epoch: Epoch) -> List<List<u8>> {
 pub fn Job.plan(self, reports: [List<u8>]) -> List<u8> {
   decoded =
     reports.map(sent => bytes.try_decode<Report>(sent) else panic("a report can be decoded"))
-  bytes.encode(Plan.new(@layout, decoded))
+  bytes.encode(Plan.new(@layout, decoded, job: @id))
 }
 
 pub fn Job.recover(edit self, plan: [u8]) {
