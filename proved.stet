@@ -7,7 +7,7 @@ part proofs/agreement, proofs/bytes, proofs/survival
 
 import ./checkpoint { Checkpoint, Step, a_complete_share_has_the_saved_state }
 import ./layout { Layout, Member, WorkerId, neighbors_share_a_group }
-import ./message { Epoch, Message, Parcel, Point, RollCall }
+import ./message { Epoch, JobId, Message, Parcel, Point, RollCall }
 import ./recovery {
   Plan, Report, can_rebuild, has_nothing, is_newer, is_one_from_each, survivors_hold,
 }
@@ -22,6 +22,7 @@ import ./worker {
 type History = Map<(WorkerId, Step), List<u8>>
 
 pub type Job {
+  id: JobId?,
   layout: Layout,
   workers: List<Worker>,
   // Every message that was ever sent. Any of them can arrive at any time, or again, or never.
@@ -36,6 +37,8 @@ pub type Job {
 }
   // These are why the claims on the methods hold. proofs/ defines them, and shows that they last.
   claim are_seated(@layout, @workers)
+  claim every worker in @workers { worker.job == @id }
+  claim if @plan is some(plan) { plan.job == @id }
   claim @progress.epoch == @epoch and not is_newer(@promised, @progress.point)
   claim are_in_step(@workers, @plan, @progress)
   claim every message: Message {
@@ -51,12 +54,13 @@ spec fn Job.scene(self) -> Scene {
 }
 
 // Each worker has its own entry in `buffers`, and so does each spare in `lose`.
-pub fn Job.new(layout: Layout, buffers: [Buffers]) -> Job {
+pub fn Job.new(layout: Layout, buffers: [Buffers], job: JobId?) -> Job {
   require buffers.size == layout.worker_count()
 
   Job {
+    id: job,
     layout,
-    workers: List.filled_by(layout.worker_count(), id => Worker.new(layout, id, buffers[id])),
+    workers: List.filled_by(layout.worker_count(), id => Worker.new(layout, id, buffers[id], job)),
   }
 }
 
@@ -118,6 +122,22 @@ pub fn Job.deliver(edit self, index: Size) {
   }
 }
 
+// A worker is given any message of another job, at any time.
+pub fn Job.deliver_stray(edit self, id: WorkerId, message: Message) {
+  require id < @workers.size, message.job != @id
+  claim identical(self, old self)
+
+  @workers[id].receive(message) catch _ {}
+}
+
+// The same for another job's plan.
+pub fn Job.give_stray_plan(edit self, id: WorkerId, plan: Plan) {
+  require id < @workers.size, plan.job != @id
+  claim identical(self, old self)
+
+  @workers[id].recover(plan) catch _ {}
+}
+
 // Any set of workers dies, and spares take their places. Everyone halts, and a plan is made.
 pub fn Job.lose(edit self, dead: [WorkerId], buffers: [Buffers]) {
   require buffers.size == @workers.size
@@ -136,7 +156,7 @@ pub fn Job.lose(edit self, dead: [WorkerId], buffers: [Buffers]) {
   (workers, reports) = @halted(dead, buffers)
   @workers = workers
   @epoch += 1
-  @plan = some(Plan.new(@layout, reports)) catch _ { none }
+  @plan = some(Plan.new(@layout, reports, @id)) catch _ { none }
   @progress =
     proof_only(Progress { epoch: @epoch, decided: 0, point: @plan?.point else @progress.point })
   spec after = Scene { ..before, workers: @workers, progress: @progress }
@@ -165,7 +185,12 @@ fn Job.halted(self, dead: [WorkerId], buffers: [Buffers]) -> (List<Worker>, List
         and is_report_of(reports[done], worker)
     }
 
-    var worker = if dead.has(id) { Worker.spare(@layout, id, buffers[id]) } else { copy before }
+    var worker = if dead.has(id) {
+      Worker.spare(@layout, id, buffers[id], @id)
+    } else {
+      copy before
+    }
+
     reports.push(worker.halt(@epoch + 1) catch _ { panic("the epoch is new") })
     workers.push(worker)
   }

@@ -1,5 +1,7 @@
 // The proofs would hold of a Job in which nothing ever got done, so these show that things do.
 import ./layout { Layout }
+import ./message { Message }
+import ./recovery { Plan }
 import ./worker { Buffers, Saved }
 
 const tiny = [Buffers { size: 2, count: 2 }; 6]
@@ -22,7 +24,7 @@ fn Job.settle(edit self) {
 
 // Has a checkpoint of step 10. The even workers are one group, and the odd ones are the other.
 fn saved_job() -> Job {
-  var job = Job.new(Layout.new(["a", "a", "b", "b", "c", "c"]), tiny)
+  var job = Job.new(Layout.new(["a", "a", "b", "b", "c", "c"]), tiny, job: 2)
   for id in 0..6 { job.save(id, 10, state_of(id, 10)) }
   job.settle()
   job
@@ -44,6 +46,15 @@ test "a job resumes after a failure, even if every message so far then arrives a
   for id in 0..6 {
     expect job.resume(id) == Saved { step, state: state_of(id, step) }
   }
+}
+
+test "a job's own messages and plan change nothing once they have another id" {
+  var job = saved_job()
+  job.lose([0, 1], tiny)
+  before = copy job
+  for message in before.network { job.deliver_stray(message.to, Message { ..message, job: 1 }) }
+  job.give_stray_plan(0, Plan { ..job.plan else panic("there's a plan"), job: 1 })
+  expect job.workers == before.workers
 }
 
 test "a job that has lost two members of a group has no plan, and can't resume" {

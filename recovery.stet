@@ -54,12 +54,13 @@ pub Plan is StandIn {
   }
 }
 
-pub type PlanError = bad_reports | wrong_layout(WorkerId) | lost
+pub type PlanError = bad_reports | wrong_job(WorkerId) | wrong_layout(WorkerId) | lost
 
 PlanError is Shown {
   fn text(self) -> Text {
     match self {
       :bad_reports => "a plan needs one report from each worker, all from the same epoch"
+      :wrong_job(worker) => "worker {worker} was started for another job"
       :wrong_layout(worker) => "worker {worker} was started with a different layout"
       :lost => "more was lost than the parity can rebuild"
     }
@@ -83,7 +84,17 @@ pub fn Plan.new(layout: Layout, reports: [Report], job: JobId? = none) -> Plan f
     have_layout(layout, reports) and reports.first()?.epoch == result.epoch
   }
 
-  claim if is_one_from_each(reports, layout.worker_count())
+  // A report from another job is named, whatever else is wrong with it.
+  claim if succeeds { are_from_job(reports, job) and result.job == job }
+  claim (fails :wrong_job(_)) == not are_from_job(reports, job)
+  claim every worker: WorkerId {
+    if fails :wrong_job(worker) {
+      any report in reports { report.worker == worker and report.job != job }
+    }
+  }
+
+  claim if are_from_job(reports, job)
+      and is_one_from_each(reports, layout.worker_count())
       and have_layout(layout, reports)
       and can_rebuild(layout, reports) {
     every survivor in reports {
@@ -162,6 +173,10 @@ fn newest_common_point(reports: [Report]) -> Point? {
 
 pub spec fn survivors_hold(reports: [Report], point: Point) -> Bool {
   every report in reports { report.held.size == 0 or report.held.has(point) }
+}
+
+pub spec fn are_from_job(reports: [Report], job: JobId?) -> Bool {
+  every report in reports { report.job == job }
 }
 
 pub spec fn have_layout(layout: Layout, reports: [Report]) -> Bool {

@@ -49,6 +49,7 @@ pub type WorkerError =
   | bad_message
   | wrong_epoch
   | bad_plan
+  | wrong_job
 
 WorkerError is Shown {
   fn text(self) -> Text {
@@ -59,6 +60,7 @@ WorkerError is Shown {
       :bad_message => "no worker of this layout could have sent that message"
       :wrong_epoch => "that isn't the epoch that the worker expects"
       :bad_plan => "the plan wasn't made from this worker's report"
+      :wrong_job => "that message or plan is from another job"
     }
   }
 }
@@ -88,6 +90,10 @@ pub type Worker {
     share.requested.size <= @buffers.count
       and every slice in share.requested { slice.span.size() <= @buffers.size }
   }
+  // It stays in one job, and never keeps or sends a message of another.
+  claim every pub method { @job == old @job }
+  claim every message in @early { message.job == @job }
+  claim every message in @outbox.items() { message.job == @job }
 
 pub fn Worker.new(
   layout: Layout,
@@ -96,7 +102,7 @@ pub fn Worker.new(
   job: JobId? = none,
 ) -> Worker {
   require id < layout.worker_count()
-  claim layout.gives_role(id, result.role())
+  claim layout.gives_role(id, result.role()) and result.job == job
 
   Role { place, next_in_group, worker_count } = layout.role_of(id)
   Worker { id, job, place, next_in_group, buffers, tally: Tally.new(worker_count) }
@@ -111,6 +117,7 @@ pub fn Worker.spare(
   job: JobId? = none,
 ) -> Worker {
   require id < layout.worker_count()
+  claim result.job == job
 
   Worker { ..Worker.new(layout, id, buffers, job), status: :halted, is_spare: true }
 }
@@ -193,8 +200,10 @@ pub fn Worker.recover(edit self, plan: Plan) fails WorkerError {
   claim if fails { identical(self, old self) }
   claim if (old self).points_held().has(plan.point) { @points_held().has(plan.point) }
   claim if succeeds { has_taken_plan(old self, plan.point, self) }
+  claim (fails :wrong_job) == (plan.job != @job)
   claim succeeds
-    == (old @status == :halted
+    == (plan.job == @job
+      and old @status == :halted
       and plan.epoch == old @round.epoch
       and (is_lost(old self) or holds(old self, plan.point)))
 
@@ -239,7 +248,7 @@ pub fn Worker.resume(edit self) -> Saved? fails WorkerError {
 // Returns the next message to send. Some are addressed to this worker itself.
 pub fn Worker.next_message(edit self) -> Message? {
   claim is_unchanged(old self, self)
-  claim if result is some(message) { has_queued(old self, message) }
+  claim if result is some(message) { has_queued(old self, message) and message.job == @job }
   claim every queued: Message {
     if has_queued(self, queued) { has_queued(old self, queued) }
   }
@@ -258,6 +267,8 @@ pub fn Worker.receive(edit self, take message: Message) fails WorkerError {
       and share.is_complete())
 
   claim has_handled(old self, old message, self)
+  claim (fails :wrong_job) == ((old message).job != @job)
+  claim if (old message).job != @job { identical(self, old self) }
 
   if not @is_well_formed(message) { fail :bad_message }
   if message.round.epoch != @round.epoch { return }

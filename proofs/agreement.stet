@@ -90,6 +90,7 @@ spec fn has_shares_in_order(worker: Worker) -> Bool {
 // Whether this is a worker that has halted, or the spare that has taken its place if it died.
 spec fn is_halted_from(before: Worker, has_died: Bool, epoch: Int, after: Worker) -> Bool {
   after.id == before.id
+    and after.job == before.job
     and after.place == before.place
     and after.next_in_group == before.next_in_group
     and after.tally.worker_count == before.tally.worker_count

@@ -1,13 +1,14 @@
 // Runs Workers as a real launcher would, with no Cluster. Everything crosses the network as bytes,
 // some of it twice, and each worker hears of a failure, gets its plan and resumes in its own time.
 import bytes
-import neighbors { Buffers, Layout, Message, Plan, PlanError, Report, Step, Worker }
+import neighbors { Buffers, JobId, Layout, Message, Plan, PlanError, Report, Step, Worker }
 import random
 
 const machines: List<Text> = ["a", "a", "b", "b", "c"]
 const buffers = Buffers { size: 3, count: 2 }
 
 type Job {
+  id: JobId?,
   layout: Layout,
   workers: List<Worker>,
   rng: random.Rng,
@@ -22,10 +23,10 @@ type Job {
   promised: Step = 0,
 }
 
-fn Job.new(seed: u64) -> Job {
+fn Job.new(seed: u64, job: JobId? = none) -> Job {
   layout = Layout.new(machines, 2)
-  workers = List.filled_by(machines.size, id => Worker.new(layout, id, buffers))
-  Job { layout, workers, rng: random.new(seed) }
+  workers = List.filled_by(machines.size, id => Worker.new(layout, id, buffers, job))
+  Job { id: job, layout, workers, rng: random.new(seed) }
 }
 
 // The slow worker seldom gets a turn or a message, so that the others get far ahead of it.
@@ -49,7 +50,7 @@ fn Job.take_turn(edit self, id: Int) {
   if @unaware.swap_remove(id) {
     sent = bytes.encode(worker.halt(@epoch))
     @reports.push(bytes.try_decode<Report>(sent) else panic("a report can be decoded"))
-    if @unaware.is_empty() { @plan = Plan.new(@layout, @reports) }
+    if @unaware.is_empty() { @plan = Plan.new(@layout, @reports, @id) }
     return
   }
 
@@ -87,7 +88,10 @@ fn Job.kill(edit self, machine: Str) {
   @epoch += 1
   @layout.replace(machine, "spare {@epoch}")
   for id, edit worker in @workers {
-    if @layout.machine_of(id) == "spare {@epoch}" { worker = Worker.spare(@layout, id, buffers) }
+    if @layout.machine_of(id) == "spare {@epoch}" {
+      worker = Worker.spare(@layout, id, buffers, @id)
+    }
+
     _ = @unaware.add(id)
   }
 
@@ -130,4 +134,47 @@ test "a second failure at any time is survived or reported" (seed: u64, victim: 
   job.expect_progress(slow) catch PlanError(error) {
     expect error == :lost and not is_protected and machines[second] != machines[victim]
   }
+}
+
+// Offers every worker the other job's plan, and all that it has in flight.
+fn Job.expect_to_refuse_all_of(edit self, other: Job) {
+  before = copy @workers
+  for edit worker in @workers {
+    if other.plan is some(plan) { expect worker.recover(plan) fails :wrong_job }
+    for sent in other.network {
+      message = bytes.try_decode<Message>(sent) else panic("a message can be decoded")
+      expect worker.receive(message) fails :wrong_job
+    }
+  }
+
+  expect @workers == before
+}
+
+// Both have the same seed, so that their epochs, rounds and steps are close enough to mix up.
+test "two jobs refuse all that the other sends, whatever they're doing" (
+  ids: (JobId?, JobId?),
+  seed: u64,
+  lead: u8,
+  victim: Id,
+  slow: Id,
+) {
+  if ids.0 == ids.1 { return }
+  var earlier = Job.new(seed, ids.0), later = Job.new(seed, ids.1)
+  for _ in 0..lead { earlier.act(slow) }
+  for turn in 0..60 {
+    if turn == 25 {
+      earlier.kill(machines[victim])
+      later.kill(machines[victim])
+    }
+
+    for _ in 0..15 {
+      earlier.act(slow)
+      later.act(slow)
+    }
+
+    later.expect_to_refuse_all_of(earlier)
+    earlier.expect_to_refuse_all_of(later)
+  }
+
+  later.expect_progress(slow)
 }
