@@ -1,7 +1,7 @@
 # Notes
 
 ## Open questions
-- **Can a message from one job reach another,** as when a job is started again after `:lost`? It's taken not to. Messages don't name their job, so an old one with the same epoch, round and step is accepted, and can give wrong bytes. The alternative is a job id that the launcher gives every worker.
+None.
 
 ## Rules that must always hold
 1. No group ever contains two workers from the same machine, even after spares have taken over.
@@ -11,7 +11,7 @@
 5. Once any worker has been told that a checkpoint is complete, nobody resumes from an older one.
 6. If more is lost than parity can rebuild, I'm told so, and never given wrong bytes.
 7. Parity travels in a few small buffers, however large the states are. The network's repeats are never multiplied.
-8. A damaged message, report or plan is refused when it arrives, and never changes what a worker holds, sends or resumes with.
+8. A damaged message, report or plan, or one from another job, is refused when it arrives, and never changes what a worker holds, sends or resumes with.
 9. So long as every message also arrives intact, checkpoints and recoveries finish just as they would without the bad ones.
 
 ## Other rules
@@ -25,5 +25,7 @@
 - If workers save different steps for one checkpoint, it never completes, and `receive` fails with `:steps_differ`. A recovery with no dead machine goes back to the last good one.
 - If a group loses a second member before the first is rebuilt, planning fails with `:lost` and the workers stay halted, unless a survivor never finished the first checkpoint, in which case everyone starts from the beginning. Several deaths that cost each group at most one member are survived.
 - If a worker was started with a layout that gives it another role than the planner's does, planning fails with `:wrong_layout` and names that worker. Nothing is lost: start that spare again with the right layout, and halt everyone with a higher epoch.
+- A job's id may be any Int. No id is different from every id, even 0. A cluster has none, since nothing else can reach its network.
+- The job is checked first: another job's message, plan or report gives `:wrong_job`, whatever else is wrong with it. If several reports are from another job, planning names the first one's worker.
 - A cluster uses its spares in the order that they were added, and the machine that died first gets the first. A spare's workers have the cluster's buffers. With too few, `recover` fails with `:no_spare` and changes nothing, so it can be called again after `add_spare`.
 - A cluster's messages in flight are numbered from the oldest, and delivering one keeps the rest in order. A death or a recovery removes none of them, and one that's delivered to a dead worker is lost.

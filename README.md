@@ -40,21 +40,29 @@ demo/main.stet is a small flow simulation that loses a machine. To see it, run
 A `Cluster` simulates the workers, the network and the launcher in one process. For real machines,
 give each process a `Worker`, which does no input or output of its own.
 
-1. Every process makes the same `Layout.new(machines)`, and its own `Worker.new(layout, id)`.
+1. Your launcher picks a whole number, `job_id`. **Each start of a job needs a new one,** even of the
+   same job on the same machines. Every process makes the same `Layout.new(machines)`, and its own
+   `Worker.new(layout, id, job: job_id)`.
 2. To make a checkpoint, every worker calls `save(step, state)` with the same step, and can go on
    computing. It can save again once its `status` is back to `:idle`.
 3. After each call, send all that `next_message()` returns to the worker `message.to`, even if that's
    the sender. Pass each message that arrives to `receive`.
 4. When a machine dies, call `layout.replace(dead, spare)` wherever messages are routed, and start a
-   `Worker.spare(layout, id)` for each worker that it had. The groups depend on the names, so a new
-   process has to make its layout from the machines that the job *began* with.
+   `Worker.spare(layout, id, job: job_id)` for each worker that it had. The groups depend on the
+   names, so a new process has to make its layout from the machines that the job *began* with.
 5. Call `halt(epoch)` on every worker, spares included, with a higher epoch than the last time. Make
-   `Plan.new(layout, reports)` from what they return, and pass it to each one's `recover`.
+   `Plan.new(layout, reports, job: job_id)` from what they return, and pass it to each one's
+   `recover`.
 6. When a worker's `status` is `:resumable`, `resume()` returns the step and state to go on from.
 
-If another machine dies meanwhile, go back to 4. Noticing a death is your launcher's job. Messages
-don't name their job, so never let an earlier job's reach a new one. tests/own_network.tests goes
-through all of this.
+If another machine dies meanwhile, go back to 4. Noticing a death is your launcher's job.
+tests/own_network.tests goes through all of this.
+
+`receive` and `recover` fail with `:wrong_job` for another job's message or plan, and change nothing,
+so drop it and go on. Such a message's `to` may be a worker that this job doesn't have. `Plan.new`
+fails with `:wrong_job(worker)` for another job's report. Nothing is lost: start that spare again
+with the right id, and go back to 5. Programs that give no id all count as one job, so nothing keeps
+their messages apart. `halt` takes no id, so your own order to halt has to say which job it's for.
 
 `bytes.encode` and `bytes.try_decode` carry messages, reports and plans, each with a CRC-32C.
 `try_decode` returns none for one that was damaged, so drop it. Messages between live workers may be
@@ -89,6 +97,7 @@ any point, any number of times, even during a recovery.
   complete share of the next.
 - If one machine dies while no recovery is under way, a plan is made, and no worker refuses it. The
   same goes for any deaths that leave no group with two members to rebuild.
+- A message or a plan with another job's id may reach any worker at any point, and changes nothing.
 
 That proof stops in four places. It doesn't show that a checkpoint or a recovery ever finishes. It
 halts all the survivors at one moment, and then lets each take the plan and resume in its own time.
@@ -103,6 +112,9 @@ sent.
   neighbor or a number of workers that differs from the planner's layout.
 - The checksum accepts bytes that it has guarded, and gives them back as they were. It refuses them
   if any one byte has changed. That messages, reports and plans go through it is only tested.
+- A worker fails with `:wrong_job` exactly when a message or a plan has another id than it was
+  started with, and all its own messages and reports have its id. Planning fails with `:wrong_job`
+  exactly when a report has another id than the planner's, and names such a report's worker.
 - A worker never awaits more slices than it has buffers, or a slice that's larger than a buffer.
 - A `Cluster` has the groups that you asked for, and every worker has your buffers, even on a spare.
   `kill` wipes exactly that machine's workers. Neither `kill` nor `recover` takes a message off the

@@ -104,6 +104,10 @@ pub fn Plan.new(layout: Layout, reports: [Report], job: JobId? = none) -> Plan f
     }
   }
 
+  if reports.first_where(report => report.job != job) is some(stray) {
+    fail :wrong_job(stray.worker)
+  }
+
   if not is_one_from_each(reports, layout.worker_count()) { fail :bad_reports }
   if first_misplaced(layout, reports) is some(worker) { fail :wrong_layout(worker) }
   point = newest_common_point(reports) else fail :lost

@@ -207,6 +207,7 @@ pub fn Worker.recover(edit self, plan: Plan) fails WorkerError {
       and plan.epoch == old @round.epoch
       and (is_lost(old self) or holds(old self, plan.point)))
 
+  if plan.job != @job { fail :wrong_job }
   if @status != :halted { fail :not_now(@status) }
   if plan.epoch != @round.epoch { fail :wrong_epoch }
   held = @points_held()
@@ -270,6 +271,7 @@ pub fn Worker.receive(edit self, take message: Message) fails WorkerError {
   claim (fails :wrong_job) == ((old message).job != @job)
   claim if (old message).job != @job { identical(self, old self) }
 
+  if message.job != @job { fail :wrong_job }
   if not @is_well_formed(message) { fail :bad_message }
   if message.round.epoch != @round.epoch { return }
   if message.round.number > @round.number {
