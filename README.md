@@ -85,6 +85,17 @@ bench/main.stet times a cluster on one core, with no real network. With 1,600 wo
 of state, a checkpoint took 170 ms, and rebuilding a machine's 16 workers took 6 ms. With 64 workers
 and 4 GiB, a checkpoint took 0.3 to 0.8 s.
 
+The checksum is only worked out when something is encoded or decoded, so it costs nothing if
+messages don't travel as bytes, as in a `Cluster`. If they do, it adds about 50 ms for each GiB that's
+sent, in all. bench/as_bytes.stet times that, again on one core with no real network.
+
+| Milliseconds, without and with the checksum | Not as bytes | As bytes |
+|-|-|-|
+| A checkpoint of 1,600 workers and 1.6 GiB | 170 and 170 | 340 and 380 |
+| Rebuilding 16 of those workers | 7 and 7 | 13 and 19 |
+| A checkpoint of 64 workers and 4 GiB | 270 and 270 | 530 and 720 |
+| A checkpoint of 16,000 workers and 62 MiB | 60 and 60 | 130 and 150 |
+
 ## What's proved
 **A whole job.** proved.stet runs the real `Worker` and `Plan` code, for any layout and states, and
 any buffers on each worker. Messages may be reordered, repeated or lost, and any workers may die at
@@ -102,7 +113,7 @@ any point, any number of times, even during a recovery.
 That proof stops in four places. It doesn't show that a checkpoint or a recovery ever finishes. It
 halts all the survivors at one moment, and then lets each take the plan and resume in its own time.
 It gives everyone the same layout. And it takes messages, reports and plans to arrive as they were
-sent.
+sent, or not at all, which is the checksum's job.
 
 **The parts.**
 - Every worker is in exactly one group, under the machine that you named. No group has two workers

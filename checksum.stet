@@ -1,19 +1,35 @@
 // Guards the bytes of a message, a report or a plan against damage on the way, by following them
 // with their CRC-32C.
 
+import bytes { Anywhere, Bytes }
 import crc
 
 const checksum_size = 4
 
-pub fn with_checksum(take contents: List<u8>) -> List<u8> {
+// Enough for the checksum and a parcel's other fields, so that its sum isn't moved to make room.
+const usual_room = 160
+
+// Returns the fields' bytes and then their checksum. `bulk` is the size of any large field.
+pub fn encode_checked<T: Bytes<Anywhere>>(fields: T, bulk: Size = 0) -> List<u8> {
+  var contents = List<u8>()
+  contents.reserve(usual_room + bulk)
+  bytes.encode_to(fields, edit contents)
+  with_checksum(contents)
+}
+
+// Reads what `encode_checked` returned, or returns none if it has been damaged since.
+pub fn decode_checked<T: Bytes<Anywhere> + Owned>(received: [u8]) -> T? {
+  bytes.try_decode<T>(try intact_contents(received))
+}
+
+fn with_checksum(take contents: List<u8>) -> List<u8> {
   claim is_intact(result) and result[..result.size - checksum_size] == old contents
 
   contents.put_le32(crc.crc32c(0, contents))
   contents
 }
 
-// Returns what was given to `with_checksum`, or none if it has been damaged since.
-pub fn intact_contents(received: [u8]) -> [u8]? {
+fn intact_contents(received: [u8]) -> [u8]? {
   claim (result is not none) == is_intact(received)
   claim if result is some(contents) { contents == received[..received.size - checksum_size] }
 
@@ -23,7 +39,7 @@ pub fn intact_contents(received: [u8]) -> [u8]? {
   received[..end]
 }
 
-pub spec fn is_intact(received: [u8]) -> Bool {
+spec fn is_intact(received: [u8]) -> Bool {
   end = received.size - checksum_size
   end >= 0 and received.le32(end) == crc.crc32c_of(0, received[..end])
 }

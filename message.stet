@@ -1,8 +1,9 @@
 // What workers send to each other.
 
 import bytes { Bytes }
+import format { Levels, Reader, Writer }
 import ./checkpoint { Slice, Step }
-import ./checksum { intact_contents, with_checksum }
+import ./checksum { decode_checked, encode_checked }
 import ./layout { WorkerId }
 
 // A point that the simulation can be resumed from.
@@ -28,14 +29,17 @@ pub type Message {
 
 data MessageFields is Bytes { to: WorkerId, job: JobId?, round: Round, body: Body }
 
-// It's checked as it's decoded, so that a program never routes a message by a damaged `to`.
-pub Message is StandIn {
-  fn stand_in(self) -> List<u8> {
-    with_checksum(bytes.encode(MessageFields { to: @to, job: @job, round: @round, body: @body }))
+// It's checked as it's decoded, so that a program never routes a message by a damaged `to`. A
+// StandIn would be shorter, but would copy each parcel once more.
+pub Message is Bytes {
+  fn put_to(self, edit out: bytes.Out, _: Levels) {
+    bulk = if @body is :parcel(parcel) { parcel.sum.size } else { 0 }
+    fields = MessageFields { to: @to, job: @job, round: @round, body: @body }
+    out.put_bytes(encode_checked(fields, bulk))
   }
 
-  fn from_stand_in(take received: List<u8>) -> Message? {
-    fields = try bytes.try_decode<MessageFields>(try intact_contents(received))
+  fn get_from<I: Reader of bytes.In>(edit input: I, _: Levels) -> Message? {
+    fields = try decode_checked<MessageFields>(try input.byte_view())
     MessageFields { to, job, round, body } = take fields
     Message { to, job, round, body }
   }

@@ -2,8 +2,9 @@
 // there's no coordinator whose memory could be lost with the machine.
 
 import bytes { Bytes }
+import format { Levels, Reader, Writer }
 import ./checkpoint { Step }
-import ./checksum { intact_contents, with_checksum }
+import ./checksum { decode_checked, encode_checked }
 import ./layout { Layout, Role, WorkerId }
 import ./message { Epoch, JobId, Point }
 
@@ -29,28 +30,27 @@ data ReportFields is Bytes {
 
 data PlanFields is Bytes { job: JobId?, epoch: Epoch, point: Point }
 
-pub Report is StandIn {
-  fn stand_in(self) -> List<u8> {
+pub Report is Bytes {
+  fn put_to(self, edit out: bytes.Out, _: Levels) {
     fields = ReportFields { worker: @worker, job: @job, epoch: @epoch, held: @held, role: @role }
-    with_checksum(bytes.encode(fields))
+    out.put_bytes(encode_checked(fields))
   }
 
-  fn from_stand_in(take received: List<u8>) -> Report? {
-    fields = try bytes.try_decode<ReportFields>(try intact_contents(received))
+  fn get_from<I: Reader of bytes.In>(edit input: I, _: Levels) -> Report? {
+    fields = try decode_checked<ReportFields>(try input.byte_view())
     ReportFields { worker, job, epoch, held, role } = take fields
     Report { worker, job, epoch, held, role }
   }
 }
 
-pub Plan is StandIn {
-  fn stand_in(self) -> List<u8> {
-    with_checksum(bytes.encode(PlanFields { job: @job, epoch: @epoch, point: @point }))
+pub Plan is Bytes {
+  fn put_to(self, edit out: bytes.Out, _: Levels) {
+    out.put_bytes(encode_checked(PlanFields { job: @job, epoch: @epoch, point: @point }))
   }
 
-  fn from_stand_in(take received: List<u8>) -> Plan? {
-    fields = try bytes.try_decode<PlanFields>(try intact_contents(received))
-    PlanFields { job, epoch, point } = fields
-    Plan { job, epoch, point }
+  fn get_from<I: Reader of bytes.In>(edit input: I, _: Levels) -> Plan? {
+    fields = try decode_checked<PlanFields>(try input.byte_view())
+    Plan { job: fields.job, epoch: fields.epoch, point: fields.point }
   }
 }
 
