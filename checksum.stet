@@ -50,10 +50,5 @@ pub proof fn a_changed_byte_is_caught(sent: [u8], at: Int, byte: u8) {
   claim not is_intact(sent.with_item_at(at, byte))
 
   end = sent.size - checksum_size
-  if at < end {
-    crc.crc32c_shows_change(0, sent[..end], at, byte)
-    prove sent.with_item_at(at, byte)[..end] == sent[..end].with_item_at(at, byte)
-  } else {
-    prove sent.with_item_at(at, byte)[..end] == sent[..end]
-  }
+  if at < end { crc.crc32c_shows_change(0, sent[..end], at, byte) }
 }
