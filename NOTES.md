@@ -25,7 +25,7 @@ None.
 - If workers save different steps for one checkpoint, it never completes, and `receive` fails with `:steps_differ`. A recovery with no dead machine goes back to the last good one.
 - If a group loses a second member before the first is rebuilt, planning fails with `:lost` and the workers stay halted, unless a survivor never finished the first checkpoint, in which case everyone starts from the beginning. Several deaths that cost each group at most one member are survived.
 - If a worker was started with a layout that gives it another role than the planner's does, planning fails with `:wrong_layout` and names that worker. Nothing is lost: start that spare again with the right layout, and halt everyone with a higher epoch.
-- A job's id may be any Int. No id is different from every id, even 0. A cluster has none, since nothing else can reach its network.
+- A job's id may be any Int. A job that's given none is a different job from every one that has an id, even 0. A cluster has none, since nothing else can reach its network.
 - The job is checked first: another job's message, plan or report gives `:wrong_job`, whatever else is wrong with it. If several reports are from another job, planning names the first one's worker.
 - A cluster uses its spares in the order that they were added, and the machine that died first gets the first. A spare's workers have the cluster's buffers. With too few, `recover` fails with `:no_spare` and changes nothing, so it can be called again after `add_spare`.
 - A cluster's messages in flight are numbered from the oldest, and delivering one keeps the rest in order. A death or a recovery removes none of them, and one that's delivered to a dead worker is lost.

@@ -40,9 +40,9 @@ demo/main.stet is a small flow simulation that loses a machine. To see it, run
 A `Cluster` simulates the workers, the network and the launcher in one process. For real machines,
 give each process a `Worker`, which does no input or output of its own.
 
-1. Your launcher picks a whole number, `job_id`. **Each start of a job needs a new one,** even of the
-   same job on the same machines. Every process makes the same `Layout.new(machines)`, and its own
-   `Worker.new(layout, id, job: job_id)`.
+1. Your launcher picks a whole number, `job_id`. **Each start of a job needs a new one,** even of
+   the same job on the same machines. Every process makes the same `Layout.new(machines)`, and its
+   own `Worker.new(layout, id, job: job_id)`.
 2. To make a checkpoint, every worker calls `save(step, state)` with the same step, and can go on
    computing. It can save again once its `status` is back to `:idle`.
 3. After each call, send all that `next_message()` returns to the worker `message.to`, even if that's
@@ -58,11 +58,12 @@ give each process a `Worker`, which does no input or output of its own.
 If another machine dies meanwhile, go back to 4. Noticing a death is your launcher's job.
 tests/own_network.tests goes through all of this.
 
-`receive` and `recover` fail with `:wrong_job` for another job's message or plan, and change nothing,
-so drop it and go on. Such a message's `to` may be a worker that this job doesn't have. `Plan.new`
-fails with `:wrong_job(worker)` for another job's report. Nothing is lost: start that spare again
-with the right id, and go back to 5. Programs that give no id all count as one job, so nothing keeps
-their messages apart. `halt` takes no id, so your own order to halt has to say which job it's for.
+`receive` and `recover` fail with `:wrong_job` for another job's message or plan, and change
+nothing, so drop it and go on. Such a message's `to` may be a worker that this job doesn't have.
+`Plan.new` fails with `:wrong_job(worker)` for another job's report. Nothing is lost: start that
+spare again with the right id, and go back to 5. Programs that give no id all count as one job, so
+nothing keeps their messages apart. `halt` takes no id, so your own order to halt has to say which
+job it's for.
 
 `bytes.encode` and `bytes.try_decode` carry messages, reports and plans, each with a CRC-32C.
 `try_decode` returns none for one that was damaged, so drop it. Messages between live workers may be
@@ -86,8 +87,8 @@ of state, a checkpoint took 170 ms, and rebuilding a machine's 16 workers took 6
 and 4 GiB, a checkpoint took 0.3 to 0.8 s.
 
 The checksum is only worked out when something is encoded or decoded, so it costs nothing if
-messages don't travel as bytes, as in a `Cluster`. If they do, it adds about 50 ms for each GiB that's
-sent, in all. bench/as_bytes.stet times that, again on one core with no real network.
+messages don't travel as bytes, as in a `Cluster`. If they do, it adds about 50 ms for each GiB
+that's sent, in all. bench/as_bytes.stet times that, again on one core with no real network.
 
 | Milliseconds, without and with the checksum | Not as bytes | As bytes |
 |-|-|-|
