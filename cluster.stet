@@ -116,6 +116,15 @@ pub fn Cluster.deliver(edit self, index: Size = 0) fails WorkerError {
   send_all(edit worker, edit @network)
 }
 
+// Loses one message, which is numbered as for `deliver`.
+pub fn Cluster.lose(edit self, index: Size = 0) {
+  require index < @messages_in_flight()
+  claim @network.items() == (old @network).items().without(index)
+  claim identical(self, Cluster { ..old self, network: @network })
+
+  _ = @network.remove(index)
+}
+
 // Delivers messages until there are none left.
 pub fn Cluster.run(edit self) fails WorkerError {
   while @messages_in_flight() > 0 { @deliver() }

@@ -100,6 +100,19 @@ test "the message at an index is delivered, and the others keep their order" {
   expect cluster.network.map(message => copy message) == expected
 }
 
+test "the message at an index is lost, and the others keep their order" {
+  var cluster = saving_cluster()
+  var expected = cluster.network.map(message => copy message)
+  index = each(0..6)
+  _ = expected.remove(index)
+
+  cluster.lose(index)
+  expect cluster.network.map(message => copy message) == expected
+
+  cluster.run()
+  for id in 0..states.size { expect cluster.worker(id).status == :saving }
+}
+
 test "a death wipes every worker of that machine, the leader too, and no other" {
   var cluster = saving_cluster()
   before = copy cluster
