@@ -131,6 +131,12 @@ pub fn Checkpoint.is_complete(self) -> Bool {
 
 pub fn Checkpoint.bytes_held(self) -> Int { @state.size + @parity.size }
 
+// Returns how many bytes are still missing, or none until the group's sizes are known.
+pub fn Checkpoint.bytes_lacking(self) -> Int? {
+  if @state_sizes is none { return none }
+  @unrequested.sum(slice => slice.span.size()) + @requested.sum(slice => slice.span.size())
+}
+
 // Writes the sizes that this member knows into a list with an entry for each member.
 pub fn Checkpoint.tell_sizes(self, edit sizes: [Size]) {
   require sizes.size == @place.members

@@ -24,6 +24,7 @@ pub type Buffers = worker.Buffers
 pub type SliceSize = checkpoint.SliceSize
 pub type BufferCount = worker.BufferCount
 pub type Status = worker.Status
+pub type Awaited = worker.Awaited
 pub type Step = checkpoint.Step
 pub type Saved = worker.Saved
 pub type Message = message.Message

@@ -23,3 +23,12 @@ pub fn Tally.add(edit self, worker: WorkerId) -> Bool {
   proof pigeonhole_in_range(@finished.keys(), id => id, 0, @worker_count)
   @finished.size == @worker_count
 }
+
+pub fn Tally.unfinished(self) -> List<WorkerId> {
+  var workers = List<WorkerId>()
+  for id in 0..@worker_count {
+    if not @finished.has(id) { workers.push(id) }
+  }
+
+  workers
+}

@@ -39,6 +39,14 @@ pub type Status =
   // Every share is complete again, and the worker has to go back to that checkpoint.
   | resumable
 
+pub type Awaited =
+  // The worker isn't saving or recovering.
+  | nothing
+  // Its own share lacks this many bytes. That's none until it has learned its group's sizes.
+  | group(Int?)
+  // Its share is complete, and it hasn't heard that all the others are.
+  | everyone_else
+
 // A state as it was saved.
 pub data Saved { step: Step, state: List<u8> }
 
@@ -142,6 +150,21 @@ pub fn Worker.checkpoint(self) -> Saved? {
 // Returns how much state and parity this worker is keeping.
 pub fn Worker.bytes_held(self) -> Int {
   (@completed?.bytes_held() else 0) + (@pending?.bytes_held() else 0)
+}
+
+fn Worker.is_waiting(self) -> Bool { @status is :saving | :recovering }
+
+// Returns what this worker needs before its checkpoint or recovery can end.
+pub fn Worker.awaited(self) -> Awaited {
+  if not @is_waiting() { return :nothing }
+  if @pending is some(share) and not share.is_complete() { return :group(share.bytes_lacking()) }
+  :everyone_else
+}
+
+// Returns the workers that worker 0 hasn't heard to have finished, in rising order. It's empty on
+// any other worker, and unless worker 0 is saving or recovering.
+pub fn Worker.unheard_from(self) -> List<WorkerId> {
+  if @id == leader and @is_waiting() { @tally.unfinished() } else { [] }
 }
 
 // Begins a checkpoint. Every worker has to save the same step, though not at the same moment, and
@@ -279,7 +302,7 @@ pub fn Worker.receive(edit self, take message: Message) fails WorkerError {
     return
   }
 
-  if message.round.number < @round.number or @status is not :saving | :recovering { return }
+  if message.round.number < @round.number or not @is_waiting() { return }
   if message.round.point != @round.point { fail :steps_differ }
 
   match take message.body {

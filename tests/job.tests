@@ -1,8 +1,8 @@
-// A helper for tests. It runs workers 0, 1 and 2 on ash, birch and cedar, and everything travels
-// between them as bytes.
+// A helper for tests. It runs workers 0, 1 and 2 on ash, birch and cedar, unless it's given other
+// machines, and everything travels between them as bytes.
 import bytes
 import neighbors {
-  Buffers, Epoch, JobId, Layout, Message, Plan, Report, Saved, Step, Worker, WorkerId,
+  Awaited, Buffers, Epoch, JobId, Layout, Message, Plan, Report, Saved, Step, Worker, WorkerId,
 }
 
 pub const first_states: List<Text> = ["AAAA", "BBBB", "CCCC"]
@@ -12,8 +12,13 @@ pub data Packet { to: WorkerId, bytes: List<u8> }
 pub data Job { id: JobId?, layout: Layout, workers: List<Worker>, network: Deque<Packet> = Deque() }
 
 pub fn Job.new(buffers: [Buffers] = [Buffers {}; 3], id: JobId? = none) -> Job {
-  layout = Layout.new(["ash", "birch", "cedar"])
-  Job { id, layout, workers: List.filled_by(3, n => Worker.new(layout, n, buffers[n], job: id)) }
+  Job.on(["ash", "birch", "cedar"], buffers, id)
+}
+
+pub fn Job.on(machines: [Text], buffers: [Buffers], id: JobId? = none) -> Job {
+  layout = Layout.new(machines)
+  workers = List.filled_by(machines.size, n => Worker.new(layout, n, buffers[n], job: id))
+  Job { id, layout, workers }
 }
 
 pub fn Job.save(edit self, step: Step, states: [Text]) {
@@ -21,7 +26,7 @@ pub fn Job.save(edit self, step: Step, states: [Text]) {
   @send_all()
 }
 
-fn Job.send_all(edit self) {
+pub fn Job.send_all(edit self) {
   for edit worker in @workers {
     while worker.next_message() is some(message) {
       @network.push_back(Packet { to: message.to, bytes: bytes.encode(message) })
@@ -41,6 +46,8 @@ pub fn Job.run(edit self) {
   while not @network.is_empty() { @deliver() }
 }
 
+pub fn Job.awaited(self) -> List<Awaited> { @workers.map(worker => worker.awaited()) }
+
 pub fn Job.complete(edit self, step: Step, states: [Text]) {
   @save(step, states)
   @run()
@@ -54,7 +61,7 @@ pub fn Job.lose_birch(edit self, buffers: Buffers = Buffers {}) {
 
 // Halts everyone, and returns their reports.
 pub fn Job.halt(edit self, epoch: Epoch) -> List<List<u8>> {
-  List.filled_by(3, id => bytes.encode(@workers[id].halt(epoch)))
+  List.filled_by(@workers.size, id => bytes.encode(@workers[id].halt(epoch)))
 }
 
 pub fn Job.plan(self, reports: [List<u8>]) -> List<u8> {
