@@ -19,6 +19,10 @@ pub type Epoch = Size
 // up from 1, so a message that's still in flight from before a failure can't pass for a new one.
 pub data Round { epoch: Epoch, number: Size, point: Point }
 
+// Numbers a worker's tries, counting up from 1 through all its rounds, so that what it sends again
+// can be told from the network's repeats. Whatever is sent for the first time has 0.
+pub type Attempt = Size
+
 // A program only needs to know which worker a message is for.
 pub type Message {
   pub to: WorkerId,

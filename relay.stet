@@ -1,25 +1,46 @@
 // Remembers which of its neighbors' roll calls and parcels a worker has passed on in one round. If
 // it passed on the network's repeats too, they would multiply at each member of the group.
+//
+// A try's copy has to go by once more, since the last one may have been lost further on. Only an
+// asker's newest try is remembered, which is enough because a try asks for all that's awaited.
 
 import ./checkpoint { Slice }
+import ./message { Attempt }
 import ./parity { Span }
 
 pub type Relay {
-  roll_calls: Set<Size> = Set(),
+  // The newest roll call from the asker at each position.
+  roll_calls: Map<Size, Attempt> = Map(),
   // The key is an asker's position and a stripe.
   parcels: Map<(Size, Size), Coverage> = Map(),
+  // The key is an asker's position.
+  tries: Map<Size, Try> = Map(),
 }
+
+// The slices of one try that have gone by. There's at most one for each of the asker's buffers.
+type Try { attempt: Attempt, slices: Set<Slice> = Set() }
 
 pub fn Relay.new() -> Relay { Relay {} }
 
-// Notes a roll call, and returns false if it's a repeat.
-pub fn Relay.add_roll_call(edit self, asker: Size) -> Bool { @roll_calls.add(asker) }
+// Notes a roll call, and returns false if it's a repeat, or a newer one has gone by.
+pub fn Relay.add_roll_call(edit self, asker: Size, attempt: Attempt = 0) -> Bool {
+  if @roll_calls.get(asker) is some(newest) and attempt <= newest { return false }
+  @roll_calls[asker] = attempt
+  true
+}
 
-// Notes a parcel, and returns false if it's a repeat.
-pub fn Relay.add_parcel(edit self, asker: Size, slice: Slice) -> Bool {
+// Notes a parcel, and returns true if it's the first of its slice, or the first of its slice in the
+// asker's newest try.
+pub fn Relay.add_parcel(edit self, asker: Size, slice: Slice, attempt: Attempt = 0) -> Bool {
   require slice.span.size() > 0
 
-  @parcels.get_or_insert_by((asker, slice.stripe), () => Coverage.new()).add(slice.span)
+  is_first = @parcels.get_or_insert_by((asker, slice.stripe), () => Coverage.new()).add(slice.span)
+  if attempt == 0 { return is_first }
+
+  edit newest = @tries.get_or_insert_by(asker, () => Try { attempt })
+  if attempt < newest.attempt { return is_first }
+  if attempt > newest.attempt { newest = Try { attempt } }
+  newest.slices.add(slice)
 }
 
 // Which bytes of a stripe have gone by. It keeps the gaps between them and not each slice, so that

@@ -18,3 +18,32 @@ test "what's remembered doesn't grow with the state, even while one buffer is he
   expect relay.add_parcel(1, slice_at(1, 0))
   expect relay.parcels.get((1, 1))?.gaps.size == 1
 }
+
+test "each try's roll call goes by once, unless a newer one has" {
+  var relay = Relay.new()
+  expect relay.add_roll_call(1) and relay.add_roll_call(1, 1) and relay.add_roll_call(1, 3)
+  expect not relay.add_roll_call(1, each(0..4))
+  expect relay.add_roll_call(2, 1)
+}
+
+test "each try's parcel goes by once, unless a newer try has" {
+  var relay = Relay.new()
+  expect relay.add_parcel(1, slice_at(1, 0))
+  expect relay.add_parcel(1, slice_at(1, 0), 1) and relay.add_parcel(1, slice_at(1, 0), 3)
+  expect not relay.add_parcel(1, slice_at(1, 0), each(0..4))
+  expect relay.add_parcel(2, slice_at(1, 0)) and relay.add_parcel(2, slice_at(1, 0), 1)
+}
+
+test "the first copy of a slice goes by, however old it is" {
+  var relay = Relay.new()
+  attempt = each(0..4)
+  expect relay.add_parcel(1, slice_at(1, 0), 3)
+  expect relay.add_parcel(1, slice_at(1, 4), attempt)
+  expect not relay.add_parcel(1, slice_at(1, 4), attempt)
+}
+
+test "what's remembered doesn't grow with the tries, even if every first copy is lost" {
+  var relay = Relay.new()
+  for n in 0..1000 { expect relay.add_parcel(1, slice_at(1, 4 * n), n + 1) }
+  expect relay.parcels.get((1, 1))?.gaps.size == 1 and relay.tries.get(1)?.slices.size == 1
+}
