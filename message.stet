@@ -29,23 +29,31 @@ pub type Message {
   internal job: JobId?,
   internal round: Round,
   internal body: Body,
+  internal attempt: Attempt = 0,
 }
 
-data MessageFields is Bytes { to: WorkerId, job: JobId?, round: Round, body: Body }
+// `attempt` has no default, so that a message from a build that can't try again is refused.
+data MessageFields is Bytes {
+  to: WorkerId,
+  job: JobId?,
+  round: Round,
+  body: Body,
+  attempt: Attempt,
+}
 
 // It's checked as it's decoded, so that a program never routes a message by a damaged `to`. A
 // StandIn would be shorter, but would copy each parcel once more.
 pub Message is Bytes {
   fn put_to(self, edit out: bytes.Out, _: Levels) {
     bulk = if @body is :parcel(parcel) { parcel.sum.size } else { 0 }
-    fields = MessageFields { to: @to, job: @job, round: @round, body: @body }
+    fields = MessageFields { to: @to, job: @job, round: @round, body: @body, attempt: @attempt }
     out.put_bytes(encode_checked(fields, bulk))
   }
 
   fn get_from<I: Reader of bytes.In>(edit input: I, _: Levels) -> Message? {
     fields = try decode_checked<MessageFields>(try input.byte_view())
-    MessageFields { to, job, round, body } = take fields
-    Message { to, job, round, body }
+    MessageFields { to, job, round, body, attempt } = take fields
+    Message { to, job, round, body, attempt }
   }
 }
 

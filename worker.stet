@@ -7,12 +7,14 @@
 //
 // A recovery is the same kind of round. There the survivors have finished from the start, and the
 // spares collect their states as well as their parity.
+//
+// A worker that's told to try again sends another copy of whatever it still awaits an answer to.
 
 part transitions
 
-import ./checkpoint { Checkpoint, SliceSize, Step }
+import ./checkpoint { Checkpoint, Slice, SliceSize, Step }
 import ./layout { Layout, Role, WorkerId }
-import ./message { Body, Epoch, JobId, Message, Parcel, Point, RollCall, Round }
+import ./message { Attempt, Body, Epoch, JobId, Message, Parcel, Point, RollCall, Round }
 import ./parity { Place }
 import ./recovery { Plan, Report }
 import ./relay { Relay }
@@ -88,6 +90,7 @@ pub type Worker {
   // The workers that have finished this round, which only the leader hears about.
   internal readonly tally: Tally,
   internal readonly relay: Relay = Relay.new(),
+  internal readonly last_try: Attempt = 0,
   // Messages of a round that this worker hasn't joined yet.
   internal readonly early: List<Message> = [],
   internal readonly outbox: Deque<Message> = Deque(),
@@ -182,6 +185,22 @@ pub fn Worker.save(edit self, step: Step, take state: List<u8>) fails WorkerErro
   @pending = Checkpoint.of_state(@place, step, state)
   @join_round(:step(step))
   @call_roll()
+}
+
+// Asks again for what this worker awaits, in case a message was lost. It does nothing unless the
+// worker is saving or recovering. Trying too soon, or too often, only costs messages.
+pub fn Worker.try_again(edit self) {
+  if not @is_waiting() { return }
+
+  @last_try += 1
+  match @pending {
+    some(share) if share.state_sizes is none => @call_roll(@last_try)
+    some(share) if not share.is_complete() => {
+      slices = copy share.requested
+      for slice in slices { @send_parcel(slice, [], @last_try) }
+    }
+    else => @send(leader, :finished(@id), @last_try)
+  }
 }
 
 // Stops work on any checkpoint or recovery, and reports what this worker could resume from. Every
@@ -306,8 +325,8 @@ pub fn Worker.receive(edit self, take message: Message) fails WorkerError {
   if message.round.point != @round.point { fail :steps_differ }
 
   match take message.body {
-    :roll_call(call) => @on_roll_call(call)
-    :parcel(parcel) => @on_parcel(parcel)
+    :roll_call(call) => @on_roll_call(call, message.attempt)
+    :parcel(parcel) => @on_parcel(parcel, message.attempt)
     :finished(worker) => @on_finished(worker)
     :commit => @on_commit()
   }
@@ -343,25 +362,26 @@ fn Worker.newest_share(self) -> read Checkpoint fails WorkerError {
   @completed else fail :bad_message
 }
 
-fn Worker.call_roll(edit self) {
+fn Worker.call_roll(edit self, attempt: Attempt = 0) {
   sizes = List.filled(@place.members, Size(0))
-  @send(@next_in_group, :roll_call(RollCall { asker: @place.position, sizes }))
+  @send(@next_in_group, :roll_call(RollCall { asker: @place.position, sizes }), attempt)
 }
 
-fn Worker.on_roll_call(edit self, take call: RollCall) fails WorkerError {
+fn Worker.on_roll_call(edit self, take call: RollCall, attempt: Attempt) fails WorkerError {
   spec message = Message {
     to: old @id,
     job: old @job,
     round: old @round,
     body: :roll_call(old call),
+    attempt,
   }
 
   claim if is_listening(old self, message) { has_handled(old self, message, self) }
 
   if call.asker != @place.position {
-    if not @relay.add_roll_call(call.asker) { return }
+    if not @relay.add_roll_call(call.asker, attempt) { return }
     @newest_share().tell_sizes(edit call.sizes)
-    @send(@next_in_group, :roll_call(call))
+    @send(@next_in_group, :roll_call(call), attempt)
     return
   }
 
@@ -381,17 +401,21 @@ fn Worker.request_slice(edit self, take buffer: List<u8>) -> Bool {
 
   edit share = @pending else return false
   slice = share.request_slice(@buffers.size) else return false
-  buffer.clear()
-  buffer.reserve(slice.span.size())
-  @send(@next_in_group, :parcel(Parcel { asker: @place.position, slice, sum: buffer }))
+  @send_parcel(slice, buffer)
   true
 }
 
-fn Worker.on_parcel(edit self, take parcel: Parcel) fails WorkerError {
+fn Worker.send_parcel(edit self, slice: Slice, take buffer: List<u8>, attempt: Attempt = 0) {
+  buffer.clear()
+  buffer.reserve(slice.span.size())
+  @send(@next_in_group, :parcel(Parcel { asker: @place.position, slice, sum: buffer }), attempt)
+}
+
+fn Worker.on_parcel(edit self, take parcel: Parcel, attempt: Attempt) fails WorkerError {
   if parcel.asker != @place.position {
-    if not @relay.add_parcel(parcel.asker, parcel.slice) { return }
+    if not @relay.add_parcel(parcel.asker, parcel.slice, attempt) { return }
     @newest_share().contribute(parcel.slice, edit parcel.sum)
-    @send(@next_in_group, :parcel(parcel))
+    @send(@next_in_group, :parcel(parcel), attempt)
     return
   }
 
@@ -424,6 +448,6 @@ fn Worker.on_commit(edit self) fails WorkerError {
   @status = if @status == :recovering { :resumable } else { :idle }
 }
 
-fn Worker.send(edit self, to: WorkerId, take body: Body) {
-  @outbox.push_back(Message { to, job: @job, round: @round, body })
+fn Worker.send(edit self, to: WorkerId, take body: Body, attempt: Attempt = 0) {
+  @outbox.push_back(Message { to, job: @job, round: @round, body, attempt })
 }

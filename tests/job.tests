@@ -42,8 +42,25 @@ pub fn Job.deliver(edit self) {
   @send_all()
 }
 
-pub fn Job.run(edit self) {
-  while not @network.is_empty() { @deliver() }
+pub fn Job.lose(edit self) {
+  _ = @network.pop_front() else panic("a message is in flight")
+}
+
+// Delivers messages until there are none left, and returns how many that took.
+pub fn Job.run(edit self) -> ignorable Int {
+  var count = 0
+  while not @network.is_empty() {
+    @deliver()
+    count += 1
+  }
+
+  count
+}
+
+// Has each of these workers try again.
+pub fn Job.try_again(edit self, ids: [WorkerId] = [0, 1, 2]) {
+  for id in ids { @workers[id].try_again() }
+  @send_all()
 }
 
 pub fn Job.awaited(self) -> List<Awaited> { @workers.map(worker => worker.awaited()) }

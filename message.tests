@@ -1,0 +1,29 @@
+import codec
+
+// A roll call, a parcel, a word that a worker has finished and a commit, as the build before tries
+// sent them.
+const from_before_tries: List<Text> = [
+  "582a84610adfa230ad08f201c13e9d82c8a11ae6430000000083766b3f74bdf401c14bdd186400e0afd5739b",
+  "583684610adfa230ad08f201c1b1b883d8d71ae6e6e782c0abfbc682241ff461020000004083766b3f74bdf401c14b"
+    + "dd186400e04cd8c9cf",
+  "582184610adfa230ad08f200c142db0083766b3f74bdf401c14bdd186400e0465548d4",
+  "582084610adfa230ad08f200c0b7e383766b3f74bdf401c14bdd186400e06b8c74f2",
+]
+
+// What that build decodes.
+data FieldsBeforeTries is Bytes { to: WorkerId, job: JobId?, round: Round, body: Body }
+
+fn decode_as_before_tries(sent: [u8]) -> FieldsBeforeTries? {
+  decode_checked<FieldsBeforeTries>(try bytes.try_decode<List<u8>>(sent))
+}
+
+test "this build and the one before tries refuse each other's messages" {
+  sent = codec.from_hex(from_before_tries[each(0..4)]) else panic("that's hex")
+  expect bytes.try_decode<Message>(sent) is none
+
+  FieldsBeforeTries { to, job, round, body } =
+    decode_as_before_tries(sent) else panic("it's intact")
+  message = Message { to, job, round, body, attempt: each(0, 1) }
+  expect decode_as_before_tries(bytes.encode(message)) is none
+  expect bytes.try_decode<Message>(bytes.encode(message)) == message
+}
