@@ -21,8 +21,10 @@ pub fn Tally.add(edit self, worker: WorkerId) -> Bool {
   if @finished.has(worker) { return false }
   _ = @finished.add(worker)
   proof pigeonhole_in_range(@finished.keys(), id => id, 0, @worker_count)
-  @finished.size == @worker_count
+  @is_full()
 }
+
+pub fn Tally.is_full(self) -> Bool { @finished.size == @worker_count }
 
 pub fn Tally.unfinished(self) -> List<WorkerId> {
   var workers = List<WorkerId>()

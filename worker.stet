@@ -9,6 +9,7 @@
 // spares collect their states as well as their parity.
 //
 // A worker that's told to try again sends another copy of whatever it still awaits an answer to.
+// If that's its word that it has finished, and everyone has, the leader tells it so once more.
 
 part transitions
 
@@ -91,6 +92,8 @@ pub type Worker {
   internal readonly tally: Tally,
   internal readonly relay: Relay = Relay.new(),
   internal readonly last_try: Attempt = 0,
+  // The newest try that the leader has heard from each worker. It outlasts a round, as tries do.
+  internal readonly tries_heard: Map<WorkerId, Attempt> = Map(),
   // Messages of a round that this worker hasn't joined yet.
   internal readonly early: List<Message> = [],
   internal readonly outbox: Deque<Message> = Deque(),
@@ -215,6 +218,7 @@ pub fn Worker.halt(edit self, epoch: Epoch) -> Report fails WorkerError {
   if epoch > @round.epoch {
     @status = :halted
     @round = Round { epoch, number: 0, point: :start }
+    @tries_heard.clear()  // A spare counts its tries from 1 again.
     @early.clear()
     @outbox.clear()
   }
@@ -321,13 +325,21 @@ pub fn Worker.receive(edit self, take message: Message) fails WorkerError {
     return
   }
 
-  if message.round.number < @round.number or not @is_waiting() { return }
+  if message.round.number < @round.number or not @is_waiting() {
+    // That round is over, but its commit may not have reached the sender.
+    if message.body is :finished(worker) and @hear_try(worker, message.attempt) {
+      @outbox.push_back(Message { to: worker, job: @job, round: message.round, body: :commit })
+    }
+
+    return
+  }
+
   if message.round.point != @round.point { fail :steps_differ }
 
   match take message.body {
     :roll_call(call) => @on_roll_call(call, message.attempt)
     :parcel(parcel) => @on_parcel(parcel, message.attempt)
-    :finished(worker) => @on_finished(worker)
+    :finished(worker) => @on_finished(worker, message.attempt)
     :commit => @on_commit()
   }
 }
@@ -429,13 +441,24 @@ fn Worker.on_parcel(edit self, take parcel: Parcel, attempt: Attempt) fails Work
   }
 }
 
-fn Worker.on_finished(edit self, worker: WorkerId) {
+fn Worker.on_finished(edit self, worker: WorkerId, attempt: Attempt) {
   // No commit goes out until every worker has finished.
   claim @outbox.size == old @outbox.size
     or every id in 0..@tally.worker_count { @tally.finished.has(id) }
 
-  if not @tally.add(worker) { return }
-  for each_worker in 0..@tally.worker_count { @send(each_worker, :commit) }
+  is_new_try = @hear_try(worker, attempt)
+  if @tally.add(worker) {
+    for each_worker in 0..@tally.worker_count { @send(each_worker, :commit) }
+  } else if is_new_try and @tally.is_full() {
+    @send(worker, :commit)
+  }
+}
+
+// Notes a worker's try, and returns false if it's no try, or a repeat, or a newer one has come.
+fn Worker.hear_try(edit self, worker: WorkerId, attempt: Attempt) -> Bool {
+  if attempt <= (@tries_heard.get(worker) else 0) { return false }
+  @tries_heard[worker] = attempt
+  true
 }
 
 fn Worker.on_commit(edit self) fails WorkerError {

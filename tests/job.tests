@@ -26,7 +26,12 @@ pub fn Job.save(edit self, step: Step, states: [Text]) {
   @send_all()
 }
 
-pub fn Job.send_all(edit self) {
+pub fn Job.save_one(edit self, id: WorkerId, step: Step, state: Str) {
+  @workers[id].save(step, copy state.bytes)
+  @send_all()
+}
+
+fn Job.send_all(edit self) {
   for edit worker in @workers {
     while worker.next_message() is some(message) {
       @network.push_back(Packet { to: message.to, bytes: bytes.encode(message) })
@@ -69,6 +74,10 @@ pub fn Job.complete(edit self, step: Step, states: [Text]) {
   @save(step, states)
   @run()
   expect @workers.all(worker => worker.completed_step() == step)
+}
+
+pub fn Job.expect_completed(self, step: Step) {
+  expect @workers.all(worker => worker.status == :idle and worker.completed_step() == step)
 }
 
 pub fn Job.lose_birch(edit self, buffers: Buffers = Buffers {}) {

@@ -1,10 +1,6 @@
 // A worker that's told to try again asks for what it still awaits.
-import neighbors { Buffers }
-import ./job { Job, first_states }
-
-fn Job.expect_completed(self, step: Int) {
-  expect @workers.all(worker => worker.status == :idle and worker.completed_step() == step)
-}
+import neighbors { Buffers, Saved, Worker }
+import ./job { Job, Packet, first_states }
 
 fn Job.expect_to_outlive_birch(edit self, step: Int, states: [Text]) {
   @lose_birch()
@@ -118,4 +114,137 @@ test "a try by a worker that's idle, halted or resumable sends nothing and chang
   job.recover(job.plan(reports))
   job.run()
   job.expect_tries_to_do_nothing()
+}
+
+// Loses the oldest message, and either settles the rest or loses them too. Then everyone tries.
+fn Job.lose_and_try(edit self, loses_the_rest: Bool) {
+  @lose()
+  if loses_the_rest { @network.clear() }
+  @run()
+  expect @awaited().any(awaited => awaited != :nothing)
+
+  @try_again()
+  @run()
+}
+
+test "one try each makes up for any message of a checkpoint, or for it and all after it" {
+  var job = Job.new()
+  job.save(100, first_states)
+  var undisturbed = copy job
+  expect undisturbed.run() == 24
+
+  for _ in 0..each(0..24) { job.deliver() }
+  job.lose_and_try(each(false, true))
+  job.expect_completed(100)
+  job.expect_to_outlive_birch(100, first_states)
+}
+
+test "one try each makes up for any message of a rebuild, or for it and all after it" {
+  var job = Job.new()
+  job.complete(100, first_states)
+  job.lose_birch()
+  job.begin_recovery()
+  var undisturbed = copy job
+  expect undisturbed.run() == 18
+
+  for _ in 0..each(0..18) { job.deliver() }
+  job.lose_and_try(each(false, true))
+  job.expect_to_resume(100, first_states)
+}
+
+// Settles, but loses the word to this worker that everyone has finished.
+fn Job.run_without_telling(edit self, id: Int) {
+  while not @network.is_empty() {
+    var next = copy self
+    next.deliver()
+    if next.workers[id].awaited() == :nothing { @lose() } else { self = next }
+  }
+}
+
+const second_states: List<Text> = ["DDDD", "EEEE", "FFFF"]
+
+test "a worker that missed the end of a checkpoint catches up, though the rest have begun the next" {
+  late = each(0, 1, 2)
+  var job = Job.new()
+  job.save(100, first_states)
+  job.run_without_telling(late)
+  for id, state in second_states {
+    if id != late { job.save_one(id, 200, state) }
+  }
+
+  job.run()
+  expect job.workers[late].awaited() == :everyone_else
+  expect late != 0 or job.workers[0].unheard_from().is_empty()
+
+  job.try_again([late])
+  expect job.run() == 2
+  expect job.workers[late].status == :idle and job.workers[late].completed_step() == 100
+
+  job.save_one(late, 200, second_states[late])
+  job.run()
+  job.expect_completed(200)
+  job.expect_to_outlive_birch(200, second_states)
+}
+
+test "a spare that missed the end of a recovery catches up, though the rest have saved since" {
+  var job = Job.new()
+  job.save(100, first_states)
+
+  // The leader hears more tries from the worker that dies than its spare will make.
+  job.pester()
+  job.lose_birch()
+  job.begin_recovery()
+  job.run_without_telling(1)
+  for id in [0, 2] {
+    _ = job.workers[id].resume()
+    job.save_one(id, 200, second_states[id])
+  }
+
+  job.run()
+  job.try_again([1])
+  job.run()
+  expect job.workers[1].resume() == Saved { step: 100, state: copy "BBBB".bytes }
+}
+
+// Settles, and returns every message that was sent. Worker 0's parity is lost on its way back.
+fn Job.run_without_leaders_parity(edit self) -> List<Packet> {
+  var kept = List<Packet>()
+  while @network.first() is some(packet) {
+    kept.push(packet)
+    var next = copy self
+    next.deliver()
+    is_parity =
+      @workers[0].awaited() is :group(some(_)) and next.workers[0].awaited() == :everyone_else
+    if is_parity { @lose() } else { self = next }
+  }
+
+  kept
+}
+
+test "tries from before a halt change nothing, even when the same step is saved again" {
+  var job = Job.new()
+  job.complete(100, first_states)
+  job.save(200, second_states)
+  var kept = job.run_without_leaders_parity()
+  job.try_again()
+  kept += job.run_without_leaders_parity()
+  expect job.awaited() == [:group(2), :everyone_else, :everyone_else]
+
+  job.expect_to_outlive_birch(100, first_states)
+  states: List<Text> = ["xxxx", "yyyy", "zzzz"]
+  job.save(200, states)
+  before = copy job
+  for packet in kept {
+    job.network.push_front(packet)
+    job.deliver()
+  }
+
+  expect job == before
+  job.run()
+  job.expect_completed(200)
+
+  job.layout.replace("cedar", "elm")
+  job.workers[2] = Worker.spare(job.layout, 2)
+  job.begin_recovery(2)
+  job.expect_to_resume(200, states)
 }
