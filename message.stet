@@ -66,6 +66,18 @@ pub type Body =
   // The leader tells everyone that every share is.
   | commit
 
+// What a message asks for or says, which is the same in each try's copy of it.
+pub type Subject = roll_call(Size) | parcel(Size, Slice) | finished(WorkerId) | commit
+
+pub fn Body.subject(self) -> Subject {
+  match self {
+    :roll_call(call) => :roll_call(call.asker)
+    :parcel(parcel) => :parcel(parcel.asker, parcel.slice)
+    :finished(worker) => :finished(worker)
+    :commit => :commit
+  }
+}
+
 // Collects the size of each member's state.
 pub data RollCall { asker: Size, sizes: List<Size> }
 

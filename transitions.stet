@@ -39,7 +39,7 @@ pub spec fn is_listening(worker: Worker, message: Message) -> Bool {
 
 // Whether a worker has a message that it's yet to send, or to handle.
 pub spec fn has_queued(worker: Worker, message: Message) -> Bool {
-  worker.outbox.items().has(message) or worker.early.has(message)
+  worker.outbox.items().has(message) or any _, kept in worker.early { kept == message }
 }
 
 // Whether a worker is the same, apart from its queues and its note of what it has passed on.

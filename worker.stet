@@ -15,7 +15,7 @@ part transitions
 
 import ./checkpoint { Checkpoint, Slice, SliceSize, Step }
 import ./layout { Layout, Role, WorkerId }
-import ./message { Attempt, Body, Epoch, JobId, Message, Parcel, Point, RollCall, Round }
+import ./message { Attempt, Body, Epoch, JobId, Message, Parcel, Point, RollCall, Round, Subject }
 import ./parity { Place }
 import ./recovery { Plan, Report }
 import ./relay { Relay }
@@ -94,8 +94,8 @@ pub type Worker {
   internal readonly last_try: Attempt = 0,
   // The newest try that the leader has heard from each worker. It outlasts a round, as tries do.
   internal readonly tries_heard: Map<WorkerId, Attempt> = Map(),
-  // Messages of a round that this worker hasn't joined yet.
-  internal readonly early: List<Message> = [],
+  // Messages of a round that this worker hasn't joined yet. It keeps just the newest copy of each.
+  internal readonly early: Map<(Round, Subject), Message> = Map(),
   internal readonly outbox: Deque<Message> = Deque(),
 }
   // However large the states are, a worker never awaits more slices than it has buffers, or one
@@ -106,7 +106,7 @@ pub type Worker {
   }
   // It stays in one job, and never keeps or sends a message of another.
   claim every pub method { @job == old @job }
-  claim every message in @early { message.job == @job }
+  claim every _, message in @early { message.job == @job }
   claim every message in @outbox.items() { message.job == @job }
 
 pub fn Worker.new(
@@ -321,7 +321,7 @@ pub fn Worker.receive(edit self, take message: Message) fails WorkerError {
   if not @is_well_formed(message) { fail :bad_message }
   if message.round.epoch != @round.epoch { return }
   if message.round.number > @round.number {
-    @early.push(message)
+    @keep_for_later(message)
     return
   }
 
@@ -355,6 +355,14 @@ fn Worker.is_well_formed(self, message: Message) -> Bool {
   }
 }
 
+fn Worker.keep_for_later(edit self, take message: Message) {
+  proved require message.job == @job
+
+  key = (message.round, message.body.subject())
+  if @early.get(key) is some(kept) and kept.attempt >= message.attempt { return }
+  @early[key] = message
+}
+
 fn Worker.join_round(edit self, point: Point) {
   claim every queued: Message {
     if has_queued(self, queued) { has_queued(old self, queued) }
@@ -365,7 +373,7 @@ fn Worker.join_round(edit self, point: Point) {
   @relay = Relay.new()
 
   // They're sent again to this worker, so that all messages are handled in one place.
-  for message in take replace(edit @early, []) { @outbox.push_back(message) }
+  for _, message in take replace(edit @early, Map()) { @outbox.push_back(message) }
 }
 
 // Returns the share that this round is about. Only a recovery can be about the completed one.

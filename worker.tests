@@ -195,3 +195,50 @@ test "parity travels in a few small buffers, however large the states are" {
 
   expect most_parcels == 4 * 2 and workers.all(worker => worker.completed_step() == 10)
 }
+
+fn entries_kept(worker: Worker) -> Int { worker.early.size + worker.tries_heard.size }
+
+fn try_all(edit workers: List<Worker>, times: Int) {
+  for _ in 0..times {
+    for edit worker in workers { worker.try_again() }
+    settle(edit workers, copies: 2)
+  }
+}
+
+fn expect_tries_not_to_pile_up(edit workers: List<Worker>) {
+  settle(edit workers)
+  try_all(edit workers, 1)
+  kept = workers.map(entries_kept)
+  try_all(edit workers, 1000)
+  expect workers.map(entries_kept) == kept
+}
+
+test "tries don't pile up at a worker that's slow to save, or to take the plan" {
+  slow = each(0..4)
+  others = [0, 1, 2, 3].filter(id => id != slow)
+  var workers = two_pairs()
+  save(edit workers, others, 10)
+  expect_tries_not_to_pile_up(edit workers)
+
+  save(edit workers, [slow], 10)
+  settle(edit workers)
+  plan = lose(edit workers, each([0, 1], [2, 3]), 1)
+  for id in others { workers[id].recover(plan) }
+  expect_tries_not_to_pile_up(edit workers)
+
+  workers[slow].recover(plan)
+  settle(edit workers)
+  expect are_all_at(workers, 10) and workers.all(worker => worker.status == :resumable)
+}
+
+test "no try completes a checkpoint that was saved with different steps" {
+  var workers = two_pairs()
+  (some_ids, other_ids) = each(([0, 1], [2, 3]), ([0, 2], [1, 3]))
+  save(edit workers, some_ids, 10)
+  save(edit workers, other_ids, 11)
+  for _ in 0..20 {
+    try_all(edit workers, 1) catch :steps_differ {}
+  }
+
+  expect workers.all(worker => worker.status == :saving and worker.checkpoint() is none)
+}

@@ -248,3 +248,28 @@ test "tries from before a halt change nothing, even when the same step is saved 
   job.begin_recovery(2)
   job.expect_to_resume(200, states)
 }
+
+test "tries while one worker hasn't saved change no answer, and add nothing to what's left to do" {
+  var job = Job.on(["ash", "ash", "birch", "birch", "cedar", "cedar"], [Buffers {}; 6])
+  for id in [0, 1, 2, 4, 5] { job.save_one(id, 100, "state {id}") }
+  job.run()
+
+  var costs = List<Int>()
+  for tries in 0..=1000 {
+    expect job.workers[0].unheard_from() == [1, 3, 5]
+    expect job.awaited()
+      == [:everyone_else, :group(none), :everyone_else, :nothing, :everyone_else, :group(none)]
+
+    if tries is 0 | 1 | 1000 {
+      var finished = copy job
+      finished.save_one(3, 100, "state 3")
+      costs.push(finished.run())
+      finished.expect_completed(100)
+    }
+
+    job.try_again([0, 1, 2, 3, 4, 5])
+    job.run()
+  }
+
+  expect costs == [costs[0]; 3]
+}
