@@ -86,6 +86,17 @@ pub fn Cluster.save(edit self, id: WorkerId, step: Step, take state: List<u8>)
   send_all(edit worker, edit @network)
 }
 
+// Has a worker ask again for what it awaits, as `Worker.try_again` does.
+pub fn Cluster.try_again(edit self, id: WorkerId) fails ClusterError {
+  require id < @layout.worker_count()
+  claim fails == ((old @workers)[id] is none)
+  claim (old @network).items().is_prefix_of(@network.items())
+
+  edit worker = @workers[id] else fail ClusterError.dead_worker(id)
+  worker.try_again()
+  send_all(edit worker, edit @network)
+}
+
 // Has a worker go back to the recovered checkpoint, as `Worker.resume` does.
 pub fn Cluster.resume(edit self, id: WorkerId) -> Saved? fails ClusterError | WorkerError {
   require id < @layout.worker_count()
@@ -125,7 +136,8 @@ pub fn Cluster.lose(edit self, index: Size = 0) {
   _ = @network.remove(index)
 }
 
-// Delivers messages until there are none left.
+// Delivers messages until there are none left. If one was lost, that can leave workers waiting,
+// since a cluster never tries again by itself.
 pub fn Cluster.run(edit self) fails WorkerError {
   while @messages_in_flight() > 0 { @deliver() }
 }

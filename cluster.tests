@@ -113,6 +113,21 @@ test "the message at an index is lost, and the others keep their order" {
   for id in 0..states.size { expect cluster.worker(id).status == :saving }
 }
 
+test "a checkpoint that lost a message waits until the workers are told to try again" {
+  var cluster = Cluster.new(["ash", "birch", "cedar"])
+  for id, state in ["AAAA", "BBBB", "CCCC"] { cluster.save(id, 100, copy state.bytes) }
+  cluster.lose()
+  cluster.run()
+  for id in 0..3 { expect cluster.worker(id).status == :saving }
+
+  for id in 0..3 { cluster.try_again(id) }
+  cluster.run()
+  for id in 0..3 { expect cluster.worker(id).completed_step() == 100 }
+
+  cluster.kill("birch")
+  expect cluster.try_again(1) fails ClusterError.dead_worker(1)
+}
+
 test "a death wipes every worker of that machine, the leader too, and no other" {
   var cluster = saving_cluster()
   before = copy cluster
