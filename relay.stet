@@ -9,8 +9,8 @@ import ./message { Attempt }
 import ./parity { Span }
 
 pub type Relay {
-  // The newest roll call from the asker at each position.
-  roll_calls: Map<Size, Attempt> = Map(),
+  // For the asker at each position, the oldest attempt whose roll call may still go by.
+  roll_calls: Map<Size, Int> = Map(),
   // The key is an asker's position and a stripe.
   parcels: Map<(Size, Size), Coverage> = Map(),
   // The key is an asker's position.
@@ -24,9 +24,14 @@ pub fn Relay.new() -> Relay { Relay {} }
 
 // Notes a roll call, and returns false if it's a repeat, or a newer one has gone by.
 pub fn Relay.add_roll_call(edit self, asker: Size, attempt: Attempt = 0) -> Bool {
-  if @roll_calls.get(asker) is some(newest) and attempt <= newest { return false }
-  @roll_calls[asker] = attempt
+  if attempt < (@roll_calls.get(asker) else 0) { return false }
+  @roll_calls[asker] = attempt + 1
   true
+}
+
+// Notes that a roll call came before the round began, so that only it, or a newer one, goes by.
+pub fn Relay.expect_roll_call(edit self, asker: Size, attempt: Attempt) {
+  @roll_calls[asker] = attempt
 }
 
 // Notes a parcel, and returns true if it's the first of its slice, or the first of its slice in the

@@ -320,6 +320,8 @@ pub fn Worker.receive(edit self, take message: Message) fails WorkerError {
   if message.job != @job { fail :wrong_job }
   if not @is_well_formed(message) { fail :bad_message }
   if message.round.epoch != @round.epoch { return }
+
+  is_new_try = message.body is :finished(sender) and @hear_try(sender, message.attempt)
   if message.round.number > @round.number {
     @keep_for_later(message)
     return
@@ -327,7 +329,7 @@ pub fn Worker.receive(edit self, take message: Message) fails WorkerError {
 
   if message.round.number < @round.number or not @is_waiting() {
     // That round is over, but its commit may not have reached the sender.
-    if message.body is :finished(worker) and @hear_try(worker, message.attempt) {
+    if is_new_try and message.body is :finished(worker) {
       @outbox.push_back(Message { to: worker, job: @job, round: message.round, body: :commit })
     }
 
@@ -339,7 +341,7 @@ pub fn Worker.receive(edit self, take message: Message) fails WorkerError {
   match take message.body {
     :roll_call(call) => @on_roll_call(call, message.attempt)
     :parcel(parcel) => @on_parcel(parcel, message.attempt)
-    :finished(worker) => @on_finished(worker, message.attempt)
+    :finished(worker) => @on_finished(worker, is_new_try)
     :commit => @on_commit()
   }
 }
@@ -373,7 +375,10 @@ fn Worker.join_round(edit self, point: Point) {
   @relay = Relay.new()
 
   // They're sent again to this worker, so that all messages are handled in one place.
-  for _, message in take replace(edit @early, Map()) { @outbox.push_back(message) }
+  for _, message in take replace(edit @early, Map()) {
+    if message.body is :roll_call(call) { @relay.expect_roll_call(call.asker, message.attempt) }
+    @outbox.push_back(message)
+  }
 }
 
 // Returns the share that this round is about. Only a recovery can be about the completed one.
@@ -449,12 +454,11 @@ fn Worker.on_parcel(edit self, take parcel: Parcel, attempt: Attempt) fails Work
   }
 }
 
-fn Worker.on_finished(edit self, worker: WorkerId, attempt: Attempt) {
+fn Worker.on_finished(edit self, worker: WorkerId, is_new_try: Bool) {
   // No commit goes out until every worker has finished.
   claim @outbox.size == old @outbox.size
     or every id in 0..@tally.worker_count { @tally.finished.has(id) }
 
-  is_new_try = @hear_try(worker, attempt)
   if @tally.add(worker) {
     for each_worker in 0..@tally.worker_count { @send(each_worker, :commit) }
   } else if is_new_try and @tally.is_full() {

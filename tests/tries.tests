@@ -273,3 +273,26 @@ test "tries while one worker hasn't saved change no answer, and add nothing to w
 
   expect costs == [costs[0]; 3]
 }
+
+test "repeats of the tries that a slow worker has already had add nothing once it saves" {
+  slow = each(0, 3)
+  var job = Job.on(["ash", "ash", "birch", "birch", "cedar", "cedar"], [Buffers {}; 6])
+  for id in 0..6 {
+    if id != slow { job.save_one(id, 100, "state {id}") }
+  }
+
+  var repeats = List<Packet>()
+  for _ in 0..10 {
+    job.try_again([0, 1, 2, 3, 4, 5])
+    while job.network.first() is some(packet) {
+      if packet.to == slow { repeats.push(packet) }
+      job.deliver()
+    }
+  }
+
+  job.save_one(slow, 100, "state {slow}")
+  var undisturbed = copy job
+  job.network = Deque.of(repeats + job.network.into_list())
+  expect job.run() == repeats.size + undisturbed.run()
+  job.expect_completed(100)
+}
