@@ -15,7 +15,8 @@ import ./stripes { Stripes, gathering_goes_around, next_position, the_rest_give_
 import ./worker {
   Buffers, Saved, Worker, asker_of, has_handled, has_saved, has_taken_plan, is_own_roll_call,
   has_right_answer, is_filled_further, is_listening, has_finished, has_heard_from_all, has_queued,
-  holds, is_lost, is_of, is_report_of, may_become, may_reply, newest_share,
+  has_tried, may_send_again, holds, is_lost, is_of, is_report_of, may_become, may_reply,
+  newest_share,
 }
 
 // The state that each worker last saved for each step, unless that has been rolled back.
@@ -76,6 +77,21 @@ pub fn Job.save(edit self, id: WorkerId, step: Step, state: List<u8>) {
     workers: @workers,
     saved: @saved,
   })
+}
+
+// A worker tries again, whatever it's doing and whether or not anything was lost.
+pub fn Job.try_again(edit self, id: WorkerId) {
+  require id < @workers.size
+
+  // Nobody gives up a checkpoint, or any part of the next.
+  claim every other, worker in @workers {
+    identical(worker.completed, (old @workers)[other].completed)
+      and identical(worker.pending, (old @workers)[other].pending)
+  }
+
+  spec before = @scene()
+  @workers[id].try_again()
+  proof trying_keeps_it_right(before, @plan, @network, id, @workers[id])
 }
 
 // A worker puts its next message on the network.

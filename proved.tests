@@ -48,6 +48,21 @@ test "a job resumes after a failure, even if every message so far then arrives a
   }
 }
 
+test "a job whose roll calls were all lost completes its checkpoint once the workers try again" {
+  var job = saved_job()
+  for id in 0..6 {
+    job.save(id, 20, state_of(id, 20))
+    job.send(id)
+  }
+
+  job.settle()
+  expect job.promised == :step(10)
+
+  for id in 0..6 { job.try_again(id) }
+  job.settle()
+  expect job.promised == :step(20)
+}
+
 test "a job's own messages and plan change nothing once they have another id" {
   var job = saved_job()
   job.lose([0, 1], tiny)

@@ -20,13 +20,25 @@ pub fn Tally.add(edit self, worker: WorkerId) -> Bool {
 
   if @finished.has(worker) { return false }
   _ = @finished.add(worker)
-  proof pigeonhole_in_range(@finished.keys(), id => id, 0, @worker_count)
   @is_full()
 }
 
-pub fn Tally.is_full(self) -> Bool { @finished.size == @worker_count }
+pub fn Tally.is_full(self) -> Bool {
+  claim if result {
+    every id in 0..@worker_count { @finished.has(id) }
+  }
+
+  proof pigeonhole_in_range(@finished.keys(), id => id, 0, @worker_count)
+  @finished.size == @worker_count
+}
 
 pub fn Tally.unfinished(self) -> List<WorkerId> {
+  claim every id: WorkerId {
+    result.has(id) == (id < @worker_count and not @finished.has(id))
+  }
+
+  claim every i in 1..result.size { result[i - 1] < result[i] }
+
   var workers = List<WorkerId>()
   for id in 0..@worker_count {
     if not @finished.has(id) { workers.push(id) }

@@ -42,13 +42,16 @@ pub spec fn has_queued(worker: Worker, message: Message) -> Bool {
   worker.outbox.items().has(message) or any _, kept in worker.early { kept == message }
 }
 
-// Whether a worker is the same, apart from its queues and its note of what it has passed on.
+// Whether a worker is the same, apart from its queues and its notes of what it has sent or
+// answered.
 pub spec fn is_unchanged(before: Worker, after: Worker) -> Bool {
   identical(after, Worker {
     ..before,
     outbox: after.outbox,
     early: after.early,
     relay: after.relay,
+    last_try: after.last_try,
+    tries_heard: after.tries_heard,
   })
 }
 
@@ -131,11 +134,37 @@ pub spec fn is_own_roll_call(worker: Worker, message: Message) -> Bool {
     and call.asker == worker.place.position
 }
 
+// Whether a worker has asked again for what it awaits, and done nothing else.
+pub spec fn has_tried(before: Worker, after: Worker) -> Bool {
+  is_unchanged(before, after) and every queued: Message {
+    if has_queued(after, queued) { has_queued(before, queued) or may_send_again(before, queued) }
+  }
+}
+
+// Whether a message asks for something that a worker still lacks, or truly says it has finished.
+pub spec fn may_send_again(worker: Worker, message: Message) -> Bool {
+  worker.status is :saving | :recovering and message.round == worker.round and match message.body {
+    :roll_call(_) => is_own_roll_call(worker, message)
+      and worker.pending is some(share)
+      and share.state_sizes is none
+    :parcel(parcel) => message.to == worker.next_in_group
+      and parcel.asker == worker.place.position
+      and parcel.sum.is_empty()
+      and worker.pending is some(share)
+      and share.requested.has(parcel.slice)
+    :finished(id) => id == worker.id and has_finished(worker)
+    :commit => false
+  }
+}
+
 // Whether a worker has handled a message, and done nothing else.
 pub spec fn has_handled(before: Worker, message: Message, after: Worker) -> Bool {
   may_become(before, message, after) and every queued: Message {
     if has_queued(after, queued) {
-      has_queued(before, queued) or queued == message or may_reply(before, message, after, queued)
+      has_queued(before, queued)
+        or queued == message
+        or may_reply(before, message, after, queued)
+        or may_commit_again(before, queued)
     }
   }
 }
@@ -217,6 +246,16 @@ pub spec fn may_reply(before: Worker, message: Message, after: Worker, reply: Me
     :finished(id) => id == before.id and has_finished(after) and asker_of(message.body) is not none
     :commit => before.id == leader and has_heard_from_all(after) and message.body is :finished(_)
   }
+}
+
+// Whether a message is a commit of a round that this worker has left.
+pub spec fn may_commit_again(worker: Worker, message: Message) -> Bool {
+  worker.id == leader
+    and message.body is :commit
+    and message.round.epoch == worker.round.epoch
+    and (message.round.number < worker.round.number
+      or (message.round.number == worker.round.number
+        and worker.status is not :saving | :recovering))
 }
 
 // Returns the position of the member that sent this around its group.

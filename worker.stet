@@ -162,6 +162,12 @@ fn Worker.is_waiting(self) -> Bool { @status is :saving | :recovering }
 
 // Returns what this worker needs before its checkpoint or recovery can end.
 pub fn Worker.awaited(self) -> Awaited {
+  claim (result is :nothing) == (@status is not :saving | :recovering)
+  claim if result is :everyone_else { has_finished(self) }
+  claim if result is :group(lacking) {
+    not has_finished(self) and (lacking is none) == (@pending?.state_sizes is none)
+  }
+
   if not @is_waiting() { return :nothing }
   if @pending is some(share) and not share.is_complete() { return :group(share.bytes_lacking()) }
   :everyone_else
@@ -170,6 +176,14 @@ pub fn Worker.awaited(self) -> Awaited {
 // Returns the workers that worker 0 hasn't heard to have finished, in rising order. It's empty on
 // any other worker, and unless worker 0 is saving or recovering.
 pub fn Worker.unheard_from(self) -> List<WorkerId> {
+  spec is_counting = @id == 0 and @status is :saving | :recovering
+
+  claim every id: WorkerId {
+    result.has(id) == (is_counting and id < @tally.worker_count and not @tally.finished.has(id))
+  }
+
+  claim every i in 1..result.size { result[i - 1] < result[i] }
+
   if @id == leader and @is_waiting() { @tally.unfinished() } else { [] }
 }
 
@@ -193,6 +207,10 @@ pub fn Worker.save(edit self, step: Step, take state: List<u8>) fails WorkerErro
 // Asks again for what this worker awaits, in case a message was lost. It does nothing unless the
 // worker is saving or recovering. Trying too soon, or too often, only costs messages.
 pub fn Worker.try_again(edit self) {
+  claim has_tried(old self, self)
+  claim if old @status is not :saving | :recovering { identical(self, old self) }
+  claim @outbox.size <= old @outbox.size + @buffers.count
+
   if not @is_waiting() { return }
 
   @last_try += 1

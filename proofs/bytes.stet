@@ -360,6 +360,69 @@ proof fn plan_keeps_it_right(
   if worker.pending is some(share) { unfold share.agrees_with(after.stripes(id, share.step)) }
 }
 
+// What a worker sends again sets out just as the first copy did.
+proof fn copy_is_right(scene: Scene, plan: Plan?, id: WorkerId, message: Message) {
+  require id < scene.workers.size and are_seated(scene.layout, scene.workers)
+  require is_in_step(scene.workers[id], plan, scene.progress)
+    and scene.is_right_share(id, scene.workers[id].pending)
+  require if plan is not none
+      and scene.progress.is_rebuilding()
+      and scene.progress.point != :start {
+    scene.can_be_rebuilt()
+  }
+
+  require may_send_again(scene.workers[id], message)
+  claim scene.is_right_message(message)
+
+  worker = scene.workers[id]
+  position = worker.place.position
+  next = next_position(position, worker.place.members)
+  if asker_of(message.body) is not none and worker.pending is some(share) {
+    neighbors_share_a_group(scene.layout, id, next)
+    prove scene.layout.group_of(message.to) == scene.layout.group_of(id)
+    prove scene.layout.position_of(message.to) == next
+    if message.body is :parcel(parcel) {
+      stripes = scene.stripes(id, share.step)
+      slice = parcel.slice
+      prove every at in 0..slice.span.size() {
+        stripes.gathered(position, next, slice.stripe, slice.span.start + at) == 0
+      } by {
+        gathering_goes_around(stripes, position, position, slice.stripe, slice.span.start + at)
+      }
+    }
+  }
+}
+
+proof fn trying_keeps_it_right(
+  before: Scene,
+  plan: Plan?,
+  network: [Message],
+  id: WorkerId,
+  worker: Worker,
+) {
+  spec after = before.with_worker(id, worker)
+
+  require id < before.workers.size and are_seated(before.layout, before.workers)
+  require is_in_step(before.workers[id], plan, before.progress)
+  require if plan is not none
+      and before.progress.is_rebuilding()
+      and before.progress.point != :start {
+    before.can_be_rebuilt()
+  }
+
+  require before.is_right(network) and has_tried(before.workers[id], worker)
+
+  claim after.is_right(network)
+  claim if before.can_be_rebuilt() { after.can_be_rebuilt() }
+
+  all_stays_right(before, after)
+  prove every message: Message {
+    if may_send_again(before.workers[id], message) { before.is_right_message(message) }
+  } by {
+    copy_is_right(before, plan, id, message)
+  }
+}
+
 // For a step that changes no worker's shares and sends nothing new.
 proof fn nothing_else_matters(before: Scene, network: [Message], id: WorkerId, worker: Worker) {
   spec after = before.with_worker(id, worker)
