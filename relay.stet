@@ -24,8 +24,9 @@ pub fn Relay.new() -> Relay { Relay {} }
 
 // Notes a roll call, and returns false if it's a repeat, or a newer one has gone by.
 pub fn Relay.add_roll_call(edit self, asker: Size, attempt: Attempt = 0) -> Bool {
-  if attempt < (@roll_calls.get(asker) else 0) { return false }
-  @roll_calls[asker] = attempt + 1
+  edit oldest = @roll_calls.get_or_insert(asker, 0)
+  if attempt < oldest { return false }
+  oldest = attempt + 1
   true
 }
 

@@ -486,7 +486,7 @@ fn Worker.on_finished(edit self, worker: WorkerId, is_new_try: Bool) {
 
 // Notes a worker's try, and returns false if it's no try, or a repeat, or a newer one has come.
 fn Worker.hear_try(edit self, worker: WorkerId, attempt: Attempt) -> Bool {
-  if attempt <= (@tries_heard.get(worker) else 0) { return false }
+  if attempt == 0 or attempt <= (@tries_heard.get(worker) else 0) { return false }
   @tries_heard[worker] = attempt
   true
 }
