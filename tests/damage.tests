@@ -98,6 +98,24 @@ test "any message of a rebuild may arrive flipped or cut, and then intact" {
   running.try_each_damage((edit job) => job.expect_to_resume(100, first_states))
 }
 
+test "a try makes up for a message that only arrives damaged, and may be damaged itself" {
+  set_time_limit(120s)
+  var running = Job.new()
+  running.save(100, first_states)
+  at = running.deliver_up_to_parcel(["BBBB"])
+  expect not running.is_taken(with_bit_flipped(running.network[0].bytes, 8 * at))
+  running.lose()
+  running.run()
+
+  running.try_again()
+  running.try_each_damage((edit job) => {
+    job.run()
+    job.lose_birch()
+    job.begin_recovery()
+    job.expect_to_resume(100, first_states)
+  })
+}
+
 test "a checkpoint whose parcel only arrives damaged never replaces the last one" {
   var job = Job.new()
   job.complete(100, first_states)

@@ -67,6 +67,22 @@ test "an earlier job's messages are refused before a save, during one and while 
   job.expect_to_resume(100, second_states)
 }
 
+test "an earlier job's tries are refused, whatever they ask for" {
+  var earlier = Job.new(id: 1), job = Job.new(id: 2)
+  earlier.save(100, first_states)
+  for _ in 0..each(0..24) { earlier.deliver() }
+  earlier.network.clear()
+  earlier.try_again()
+  strays = earlier.network.map(packet => {
+    bytes.try_decode<Message>(packet.bytes) else panic("a message can be decoded")
+  })
+
+  job.save(100, second_states)
+  job.expect_to_refuse(strays)
+  job.run()
+  job.expect_to_refuse(strays)
+}
+
 // Has completed step 100, and lost birch.
 fn job_without_birch(id: JobId, states: [Text]) -> Job {
   var job = Job.new(id: id)

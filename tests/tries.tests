@@ -274,7 +274,7 @@ test "tries while one worker hasn't saved change no answer, and add nothing to w
   expect costs == [costs[0]; 3]
 }
 
-test "repeats of the tries that a slow worker has already had add nothing once it saves" {
+test "repeats of the tries that a slow worker has already had add nothing, even once it saves" {
   slow = each(0, 3)
   var job = Job.on(["ash", "ash", "birch", "birch", "cedar", "cedar"], [Buffers {}; 6])
   for id in 0..6 {
@@ -289,6 +289,11 @@ test "repeats of the tries that a slow worker has already had add nothing once i
       job.deliver()
     }
   }
+
+  before = copy job
+  job.network = Deque.of(repeats.reversed())
+  job.run()
+  expect job == before
 
   job.save_one(slow, 100, "state {slow}")
   var undisturbed = copy job
