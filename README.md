@@ -36,6 +36,9 @@ fn main() {
 demo/main.stet is a small flow simulation that loses a machine. To see it, run
 `stet build demo/main.stet -o tmp/demo && tmp/demo`.
 
+`cluster.lose(index)` loses one message in flight. A cluster never tries again by itself, so `run`
+may then return with workers still waiting. Call `cluster.try_again(id)` for each, and `run` again.
+
 ## On your own network
 A `Cluster` simulates the workers, the network and the launcher in one process. For real machines,
 give each process a `Worker`, which does no input or output of its own.
@@ -47,33 +50,61 @@ give each process a `Worker`, which does no input or output of its own.
    computing. It can save again once its `status` is back to `:idle`.
 3. After each call, send all that `next_message()` returns to the worker `message.to`, even if that's
    the sender. Pass each message that arrives to `receive`.
-4. When a machine dies, call `layout.replace(dead, spare)` wherever messages are routed, and start a
+4. A worker is *waiting* while it's `:saving` or `:recovering`. If it has been waiting for longer
+   than a message takes to go around its group, and `awaited()` hasn't changed in that time, call
+   `try_again()`, send its messages as in 3, and start that wait over. The clock is yours. To tell
+   a lost message from a worker that hasn't saved, see "When a worker keeps waiting".
+5. When a machine dies, call `layout.replace(dead, spare)` wherever messages are routed, and start a
    `Worker.spare(layout, id, job: job_id)` for each worker that it had. The groups depend on the
    names, so a new process has to make its layout from the machines that the job *began* with.
-5. Call `halt(epoch)` on every worker, spares included, with a higher epoch than the last time. Make
+6. Call `halt(epoch)` on every worker, spares included, with a higher epoch than the last time. Make
    `Plan.new(layout, reports, job: job_id)` from what they return, and pass it to each one's
-   `recover`.
-6. When a worker's `status` is `:resumable`, `resume()` returns the step and state to go on from.
+   `recover`. Then 3 and 4 apply, as they do to a checkpoint.
+7. When a worker's `status` is `:resumable`, `resume()` returns the step and state to go on from.
 
-If another machine dies meanwhile, go back to 4. Noticing a death is your launcher's job.
-tests/own_network.tests goes through all of this.
+If another machine dies meanwhile, go back to 5. Noticing a death is your launcher's job, and so is
+sending a report or a plan again. tests/own_network.tests and tests/lossy_network.tests go through
+all of this.
 
 `receive` and `recover` fail with `:wrong_job` for another job's message or plan, and change
 nothing, so drop it and go on. Such a message's `to` may be a worker that this job doesn't have.
 `Plan.new` fails with `:wrong_job(worker)` for another job's report. Nothing is lost: start that
-spare again with the right id, and go back to 5. Programs that give no id all count as one job, so
+spare again with the right id, and go back to 6. Programs that give no id all count as one job, so
 nothing keeps their messages apart. `halt` takes no id, so your own order to halt has to say which
 job it's for.
 
 `bytes.encode` and `bytes.try_decode` carry messages, reports and plans, each with a CRC-32C.
 `try_decode` returns none for one that was damaged, so drop it. Messages between live workers may be
-reordered, repeated or damaged, but an intact copy of each has to arrive. Workers never send one
-again, so if your network doesn't, the checkpoint stalls: go to 5 to get back to the last one.
+reordered, repeated, damaged or lost, and a try makes up for any that don't arrive intact.
 
 One flipped bit, or a missing end, is always caught. Other accidental damage slips by about once in
 4 billion times. Workers still trust each other, so this is no defense against someone who forges a
 message, or against damage in a worker's own memory. Builds from before the checksum can't share a
-job with this one, since each refuses the other's bytes.
+job with this one, since each refuses the other's bytes. Nor can builds from before `try_again`:
+their reports and plans are read, but each build refuses the other's messages.
+
+## When a worker keeps waiting
+Once everyone has saved the same step or taken the plan, one try by each waiting worker finishes the
+checkpoint or recovery, unless more is lost. A try asks only for what hasn't arrived, and does
+nothing on a worker that isn't waiting. Trying too soon only costs messages: at most one trip around
+the group for each of the worker's buffers, or two messages if its share is complete.
+
+| `awaited()` | What it means |
+|-|-|
+| `:nothing` | The worker isn't waiting. |
+| `:group(none)` | Its share is incomplete, and it hasn't learned its group's sizes. |
+| `:group(some(count))` | It lacks that many bytes: parity, and on a spare its state too. The number only falls, so if it's falling, the worker is slow and not stuck. |
+| `:everyone_else` | Its share is complete, and it hasn't heard that all the others are. |
+
+While worker 0 is waiting, its `unheard_from()` lists the workers that it hasn't heard to have
+finished, itself included, in rising order. Ask each of those what it awaits, and ask worker 0 too.
+- **One that awaits `:nothing` hasn't saved,** or hasn't taken the plan. No try helps until it does,
+  and meanwhile the rest of its group may await `:group(none)`. The exception is a worker 0 that has
+  already ended the checkpoint or recovery that another still waits for. That one missed the word,
+  and its own try mends that.
+- **If they're all waiting and no answer changes, a message was lost,** so have them try again.
+- **No try helps if a machine has died,** or if `receive` is failing with `:steps_differ`. Both take
+  a recovery.
 
 ## Memory and speed
 In a group of n, a worker's parity is 1/(n - 1) of the largest state among its neighbors. Groups
@@ -97,10 +128,14 @@ that's sent, in all. bench/as_bytes.stet times that, again on one core with no r
 | A checkpoint of 64 workers and 4 GiB | 270 and 270 | 530 and 720 |
 | A checkpoint of 16,000 workers and 62 MiB | 60 and 60 | 130 and 150 |
 
+bench/lossy.stet loses one message in a thousand, and has every worker try again whenever the
+network goes quiet. With 64 workers and 4 GiB, a checkpoint lost about 100 messages, and took two or
+three rounds of tries.
+
 ## What's proved
 **A whole job.** proved.stet runs the real `Worker` and `Plan` code, for any layout and states, and
-any buffers on each worker. Messages may be reordered, repeated or lost, and any workers may die at
-any point, any number of times, even during a recovery.
+any buffers on each worker. Messages may be reordered, repeated or lost, any worker may try again at
+any moment, and any workers may die at any point, any number of times, even during a recovery.
 - Every worker that resumes does so from the plan's step, with exactly the bytes that it saved for
   that step. Bytes that were rolled back never come back. So however much is lost, nobody is given
   wrong bytes.
@@ -128,19 +163,29 @@ sent, or not at all, which is the checksum's job.
   started with, and all its own messages and reports have its id. Planning fails with `:wrong_job`
   exactly when a report has another id than the planner's, and names such a report's worker.
 - A worker never awaits more slices than it has buffers, or a slice that's larger than a buffer.
+- A try changes no share, and nothing at all on a worker that isn't waiting. It sends at most one
+  message for each buffer, and asks for no slice but those that the worker awaits.
+- A worker awaits `:nothing` exactly when it isn't waiting, and otherwise `:group` exactly while its
+  share is incomplete. A waiting worker 0 lists exactly the workers that it hasn't counted, in
+  rising order, and any other list is empty.
 - A `Cluster` has the groups that you asked for, and every worker has your buffers, even on a spare.
   `kill` wipes exactly that machine's workers. Neither `kill` nor `recover` takes a message off the
-  network, and `deliver` takes just the one that you name and keeps the rest in order. `recover`
-  fails with `:no_spare` exactly when there are too few spares, and then changes nothing. It only
-  returns a step if every worker has begun to recover that one.
+  network, and `deliver` and `lose` take just the one that you name and keep the rest in order.
+  `recover` fails with `:no_spare` exactly when there are too few spares, and then changes nothing.
+  It only returns a step if every worker has begun to recover that one.
 - A `Cluster`'s `save` succeeds exactly when that worker is alive and idle and the step is new, and
   hands it your bytes. Its `resume` succeeds exactly when that worker is `:resumable`, and returns
-  that worker's checkpoint.
+  that worker's checkpoint. Its `try_again` fails exactly when that worker is dead.
 
 ## What's only tested
 - That checkpoints and recoveries finish once their messages arrive, with none refused and no panic.
   Tests kill each machine at every point of a job, kill spares in mid-rebuild, reorder and repeat
   messages, and give the workers unequal buffers.
+- That one try by each waiting worker finishes a checkpoint or a recovery, whatever was lost. Tests
+  lose each message of a small job in turn, and draw jobs that lose, repeat and reorder messages.
+- What a try costs in all, that its repeats aren't passed on or answered, and that what a worker
+  keeps doesn't grow with the tries.
+- The number of bytes that a worker lacks, and that it only falls.
 - That the promises still hold when workers halt one by one, and when messages, reports and plans
   travel as bytes.
 - That a damaged message, report or plan is refused, and the job goes on as it would without it.
@@ -148,8 +193,8 @@ sent, or not at all, which is the checksum's job.
 - That nobody gets wrong bytes when the spares or the launcher have a different layout.
 - That a `Cluster` passes the right messages and reports between its workers, and which spare takes
   over which machine.
-- That there's one parcel in flight for each slice that's awaited, that repeats never make a worker
-  send more to the others, and how much memory a worker holds.
+- That with no loss and no try, there's one parcel in flight for each slice that's awaited, and
+  repeats never make a worker send more to the others. How much memory a worker holds.
 - That a layout is refused only if it has no workers or one machine has over half of them, and that
   its groups reach `group_size`.
 
