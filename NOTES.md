@@ -1,12 +1,12 @@
 # Notes
 
 ## Open questions
-None.
+- Should sharing out ever be allowed to put two workers of one group on a machine? For now it isn't, since SPEC.md forbids it, and that machine's death would lose the checkpoint. So a worker whose group already has a member on every running machine can't be moved, however much memory they have. With the default group size of 8, that's every worker of a job on 8 equally loaded machines or fewer. Such a job needs a spare, or a smaller `group_size` from its start.
 
 ## Rules that must always hold
-1. No group ever contains two workers from the same machine, even after spares have taken over.
+1. No group ever contains two workers from the same machine, even after spares have taken over or workers have been shared out.
 2. After one machine fails, at any point, every worker resumes from the same completed checkpoint.
-3. Every worker gets back exactly the bytes that it saved.
+3. Every worker gets back exactly the bytes that it saved, even one that has moved.
 4. Nothing is discarded before its replacement is complete, in every group.
 5. Once any worker has been told that a checkpoint is complete, nobody resumes from an older one.
 6. If more is lost than parity can rebuild, I'm told so, and never given wrong bytes.
@@ -17,10 +17,13 @@ None.
 11. No loss or try, at any moment, gives anyone wrong bytes, or lets a checkpoint go before its replacement is complete.
 12. A try never starts over, and never asks for bytes that have arrived. It costs at most one trip around the group for each of that worker's buffers, and a message or two more.
 13. What a worker keeps doesn't grow with the number of tries, even if it's slow to save or to take the plan.
+14. Sharing out that fails moves nobody, and uses up no spare.
 
 ## Other rules
 - If a machine dies before any checkpoint was completed, every worker is told to start from the beginning.
 - A spare is a whole idle machine, which takes over all the workers of one dead machine. The groups stay as they were.
+- When a dead machine is shared out, its workers move in rising order. Each goes to the listed machine that has the fewest workers by then, of those that have no member of its group, and on a tie to the name that sorts first, by its bytes. Nobody else moves, and the groups stay as they were.
+- If sharing out has several things wrong, the error is the first of these: the dead machine has no workers, it's in the list, a worker can't be placed. The last names the lowest such worker.
 - A checkpoint that every survivor has finished counts as completed, even if the dead machine may not have finished it.
 - Each worker, and each spare, may have buffers of its own size and count. They only limit what it asks for, and it passes on a neighbor's parcel of any size.
 - Machine names are compared exactly, so "Node1" and "node1" are two machines.
@@ -34,4 +37,6 @@ None.
 - A job's id may be any Int. A job that's given none is a different job from every one that has an id, even 0. A cluster has none, since nothing else can reach its network.
 - The job is checked first: another job's message, plan or report gives `:wrong_job`, whatever else is wrong with it. If several reports are from another job, planning names the first one's worker.
 - A cluster uses its spares in the order that they were added, and the machine that died first gets the first. A spare's workers have the cluster's buffers. With too few, `recover` fails with `:no_spare` and changes nothing, so it can be called again after `add_spare`.
+- A cluster that's told to share uses its spares in that same order, even if another order would let the rest be shared out. It then shares out each dead machine that's left, in the order that they died, among all the running machines, those spares included. If a worker can't be placed, that's `:no_spare` too.
+- A recovery that fails with `:lost` has already moved the workers, whether to spares or by sharing them out.
 - A cluster's messages in flight are numbered from the oldest, and delivering or losing one keeps the rest in order. A death or a recovery removes none of them, and one that's delivered to a dead worker is lost.
