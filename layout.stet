@@ -3,7 +3,7 @@
 import ./parity { Place }
 import ./stripes { next_position }
 
-// Workers are numbered from 0, and keep their numbers when they move to a spare.
+// Workers are numbered from 0, and keep their numbers when they move to another machine.
 pub type WorkerId = Size
 
 // A larger group needs less parity, but sends it through more workers.
@@ -23,7 +23,13 @@ pub type Layout { pub readonly groups: List<List<Member>>, seats: List<Seat> }
   // Every worker is in exactly one group, and just once.
   claim @seats.size > 0 and are_seated(@groups, @seats)
 
-pub type LayoutError = no_workers | crowded(Text) | unknown_machine(Text) | spare_in_use(Text)
+pub type LayoutError =
+  | no_workers
+  | crowded(Text)
+  | unknown_machine(Text)
+  | spare_in_use(Text)
+  | dead_in_list(Text)
+  | no_place(WorkerId)
 
 LayoutError is Shown {
   fn text(self) -> Text {
@@ -32,6 +38,8 @@ LayoutError is Shown {
       :crowded(machine) => "{machine} has over half of the workers, so some would have no neighbor"
       :unknown_machine(machine) => "{machine} has no workers"
       :spare_in_use(machine) => "{machine} can't be a spare, since it has workers"
+      :dead_in_list(machine) => "{machine} can't take its own workers, since it's dead"
+      :no_place(worker) => "worker {worker} needs a listed machine that has none of its group"
     }
   }
 }
@@ -174,6 +182,44 @@ fn moved(group: [Member], dead: Str, spare: Str) -> List<Member> {
   } else {
     member
   })
+}
+
+// Shares out the workers of a machine among others, which may have none yet, and returns the ones
+// that moved. They go in rising order, each to the machine with the fewest workers by then, or on a
+// tie to the first by name. A worker never joins a member of its group, since one death would then
+// cost that group two. The groups keep their members.
+pub fn Layout.share_out(edit self, dead: Str, among: [Text]) -> ignorable List<WorkerId>
+    fails LayoutError {
+  if not @has_machine(dead) { fail :unknown_machine(dead) }
+  if among.any(machine => machine == dead) { fail :dead_in_list(dead) }
+
+  var shared = copy self, loads = @loads(), movers = List<WorkerId>()
+  for id in 0..@worker_count() {
+    if @machine_of(id) != dead { continue }
+
+    seat = @seats[id]
+    machine = best_machine(@groups[seat.group], among, loads) else fail :no_place(id)
+    shared.groups[seat.group][seat.position].machine = machine
+    loads.increment(machine)
+    movers.push(id)
+  }
+
+  self = shared
+  movers
+}
+
+// Returns how many workers each machine has.
+fn Layout.loads(self) -> Map<Text, Int> {
+  var loads = Map<Text, Int>()
+  for id in 0..@worker_count() { loads.increment(@machine_of(id)) }
+  loads
+}
+
+// Returns the machine that a member of this group would move to, if any is free of the group.
+fn best_machine(group: [Member], among: [Text], loads: Map<Text, Int>) -> Text? {
+  among
+    .filter(machine => group.all(member => member.machine != machine))
+    .min_by(machine => (loads.get(machine) else 0, machine[..]))
 }
 
 pub fn Layout.has_machine(self, machine: Str) -> Bool {

@@ -1,0 +1,118 @@
+// Shares out a dead machine's workers among other machines, through the public calls.
+import neighbors { Layout, LayoutError }
+
+// In groups of 2, ash's workers are paired with cedar's, and birch's with dogwood's.
+const pairs: List<Text> = ["ash", "ash", "birch", "birch", "cedar", "cedar", "dogwood", "dogwood"]
+
+// Returns each worker's machine.
+fn placement(layout: Layout) -> List<Text> {
+  List.filled_by(layout.worker_count(), id => "{layout.machine_of(id)}")
+}
+
+// Returns where birch's workers, 2 and 3, go when it's shared out.
+fn birch_among(machines: [Text], among: [Text]) -> List<Text> {
+  var layout = Layout.new(machines, 2)
+  expect layout.share_out("birch", among) == [2, 3]
+  expect not layout.has_machine("birch")
+
+  after = placement(layout)
+  expect after[..2] == machines[..2] and after[4..] == machines[4..]
+  copy after[2..4]
+}
+
+test "a machine's workers are spread over the list, whatever its order and repeats" {
+  expect birch_among(pairs, ["ash", "cedar"]) == ["ash", "cedar"]
+  expect birch_among(pairs, ["cedar", "ash", "cedar"]) == ["ash", "cedar"]
+  expect birch_among(pairs, ["ash"]) == ["ash", "ash"]
+}
+
+test "each worker prefers the machine with the fewest workers by then, which may have none" {
+  machines: List<Text> = ["ash", "ash", "birch", "birch", "cedar", "dogwood", "elm", "elm"]
+  expect birch_among(machines, ["ash", "cedar"]) == ["cedar", "ash"]
+  expect birch_among(machines, ["ash", "fir"]) == ["fir", "fir"]
+}
+
+test "a worker passes over a machine that has a member of its group, even the emptiest" {
+  // Worker 2 is paired with dogwood's only worker, and worker 3 with elm's.
+  machines: List<Text> = ["ash", "ash", "birch", "birch", "cedar", "cedar", "dogwood", "elm"]
+  expect birch_among(machines, ["ash", "dogwood"]) == ["ash", "dogwood"]
+  expect birch_among(machines, ["dogwood", "elm"]) == ["elm", "dogwood"]
+}
+
+test "sharing out that fails says why, and moves nobody" {
+  before = Layout.new(pairs, 2)
+  var layout = copy before
+  expect layout.share_out("birch", []) fails :no_place(2)
+  expect layout == before
+  expect layout.share_out("birch", ["ash", "birch"]) fails :dead_in_list("birch")
+  expect layout == before
+  expect layout.share_out("fir", each(["ash"], ["fir"], [])) fails :unknown_machine("fir")
+  expect layout == before
+  expect layout.share_out("birch", ["dogwood"]) fails :no_place(2)
+  expect layout == before
+}
+
+test "if a later worker has no place, the earlier ones don't move either" {
+  before = Layout.new(["ash", "ash", "birch", "birch", "cedar", "cedar", "dogwood", "elm"], 2)
+  var layout = copy before
+  expect layout.share_out("birch", ["elm"]) fails :no_place(3)
+  expect layout == before
+}
+
+// The ticket's rule, worked out slowly from each worker's machine and group.
+fn shared_slowly(
+  take machines: List<Text>,
+  groups: [Int],
+  dead: Text,
+  among: [Text],
+) -> List<Text> {
+  if not machines.has(dead) { fail LayoutError.unknown_machine(dead) }
+  if among.has(dead) { fail LayoutError.dead_in_list(dead) }
+  for id in 0..machines.size {
+    if machines[id] != dead { continue }
+
+    var names = among.sorted()
+    for other, machine in machines {
+      if groups[other] == groups[id] { names.retain(name => name != machine) }
+    }
+
+    names.sort_by(name => machines.count(machine => machine == name))
+    machines[id] = names.first() else fail LayoutError.no_place(id)
+  }
+
+  machines
+}
+
+type Host = a | b | c | d | e | f | g
+type Hosts = List<Host> where it.size <= 30
+type SmallGroupSize = Int where 2 <= it <= 4
+
+test "one sharing out after another matches a slow model" (
+  hosts: Hosts,
+  size: SmallGroupSize,
+  deaths: List<(Host, Hosts)>,
+) {
+  // The machines before the drawn ones see to it that most layouts can be made.
+  var machines = (["d", "b", "a", "c"] + hosts.map(host => host.name)).map(name => "{name}")
+  var layout = Layout.new(machines, size) catch :crowded(_) { return }
+  seats = List.filled_by(machines.size, id => layout.seat(id))
+  groups = seats.map(seat => Int(seat.group))
+
+  for (host, listed) in deaths {
+    dead = "{host.name}"
+    among = listed.filter(other => other != host).map(other => "{other.name}")
+    before = copy layout
+    machines = shared_slowly(machines, groups, dead, among) catch error {
+      expect layout.share_out(dead, among) fails error
+      expect layout == before
+      continue
+    }
+
+    movers = layout.share_out(dead, among)
+    expect placement(layout) == machines
+    expect movers.is_sorted() and movers.size == placement(before).count(was => was == dead)
+    for id, seat in seats {
+      expect layout.seat(id) == seat and movers.has(id) == (before.machine_of(id) == dead)
+    }
+  }
+}
