@@ -176,14 +176,18 @@ pub fn Cluster.kill(edit self, machine: Str) fails ClusterError {
 
 // Moves the dead machines' workers to spares, and begins to rebuild them. Once the messages have
 // been delivered, every worker has to `resume`, from the step that this returns.
-pub fn Cluster.recover(edit self) -> Step? fails ClusterError | PlanError {
+//
+// With `share_out`, the machines that are left over when the spares run out are shared out among
+// the running ones. It then only fails with :no_spare if a worker can't be placed.
+pub fn Cluster.recover(edit self, share_out: Bool = false) -> Step? fails ClusterError | PlanError {
   spec needed = old @dead_machines.size
+  spec is_short = old @spares.size < needed
 
-  claim (fails ClusterError.no_spare) == (old @spares.size < needed)
-  claim if old @spares.size < needed {
+  claim if not (is_short and share_out) { (fails ClusterError.no_spare) == is_short }
+  claim if fails ClusterError.no_spare {
     identical(self, old self)
   } else {
-    @spares == (old @spares)[needed..]
+    @spares == if is_short { [] } else { (old @spares)[needed..] }
   }
 
   claim (old @network).items().is_prefix_of(@network.items())
@@ -195,10 +199,10 @@ pub fn Cluster.recover(edit self) -> Step? fails ClusterError | PlanError {
     }
   }
 
-  if @spares.size < @dead_machines.size { fail ClusterError.no_spare }
-  for dead in take replace(edit @dead_machines, []) {
-    @layout.replace(dead, @spares.remove(0)) catch _ { panic("a spare has no workers") }
-  }
+  if @spares.size < @dead_machines.size and not share_out { fail ClusterError.no_spare }
+  @layout = without_dead(@layout, @dead_machines, @spares)
+  @spares.remove_range(0, min(@spares.size, @dead_machines.size))
+  @dead_machines.clear()
 
   @epoch += 1
   var reports = List<Report>()
@@ -218,6 +222,25 @@ pub fn Cluster.recover(edit self) -> Step? fails ClusterError | PlanError {
   }
 
   plan.step()
+}
+
+// Gives each dead machine a spare while they last, and shares out the rest.
+fn without_dead(take layout: Layout, dead_machines: [Text], spares: [Text]) -> Layout
+    fails ClusterError {
+  for at, dead in dead_machines {
+    if spares.get(at) is some(spare) {
+      layout.replace(dead, spare) catch _ { panic("a spare has no workers") }
+      continue
+    }
+
+    running = layout.machines().difference(Set.of(dead_machines)).keys()
+    layout.share_out(dead, running) catch error {
+      if error is :no_place(_) { fail ClusterError.no_spare }
+      panic("a dead machine has workers, and isn't running")
+    }
+  }
+
+  layout
 }
 
 spec fn is_recovering(slot: Worker?, point: Point) -> Bool {

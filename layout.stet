@@ -228,6 +228,9 @@ pub fn Layout.has_machine(self, machine: Str) -> Bool {
   @groups.any(group => group.any(member => member.machine == machine))
 }
 
+// Returns the machines that have workers.
+internal fn Layout.machines(self) -> Set<Text> { Set.of(@loads().keys()) }
+
 pub fn Layout.worker_count(self) -> Size { @seats.size }
 
 pub fn Layout.seat(self, worker: WorkerId) -> Seat {

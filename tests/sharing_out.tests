@@ -1,5 +1,5 @@
 // Shares out a dead machine's workers among other machines, through the public calls.
-import neighbors { Layout, LayoutError }
+import neighbors { Cluster, ClusterError, Layout, LayoutError, PlanError, Saved, Step }
 
 // In groups of 2, ash's workers are paired with cedar's, and birch's with dogwood's.
 const pairs: List<Text> = ["ash", "ash", "birch", "birch", "cedar", "cedar", "dogwood", "dogwood"]
@@ -115,4 +115,121 @@ test "one sharing out after another matches a slow model" (
       expect layout.seat(id) == seat and movers.has(id) == (before.machine_of(id) == dead)
     }
   }
+}
+
+fn state_of(id: Int, step: Step) -> Text { "worker {id} at step {step}" + "!".repeat(id) }
+
+fn complete(edit cluster: Cluster, step: Step) {
+  workers = cluster.layout.worker_count()
+  for id in 0..workers { cluster.save(id, step, state_of(id, step).into_bytes()) }
+  cluster.run()
+  for id in 0..workers { expect cluster.worker(id).completed_step() == step }
+}
+
+fn saved_cluster(machines: [Text] = pairs) -> Cluster {
+  var cluster = Cluster.new(machines, 2)
+  complete(edit cluster, 100)
+  cluster
+}
+
+// Recovers with leave to share out, and checks what each worker resumes with.
+fn expect_recovery(edit cluster: Cluster, step: Step) {
+  expect cluster.recover(share_out: true) == step
+  cluster.run()
+  for id in 0..cluster.layout.worker_count() {
+    expect cluster.resume(id) == Saved { step, state: state_of(id, step).into_bytes() }
+  }
+}
+
+test "a cluster only shares out when it's told to, and has no spare" {
+  var cluster = saved_cluster()
+  cluster.kill("birch")
+  expect cluster.recover() fails ClusterError.no_spare
+  expect_recovery(edit cluster, 100)
+  expect placement(cluster.layout).join(" ") == "ash ash ash cedar cedar cedar dogwood dogwood"
+
+  complete(edit cluster, 200)
+  cluster.add_spare("elm")
+  cluster.kill("dogwood")
+  expect_recovery(edit cluster, 200)
+  expect placement(cluster.layout).join(" ") == "ash ash ash cedar cedar cedar elm elm"
+
+  // It was only told to for those recoveries.
+  cluster.kill("ash")
+  expect cluster.recover() fails ClusterError.no_spare
+}
+
+test "a spare that has just taken over gets its share of the next dead machine" {
+  var cluster = saved_cluster()
+  cluster.add_spare("alder")
+  cluster.kill("ash")
+  cluster.kill("birch")
+  expect_recovery(edit cluster, 100)
+  expect placement(cluster.layout).join(" ")
+    == "alder alder alder cedar cedar cedar dogwood dogwood"
+  expect cluster.spares.is_empty()
+}
+
+test "dead machines are shared out in the order that they died, and never onto each other" {
+  // Worker 0 is paired with worker 3, 1 with 4, and 2 with 5.
+  var cluster = saved_cluster(["a", "b", "c", "d", "e", "f"])
+  (first, second, expected) = each(("a", "b", "c d c d e f"), ("b", "a", "e c c d e f"))
+  cluster.kill(first)
+  cluster.kill(second)
+  expect_recovery(edit cluster, 100)
+  expect placement(cluster.layout).join(" ") == expected
+}
+
+test "a recovery that can't share out changes nothing, and works once there's another spare" {
+  // Worker 0 is in a group with b's and d's, and worker 1 with c's and e's.
+  var cluster = Cluster.new(["a", "a", "b", "c", "d", "e"], 3)
+  for id in 0..6 { cluster.save(id, 100, state_of(id, 100).into_bytes()) }
+  for machine in ["b", "c", "d", "e"] { cluster.kill(machine) }
+
+  // The spare takes b's worker, and c's can join it, but then d's has nowhere to go.
+  cluster.add_spare("s")
+  before = copy cluster
+  expect cluster.recover(share_out: true) fails ClusterError.no_spare
+  expect cluster == before
+
+  // No checkpoint was completed, so it doesn't matter how many died.
+  cluster.add_spare("t")
+  expect cluster.recover(share_out: true) is none
+  expect placement(cluster.layout).join(" ") == "a a s t t s"
+}
+
+test "a group that's on every machine needs a spare, and its checkpoint waits for one" {
+  var cluster = saved_cluster(["a", "b", "c"])
+  cluster.kill("b")
+  before = copy cluster
+  expect cluster.recover(share_out: true) fails ClusterError.no_spare
+  expect cluster == before
+
+  cluster.add_spare("s")
+  expect_recovery(edit cluster, 100)
+}
+
+test "a cluster whose machines have all died has nowhere to share out" {
+  var cluster = saved_cluster(["a", "b"])
+  for machine in ["a", "b"] { cluster.kill(machine) }
+  expect cluster.recover(share_out: true) fails ClusterError.no_spare
+}
+
+test "sharing out two members of a group doesn't hide that they're lost" {
+  var cluster = saved_cluster()
+  for machine in ["ash", "cedar"] { cluster.kill(machine) }
+  expect cluster.recover(share_out: true) fails PlanError.lost
+}
+
+test "a machine that was shared out is gone, and can come back as a spare" {
+  var cluster = saved_cluster()
+  cluster.kill("birch")
+  expect_recovery(edit cluster, 100)
+  expect cluster.kill("birch") fails ClusterError.not_running("birch")
+
+  cluster.add_spare("birch")
+  cluster.kill("ash")
+  expect_recovery(edit cluster, 100)
+  expect placement(cluster.layout).join(" ")
+    == "birch birch birch cedar cedar cedar dogwood dogwood"
 }
