@@ -1,5 +1,5 @@
 // Kills machines in the middle of a job, and checks SPEC.md's promises through the public calls.
-import neighbors { Buffers, Cluster, Step }
+import neighbors { Buffers, Cluster, ClusterError, Step }
 import random
 
 // A job that saves whenever it can, and remembers every byte that it saved.
@@ -63,8 +63,8 @@ fn Job.kill(edit self, machine: Str) {
   @cluster.kill(machine)
 }
 
-fn Job.expect_recovery(edit self) {
-  step = @cluster.recover()
+fn Job.expect_recovery(edit self, share_out: Bool = false) {
+  step = @cluster.recover(share_out)
   while @act(0) {}
   expect (step else 0) >= @promised
 
@@ -161,6 +161,59 @@ test "a job outlives one failure after another" (
     job.kill(copy job.cluster.layout.machine_of(Int(failure.victim) % machines.size))
     _ = job.act_times(failure.unnoticed, job.promised + 3)
     job.expect_recovery()
+  }
+
+  job.expect_to_reach(job.promised + 1)
+}
+
+// In groups of 2 or 3, these workers still fit when two of the machines have gone.
+const roomy: List<Text> = ["a", "b", "a", "c", "b", "d", "e"]
+
+test "any machine can be shared out at any point of two checkpoints, and then another" {
+  machine = each("a", "b", "c", "d", "e")
+  var running = Job.new(roomy, 2, 1)
+  loop {
+    var job = copy running
+    victim = roomy.find(machine) else panic("the machine has a worker")
+    for last_step in [3, 4] {
+      // The second to die is the one that the first's worker moved to.
+      job.cluster.kill(copy job.cluster.layout.machine_of(victim))
+      job.expect_recovery(share_out: true)
+      job.expect_to_reach(last_step)
+    }
+
+    if not running.act(2) { break }
+  }
+
+  expect running.promised == 2
+}
+
+test "a job is squeezed onto ever fewer machines, and only needs a spare for a group on them all" (
+  loads: Loads,
+  group_size: SmallGroupSize,
+  failures: Failures,
+  seed: u64,
+) {
+  var machines = List<Text>()
+  for machine, load in loads { machines.grow_by(load, "m{machine}") }
+
+  var job = Job.new(machines, group_size, seed), machine_count = loads.size
+  for number, failure in failures {
+    _ = job.act_times(4 * Int(failure.before), job.promised + 3)
+    dead = copy job.cluster.layout.machine_of(Int(failure.victim) % machines.size)
+    job.cluster.kill(dead)
+    _ = job.act_times(failure.unnoticed, job.promised + 3)
+
+    if job.cluster.layout.groups.any(group => group.size == machine_count) {
+      before = copy job.cluster
+      expect job.cluster.recover(share_out: true) fails ClusterError.no_spare
+      expect job.cluster == before
+      job.cluster.add_spare("spare {number}")
+    } else {
+      machine_count -= 1
+    }
+
+    job.expect_recovery(share_out: true)
   }
 
   job.expect_to_reach(job.promised + 1)

@@ -2,7 +2,8 @@
 // machines, and everything travels between them as bytes.
 import bytes
 import neighbors {
-  Awaited, Buffers, Epoch, JobId, Layout, Message, Plan, Report, Saved, Step, Worker, WorkerId,
+  Awaited, Buffers, Epoch, GroupSize, JobId, Layout, Message, Plan, Report, Saved, Step, Worker,
+  WorkerId,
 }
 
 pub const first_states: List<Text> = ["AAAA", "BBBB", "CCCC"]
@@ -15,8 +16,13 @@ pub fn Job.new(buffers: [Buffers] = [Buffers {}; 3], id: JobId? = none) -> Job {
   Job.on(["ash", "birch", "cedar"], buffers, id)
 }
 
-pub fn Job.on(machines: [Text], buffers: [Buffers], id: JobId? = none) -> Job {
-  layout = Layout.new(machines)
+pub fn Job.on(
+  machines: [Text],
+  buffers: [Buffers],
+  id: JobId? = none,
+  group_size: GroupSize = 8,
+) -> Job {
+  layout = Layout.new(machines, group_size)
   workers = List.filled_by(machines.size, n => Worker.new(layout, n, buffers[n], job: id))
   Job { id, layout, workers }
 }

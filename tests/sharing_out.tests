@@ -1,5 +1,8 @@
 // Shares out a dead machine's workers among other machines, through the public calls.
-import neighbors { Cluster, ClusterError, Layout, LayoutError, PlanError, Saved, Step }
+import neighbors {
+  Buffers, Cluster, ClusterError, Layout, LayoutError, PlanError, Saved, Step, Worker,
+}
+import ./job { Job }
 
 // In groups of 2, ash's workers are paired with cedar's, and birch's with dogwood's.
 const pairs: List<Text> = ["ash", "ash", "birch", "birch", "cedar", "cedar", "dogwood", "dogwood"]
@@ -232,4 +235,29 @@ test "a machine that was shared out is gone, and can come back as a spare" {
   expect_recovery(edit cluster, 100)
   expect placement(cluster.layout).join(" ")
     == "birch birch birch cedar cedar cedar dogwood dogwood"
+}
+
+test "on a program's own network, moved workers are rebuilt though a message is lost" {
+  var job = Job.on(pairs, [Buffers {}; 8], id: 7, group_size: 2)
+  states = List.filled_by(8, id => state_of(id, 100))
+  job.complete(100, states)
+  for id in 0..7 { job.save_one(id, 200, state_of(id, 200)) }
+  job.run()
+
+  for id in job.layout.share_out("birch", ["ash", "cedar"]) {
+    // The spare's process starts now, so it makes the layout as README.md says to.
+    var own_layout = Layout.new(pairs, 2)
+    own_layout.share_out("birch", ["cedar", "ash"])
+    expect own_layout == job.layout
+    job.workers[id] = Worker.spare(own_layout, id, job: job.id)
+  }
+
+  // Each worker sends one message on taking the plan, and any of them could be the first.
+  job.begin_recovery()
+  _ = job.network.remove(each(0..8))
+  job.run()
+  expect job.workers.all(worker => worker.status == :recovering)
+
+  job.try_again(List.filled_by(8, id => id))
+  job.expect_to_resume(100, states)
 }
