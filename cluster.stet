@@ -200,7 +200,9 @@ pub fn Cluster.recover(edit self, share_out: Bool = false) -> Step? fails Cluste
   }
 
   if @spares.size < @dead_machines.size and not share_out { fail ClusterError.no_spare }
-  @layout = without_dead(@layout, @dead_machines, @spares)
+
+  // It works on a copy, so that a failure moves nobody.
+  @layout = without_dead(copy @layout, @dead_machines, @spares)
   @spares.remove_range(0, min(@spares.size, @dead_machines.size))
   @dead_machines.clear()
 
