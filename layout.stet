@@ -190,22 +190,77 @@ fn moved(group: [Member], dead: Str, spare: Str) -> List<Member> {
 // cost that group two. The groups keep their members.
 pub fn Layout.share_out(edit self, dead: Str, among: [Text]) -> ignorable List<WorkerId>
     fails LayoutError {
+  spec before = old self
+  spec is_listed = any machine in among { machine == dead }
+
+  // It fails only for these reasons, says which, and then moves nobody.
+  claim succeeds == (before.has_machine(dead) and not is_listed and before.has_room(dead, among))
+  claim (fails :unknown_machine(_)) == not before.has_machine(dead)
+  claim (fails :dead_in_list(_)) == (before.has_machine(dead) and is_listed)
+  claim if fails { identical(self, before) }
+
+  // Just the dead machine's workers move, and they all do, to listed machines.
+  claim if succeeds {
+    every id in 0..@worker_count() {
+      if before.machine_of(id) == dead {
+        any machine in among { machine == @machine_of(id) }
+      } else {
+        @machine_of(id) == before.machine_of(id)
+      }
+    }
+  }
+
+  claim if succeeds {
+    every id: WorkerId {
+      result.has(id) == (id < @worker_count() and before.machine_of(id) == dead)
+    }
+  }
+
+  // The parity that was made before still fits.
+  claim @seats == before.seats and have_same_workers(@groups, before.groups)
+
   if not @has_machine(dead) { fail :unknown_machine(dead) }
   if among.any(machine => machine == dead) { fail :dead_in_list(dead) }
 
   var shared = copy self, loads = @loads(), movers = List<WorkerId>()
   for id in 0..@worker_count() {
+    invariant shared.seats == @seats and have_same_workers(shared.groups, @groups)
+    invariant every other in 0..@worker_count() {
+      if other < id and @machine_of(other) == dead {
+        any machine in among {
+          machine == shared.machine_of(other) and is_free_of(@groups[@seats[other].group], machine)
+        }
+      } else {
+        shared.machine_of(other) == @machine_of(other)
+      }
+    }
+
+    invariant every other: WorkerId {
+      movers.has(other) == (other < id and @machine_of(other) == dead)
+    }
+
     if @machine_of(id) != dead { continue }
 
     seat = @seats[id]
     machine = best_machine(@groups[seat.group], among, loads) else fail :no_place(id)
-    shared.groups[seat.group][seat.position].machine = machine
+    shared.move(id, machine)
     loads.increment(machine)
     movers.push(id)
   }
 
   self = shared
   movers
+}
+
+fn Layout.move(edit self, worker: WorkerId, machine: Str) {
+  proved require worker < @worker_count() and is_free_of(@groups[@seats[worker].group], machine)
+  claim @seats == old @seats and have_same_workers(@groups, old @groups)
+  claim every id in 0..@worker_count() {
+    @machine_of(id) == if id == worker { machine } else { (old self).machine_of(id) }
+  }
+
+  seat = @seats[worker]
+  @groups[seat.group][seat.position].machine = machine
 }
 
 // Returns how many workers each machine has.
@@ -217,6 +272,9 @@ fn Layout.loads(self) -> Map<Text, Int> {
 
 // Returns the machine that a member of this group would move to, if any is free of the group.
 fn best_machine(group: [Member], among: [Text], loads: Map<Text, Int>) -> Text? {
+  claim (result is none) == every machine in among { not is_free_of(group, machine) }
+  claim if result is some(best) { among.has(best) and is_free_of(group, best) }
+
   among
     .filter(machine => group.all(member => member.machine != machine))
     .min_by(machine => (loads.get(machine) else 0, machine[..]))
@@ -297,6 +355,26 @@ internal spec fn Layout.position_of(self, worker: Int) -> Int {
 internal proof fn neighbors_share_a_group(layout: Layout, worker: Int, position: Int) {
   require 0 <= position < layout.group_of(worker).size
   claim layout.group_of(layout.group_of(worker)[position].worker) == layout.group_of(worker)
+}
+
+// Whether each worker of the dead machine has a listed machine that has no member of its group.
+internal spec fn Layout.has_room(self, dead: Str, among: [Text]) -> Bool {
+  every id in 0..@seats.size {
+    if @machine_of(id) == dead {
+      any machine in among { is_free_of(@groups[@seats[id].group], machine) }
+    }
+  }
+}
+
+spec fn is_free_of(group: [Member], machine: Str) -> Bool {
+  every member in group { member.machine != machine }
+}
+
+spec fn have_same_workers(groups: [List<Member>], others: [List<Member>]) -> Bool {
+  groups.size == others.size and every g, group in groups {
+    group.size == others[g].size
+      and every position, member in group { member.worker == others[g][position].worker }
+  }
 }
 
 spec fn is_spread_out(group: [Member]) -> Bool {
