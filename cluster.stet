@@ -2,7 +2,7 @@
 // that replaces dead machines. A machine can be killed between any two messages.
 
 import ./checkpoint { Step }
-import ./layout { GroupSize, Layout, LayoutError, WorkerId }
+import ./layout { GroupSize, Layout, LayoutError, WorkerId, is_among }
 import ./message { Epoch, Message, Point }
 import ./recovery { Plan, PlanError, Report }
 import ./worker { Buffers, Saved, Worker, WorkerError, is_unchanged }
@@ -190,6 +190,11 @@ pub fn Cluster.recover(edit self, share_out: Bool = false) -> Step? fails Cluste
     @spares == if is_short { [] } else { (old @spares)[needed..] }
   }
 
+  // Only the dead machines' workers move, and each ends up on a spare or a running machine.
+  claim if not (fails ClusterError.no_spare) {
+    have_moved_off(old @layout, old @dead_machines, old @spares, @layout)
+  }
+
   claim (old @network).items().is_prefix_of(@network.items())
 
   // The caller is only given a step if every worker has begun to recover that one.
@@ -229,7 +234,25 @@ pub fn Cluster.recover(edit self, share_out: Bool = false) -> Step? fails Cluste
 // Gives each dead machine a spare while they last, and shares out the rest.
 fn without_dead(take layout: Layout, dead_machines: [Text], spares: [Text]) -> Layout
     fails ClusterError {
+  claim if fails {
+    fails ClusterError.no_spare and spares.size < dead_machines.size
+  }
+
+  claim if succeeds { have_moved_off(old layout, dead_machines, spares, result) }
+
   for at, dead in dead_machines {
+    invariant layout.worker_count() == (old layout).worker_count()
+    invariant every id in 0..layout.worker_count() {
+      was_on = (old layout).machine_of(id)
+      now_on = layout.machine_of(id)
+      if is_among(was_on, dead_machines[..at]) {
+        is_among(now_on, spares)
+          or ((old layout).has_machine(now_on) and not is_among(now_on, dead_machines))
+      } else {
+        now_on == was_on
+      }
+    }
+
     if spares.get(at) is some(spare) {
       layout.replace(dead, spare) catch _ { panic("a spare has no workers") }
       continue
@@ -243,6 +266,17 @@ fn without_dead(take layout: Layout, dead_machines: [Text], spares: [Text]) -> L
   }
 
   layout
+}
+
+spec fn have_moved_off(before: Layout, dead: [Text], spares: [Text], after: Layout) -> Bool {
+  after.worker_count() == before.worker_count() and every id in 0..after.worker_count() {
+    now_on = after.machine_of(id)
+    if is_among(before.machine_of(id), dead) {
+      is_among(now_on, spares) or (before.has_machine(now_on) and not is_among(now_on, dead))
+    } else {
+      now_on == before.machine_of(id)
+    }
+  }
 }
 
 spec fn is_recovering(slot: Worker?, point: Point) -> Bool {

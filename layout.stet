@@ -191,7 +191,7 @@ fn moved(group: [Member], dead: Str, spare: Str) -> List<Member> {
 pub fn Layout.share_out(edit self, dead: Str, among: [Text]) -> ignorable List<WorkerId>
     fails LayoutError {
   spec before = old self
-  spec is_listed = any machine in among { machine == dead }
+  spec is_listed = is_among(dead, among)
 
   // It fails only for these reasons, says which, and then moves nobody.
   claim succeeds == (before.has_machine(dead) and not is_listed and before.has_room(dead, among))
@@ -203,7 +203,7 @@ pub fn Layout.share_out(edit self, dead: Str, among: [Text]) -> ignorable List<W
   claim if succeeds {
     every id in 0..@worker_count() {
       if before.machine_of(id) == dead {
-        any machine in among { machine == @machine_of(id) }
+        is_among(@machine_of(id), among)
       } else {
         @machine_of(id) == before.machine_of(id)
       }
@@ -287,7 +287,11 @@ pub fn Layout.has_machine(self, machine: Str) -> Bool {
 }
 
 // Returns the machines that have workers.
-internal fn Layout.machines(self) -> Set<Text> { Set.of(@loads().keys()) }
+internal fn Layout.machines(self) -> Set<Text> {
+  claim every machine: Text { result.has(machine) == @has_machine(machine) }
+
+  Set.of(List.filled_by(@worker_count(), id => copy @machine_of(id)))
+}
 
 pub fn Layout.worker_count(self) -> Size { @seats.size }
 
@@ -364,6 +368,10 @@ internal spec fn Layout.has_room(self, dead: Str, among: [Text]) -> Bool {
       any machine in among { is_free_of(@groups[@seats[id].group], machine) }
     }
   }
+}
+
+internal spec fn is_among(machine: Str, machines: [Text]) -> Bool {
+  any listed in machines { listed == machine }
 }
 
 spec fn is_free_of(group: [Member], machine: Str) -> Bool {
