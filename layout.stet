@@ -1,5 +1,7 @@
 // Sorts workers into groups, so that losing a machine costs each group at most one member.
 
+part proofs/sharing
+
 import ./parity { Place }
 import ./stripes { next_position }
 
@@ -216,6 +218,13 @@ pub fn Layout.share_out(edit self, dead: Str, among: [Text]) -> ignorable List<W
     }
   }
 
+  // Each got the machine that it prefers, of those that have no member of its group.
+  claim if succeeds {
+    every id in 0..@worker_count() {
+      if before.machine_of(id) == dead { got_its_preference(before, self, id, among) }
+    }
+  }
+
   // The parity that was made before still fits.
   claim @seats == before.seats and have_same_workers(@groups, before.groups)
 
@@ -239,11 +248,21 @@ pub fn Layout.share_out(edit self, dead: Str, among: [Text]) -> ignorable List<W
       movers.has(other) == (other < id and @machine_of(other) == dead)
     }
 
+    invariant every machine: Text {
+      if machine != dead { (loads.get(machine) else 0) == shared.load_of(machine) }
+    }
+
+    invariant every other in 0..id {
+      if @machine_of(other) == dead { got_its_preference(self, shared, other, among) }
+    }
+
     if @machine_of(id) != dead { continue }
 
     seat = @seats[id]
     machine = best_machine(@groups[seat.group], among, loads) else fail :no_place(id)
+    spec unmoved = shared
     shared.move(id, machine)
+    proof a_move_counts_once(self, unmoved, shared, id)
     loads.increment(machine)
     movers.push(id)
   }
@@ -265,8 +284,15 @@ fn Layout.move(edit self, worker: WorkerId, machine: Str) {
 
 // Returns how many workers each machine has.
 fn Layout.loads(self) -> Map<Text, Int> {
+  claim every machine: Text { (result.get(machine) else 0) == @load_of(machine) }
+
   var loads = Map<Text, Int>()
-  for id in 0..@worker_count() { loads.increment(@machine_of(id)) }
+  for id in 0..@worker_count() {
+    invariant every machine: Text { (loads.get(machine) else 0) == @count_on(machine, 0, id) }
+
+    loads.increment(@machine_of(id))
+  }
+
   loads
 }
 
@@ -274,6 +300,14 @@ fn Layout.loads(self) -> Map<Text, Int> {
 fn best_machine(group: [Member], among: [Text], loads: Map<Text, Int>) -> Text? {
   claim (result is none) == every machine in among { not is_free_of(group, machine) }
   claim if result is some(best) { among.has(best) and is_free_of(group, best) }
+  claim if result is some(best) {
+    every other in among {
+      if is_free_of(group, other) {
+        (loads.get(best) else 0) < (loads.get(other) else 0)
+          or ((loads.get(best) else 0) == (loads.get(other) else 0) and best <= other)
+      }
+    }
+  }
 
   among
     .filter(machine => group.all(member => member.machine != machine))
@@ -359,30 +393,6 @@ internal spec fn Layout.position_of(self, worker: Int) -> Int {
 internal proof fn neighbors_share_a_group(layout: Layout, worker: Int, position: Int) {
   require 0 <= position < layout.group_of(worker).size
   claim layout.group_of(layout.group_of(worker)[position].worker) == layout.group_of(worker)
-}
-
-// Whether each worker of the dead machine has a listed machine that has no member of its group.
-internal spec fn Layout.has_room(self, dead: Str, among: [Text]) -> Bool {
-  every id in 0..@seats.size {
-    if @machine_of(id) == dead {
-      any machine in among { is_free_of(@groups[@seats[id].group], machine) }
-    }
-  }
-}
-
-internal spec fn is_among(machine: Str, machines: [Text]) -> Bool {
-  any listed in machines { listed == machine }
-}
-
-spec fn is_free_of(group: [Member], machine: Str) -> Bool {
-  every member in group { member.machine != machine }
-}
-
-spec fn have_same_workers(groups: [List<Member>], others: [List<Member>]) -> Bool {
-  groups.size == others.size and every g, group in groups {
-    group.size == others[g].size
-      and every position, member in group { member.worker == others[g][position].worker }
-  }
 }
 
 spec fn is_spread_out(group: [Member]) -> Bool {
