@@ -6,7 +6,9 @@
 part proofs/agreement, proofs/bytes, proofs/survival
 
 import ./checkpoint { Checkpoint, Step, a_complete_share_has_the_saved_state }
-import ./layout { Layout, Member, WorkerId, neighbors_share_a_group }
+import ./layout {
+  Layout, Member, WorkerId, have_same_groups, neighbors_share_a_group, only_the_names_differ,
+}
 import ./message { Epoch, JobId, Message, Parcel, Point, RollCall }
 import ./recovery {
   Plan, Report, can_rebuild, has_nothing, is_newer, is_one_from_each, survivors_hold,
@@ -212,6 +214,14 @@ fn Job.halted(self, dead: [WorkerId], buffers: [Buffers]) -> (List<Worker>, List
   }
 
   (workers, reports)
+}
+
+// A machine is shared out, unless that fails. It's `lose` that starts the spare workers.
+pub fn Job.share_out(edit self, dead: Str, among: [Text]) {
+  spec before = @scene()
+  @layout.share_out(dead, among) catch _ {}
+  proof only_the_names_differ(before.layout, @layout)
+  proof moving_keeps_it_right(before, @network, @layout)
 }
 
 // A worker is given the plan.

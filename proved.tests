@@ -48,6 +48,19 @@ test "a job resumes after a failure, even if every message so far then arrives a
   }
 }
 
+test "a job resumes after a machine is shared out" {
+  var job = saved_job()
+  job.share_out("a", ["b", "d", "e"])
+  expect job.layout.machine_of(0) == "d" and job.layout.machine_of(1) == "e"
+
+  job.lose([0, 1], tiny)
+  for id in 0..6 { job.recover(id) }
+  job.settle()
+  for id in 0..6 {
+    expect job.resume(id) == Saved { step: 10, state: state_of(id, 10) }
+  }
+}
+
 test "a job whose roll calls were all lost completes its checkpoint once the workers try again" {
   var job = saved_job()
   for id in 0..6 {

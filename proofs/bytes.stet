@@ -473,6 +473,30 @@ proof fn halting_keeps_it_right(before: Scene, network: [Message], dead: [Worker
   claim after.is_right(network)
 }
 
+// No share or message depends on which machine a worker is on.
+proof fn moving_keeps_it_right(before: Scene, network: [Message], layout: Layout) {
+  spec after = Scene { ..before, layout }
+
+  require have_same_groups(before.layout, layout) and before.is_right(network)
+
+  claim after.is_right(network)
+  claim if before.can_be_rebuilt() { after.can_be_rebuilt() }
+
+  prove every id: Int {
+    every step: Step {
+      after.stripes(id, step) == before.stripes(id, step)
+        and after.is_group_fixed(id, step) == before.is_group_fixed(id, step)
+    }
+  }
+
+  prove every message: Message {
+    if before.is_right_message(message) { after.is_right_message(message) }
+  } by {
+    unfold after.is_right_message(message)
+    unfold before.is_right_message(message)
+  }
+}
+
 proof fn a_plan_can_be_carried_out(scene: Scene, reports: [Report]) {
   require are_seated(scene.layout, scene.workers) and can_rebuild(scene.layout, reports)
   require reports.size == scene.workers.size

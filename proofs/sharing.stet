@@ -107,9 +107,25 @@ spec fn is_free_of(group: [Member], machine: Str) -> Bool {
   every member in group { member.machine != machine }
 }
 
-spec fn have_same_workers(groups: [List<Member>], others: [List<Member>]) -> Bool {
+internal spec fn have_same_workers(groups: [List<Member>], others: [List<Member>]) -> Bool {
   groups.size == others.size and every g, group in groups {
     group.size == others[g].size
       and every position, member in group { member.worker == others[g][position].worker }
   }
+}
+
+// Whether each worker has the same neighbors, in the same places, whatever machines they're on.
+internal spec fn have_same_groups(a: Layout, b: Layout) -> Bool {
+  a.worker_count() == b.worker_count() and every id: Int {
+    a.position_of(id) == b.position_of(id)
+      and a.group_of(id).size == b.group_of(id).size
+      and every position, member in a.group_of(id) {
+        member.worker == b.group_of(id)[position].worker
+      }
+  }
+}
+
+internal proof fn only_the_names_differ(a: Layout, b: Layout) {
+  require a.seats == b.seats and have_same_workers(b.groups, a.groups)
+  claim have_same_groups(a, b)
 }
