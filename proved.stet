@@ -6,9 +6,7 @@
 part proofs/agreement, proofs/bytes, proofs/survival
 
 import ./checkpoint { Checkpoint, Step, a_complete_share_has_the_saved_state }
-import ./layout {
-  Layout, Member, WorkerId, have_same_groups, neighbors_share_a_group, only_the_names_differ,
-}
+import ./layout { Layout, Member, WorkerId, have_same_groups, neighbors_share_a_group }
 import ./message { Epoch, JobId, Message, Parcel, Point, RollCall }
 import ./recovery {
   Plan, Report, can_rebuild, has_nothing, is_newer, is_one_from_each, survivors_hold,
@@ -220,7 +218,6 @@ fn Job.halted(self, dead: [WorkerId], buffers: [Buffers]) -> (List<Worker>, List
 pub fn Job.share_out(edit self, dead: Str, among: [Text]) {
   spec before = @scene()
   @layout.share_out(dead, among) catch _ {}
-  proof only_the_names_differ(before.layout, @layout)
   proof moving_keeps_it_right(before, @network, @layout)
 }
 

@@ -491,9 +491,6 @@ proof fn moving_keeps_it_right(before: Scene, network: [Message], layout: Layout
 
   prove every message: Message {
     if before.is_right_message(message) { after.is_right_message(message) }
-  } by {
-    unfold after.is_right_message(message)
-    unfold before.is_right_message(message)
   }
 }
 

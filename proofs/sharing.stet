@@ -87,15 +87,10 @@ proof fn a_move_counts_once(start: Layout, before: Layout, after: Layout, id: In
     every machine: Text {
       after.count_on(machine, 0, earlier) == before.count_on(machine, 0, earlier)
     }
-  } by {
-    counts_agree(after, before, 0, earlier)
   }
 
   counts_agree(after, before, 0, id)
   counts_agree(start, before, id, count)
-  counts_agree(after, before, id + 1, count)
-  counts_add_up(before, 0, id, count)
-  counts_add_up(before, 0, id + 1, count)
   counts_add_up(after, 0, id + 1, count)
 }
 
@@ -107,7 +102,7 @@ spec fn is_free_of(group: [Member], machine: Str) -> Bool {
   every member in group { member.machine != machine }
 }
 
-internal spec fn have_same_workers(groups: [List<Member>], others: [List<Member>]) -> Bool {
+spec fn have_same_workers(groups: [List<Member>], others: [List<Member>]) -> Bool {
   groups.size == others.size and every g, group in groups {
     group.size == others[g].size
       and every position, member in group { member.worker == others[g][position].worker }
@@ -123,9 +118,4 @@ internal spec fn have_same_groups(a: Layout, b: Layout) -> Bool {
         member.worker == b.group_of(id)[position].worker
       }
   }
-}
-
-internal proof fn only_the_names_differ(a: Layout, b: Layout) {
-  require a.seats == b.seats and have_same_workers(b.groups, a.groups)
-  claim have_same_groups(a, b)
 }
