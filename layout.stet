@@ -199,6 +199,7 @@ pub fn Layout.share_out(edit self, dead: Str, among: [Text]) -> ignorable List<W
   claim succeeds == (before.has_machine(dead) and not is_listed and before.has_room(dead, among))
   claim (fails :unknown_machine(_)) == not before.has_machine(dead)
   claim (fails :dead_in_list(_)) == (before.has_machine(dead) and is_listed)
+  claim if fails and before.has_machine(dead) and not is_listed { fails :no_place(_) }
   claim if fails { identical(self, before) }
 
   // Just the dead machine's workers move, and they all do, to listed machines.
