@@ -22,8 +22,8 @@
 ## Other rules
 - If a machine dies before any checkpoint was completed, every worker is told to start from the beginning.
 - A spare is a whole idle machine, which takes over all the workers of one dead machine. The groups stay as they were.
-- When a dead machine is shared out, its workers move in rising order. Each goes to the listed machine that has the fewest workers by then, of those that have no member of its group, and on a tie to the name that sorts first, by its bytes. Nobody else moves, and the groups stay as they were.
-- If sharing out has several things wrong, the error is the first of these: the dead machine has no workers, it's in the list, a worker can't be placed. The last names the lowest such worker.
+- When a dead machine is shared out, names sort by their bytes, so "node10" comes before "node2", and "Z" before "a".
+- If several workers can't be placed, `:no_place` names the lowest.
 - A checkpoint that every survivor has finished counts as completed, even if the dead machine may not have finished it.
 - Each worker, and each spare, may have buffers of its own size and count. They only limit what it asks for, and it passes on a neighbor's parcel of any size.
 - Machine names are compared exactly, so "Node1" and "node1" are two machines.
@@ -37,6 +37,6 @@
 - A job's id may be any Int. A job that's given none is a different job from every one that has an id, even 0. A cluster has none, since nothing else can reach its network.
 - The job is checked first: another job's message, plan or report gives `:wrong_job`, whatever else is wrong with it. If several reports are from another job, planning names the first one's worker.
 - A cluster uses its spares in the order that they were added, and the machine that died first gets the first. A spare's workers have the cluster's buffers. With too few, `recover` fails with `:no_spare` and changes nothing, so it can be called again after `add_spare`.
-- A cluster that's told to share uses its spares in that same order, even if another order would let the rest be shared out. It then shares out each dead machine that's left, in the order that they died, among all the running machines, those spares included. If a worker can't be placed, that's `:no_spare` too.
+- A cluster that's told to share uses its spares in that same order, even if another order would let the rest be shared out. It then shares out each dead machine that's left, in the order that they died, among all the running machines, those spares included.
 - A recovery that fails with `:lost` has already moved the workers, whether to spares or by sharing them out.
 - A cluster's messages in flight are numbered from the oldest, and delivering or losing one keeps the rest in order. A death or a recovery removes none of them, and one that's delivered to a dead worker is lost.

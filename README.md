@@ -3,7 +3,8 @@ Keeps a running simulation's checkpoints in its workers' memory, so that none ha
 
 Workers from different machines form groups, and each keeps XOR parity for the rest of its group.
 The previous checkpoint stays until every group has finished the new one. If a machine dies, even
-halfway through a checkpoint, its workers are rebuilt on a spare and everyone resumes from one step.
+halfway through a checkpoint, its workers are rebuilt on a spare, or on the other machines, and
+everyone resumes from one step.
 
 Add the package with `stet add PATH/TO/THIS/FOLDER local/neighbors`.
 
@@ -39,6 +40,11 @@ demo/main.stet is a small flow simulation that loses a machine. To see it, run
 `cluster.lose(index)` loses one message in flight. A cluster never tries again by itself, so `run`
 may then return with workers still waiting. Call `cluster.try_again(id)` for each, and `run` again.
 
+With too few spares, `cluster.recover()` fails with `:no_spare`. `cluster.recover(share_out: true)`
+uses the spares that there are, and then shares out each dead machine that's left among all the
+running ones. If a worker can't be placed, it fails with `:no_spare` too, and changes nothing. See
+"Sharing out a dead machine".
+
 ## On your own network
 A `Cluster` simulates the workers, the network and the launcher in one process. For real machines,
 give each process a `Worker`, which does no input or output of its own.
@@ -54,9 +60,14 @@ give each process a `Worker`, which does no input or output of its own.
    than a message takes to go around its group, and `awaited()` hasn't changed in that time, call
    `try_again()`, send its messages as in 3, and start that wait over. The clock is yours. To tell
    a lost message from a worker that hasn't saved, see "When a worker keeps waiting".
-5. When a machine dies, call `layout.replace(dead, spare)` wherever messages are routed, and start a
-   `Worker.spare(layout, id, job: job_id)` for each worker that it had. The groups depend on the
-   names, so a new process has to make its layout from the machines that the job *began* with.
+5. When a machine dies, call `layout.replace(dead, spare)`, or else `layout.share_out(dead, among)`,
+   where `among` lists running machines. Make the same call wherever messages are routed. For each
+   worker that moved, start a `Worker.spare(layout, id, job: job_id)` on `layout.machine_of(id)`.
+
+   **A process that starts later** makes its layout from the machines and group size that the job
+   *began* with, since the groups depend on the names. It then repeats every `replace` and
+   `share_out` that has succeeded, in the same order and with the same lists, so have your launcher
+   keep those. A plan doesn't compare machines, so nothing tells you if a process left one out.
 6. Call `halt(epoch)` on every worker, spares included, with a higher epoch than the last time. Make
    `Plan.new(layout, reports, job: job_id)` from what they return, and pass it to each one's
    `recover`. Then 3 and 4 apply, as they do to a checkpoint.
@@ -82,6 +93,28 @@ One flipped bit, or a missing end, is always caught. Other accidental damage sli
 message, or against damage in a worker's own memory. Builds from before the checksum can't share a
 job with this one, since each refuses the other's bytes. Nor can builds from before `try_again`:
 their reports and plans are read, but each build refuses the other's messages.
+
+## Sharing out a dead machine
+`layout.share_out(dead, among)` moves a dead machine's workers to the listed machines, and returns
+their numbers. They go in rising order, each to the machine that has the fewest workers by then, or
+on a tie to the name that sorts first. A listed machine may have no workers yet, and the list's
+order and repeats don't matter. Nobody else moves, and the groups stay as they were. A layout
+doesn't know which machines have died, so if several have, leave them all out of the list.
+
+**A worker never moves to a machine that has a member of its group,** since that machine's death
+would then lose the checkpoint. So sharing out takes more machines than a group has members. With
+the default `group_size`, a job on 8 equally loaded machines or fewer has every group on every
+machine, and can't be shared out among them. Start such a job with a smaller `group_size`, which
+costs more parity.
+
+| It fails with | When |
+|-|-|
+| `:unknown_machine(dead)` | The dead machine has no workers. |
+| `:dead_in_list(dead)` | It's in the list. |
+| `:no_place(worker)` | The list is empty, or every listed machine has a member of that worker's group. |
+
+The error is the first of those that applies, and nobody has moved. tests/sharing_out.tests goes
+through a recovery in a `Cluster`, and one on a program's own network.
 
 ## When a worker keeps waiting
 Once everyone has saved the same step or taken the plan, one try by each waiting worker finishes the
@@ -132,10 +165,15 @@ bench/lossy.stet loses one message in a thousand, and has every worker try again
 network goes quiet. With 64 workers and 4 GiB, a checkpoint lost about 100 messages, and took two or
 three rounds of tries.
 
+bench/share_out.stet times a recovery that shares out a machine's 16 workers, in groups of 4. That
+took about 20 ms with 1,600 workers and 1.6 GiB, and 15 ms with 16,000 small ones. Each worker that
+moves looks at every listed machine, so placing 8,000 workers among 8,000 machines took 1.7 s.
+
 ## What's proved
 **A whole job.** proved.stet runs the real `Worker` and `Plan` code, for any layout and states, and
 any buffers on each worker. Messages may be reordered, repeated or lost, any worker may try again at
-any moment, and any workers may die at any point, any number of times, even during a recovery.
+any moment, and any workers may die at any point, any number of times, even during a recovery. Any
+machine may be shared out at any point too.
 - Every worker that resumes does so from the plan's step, with exactly the bytes that it saved for
   that step. Bytes that were rolled back never come back. So however much is lost, nobody is given
   wrong bytes.
@@ -153,7 +191,11 @@ sent, or not at all, which is the checksum's job.
 
 **The parts.**
 - Every worker is in exactly one group, under the machine that you named. No group has two workers
-  from the same machine, or only one member, even after spares take over.
+  from the same machine, or only one member, even after spares take over or workers are shared out.
+- `share_out` moves all the dead machine's workers and no others, each to the listed machine that it
+  prefers, and returns just those. Everyone keeps their group and their place in it. It fails
+  exactly when the table above says, with that error, and then changes nothing. Which worker or
+  machine the error names, and the order of the numbers that it returns, are only tested.
 - A plan picks the newest checkpoint that every survivor reports holding. No checkpoint is picked if
   a group has lost two members. No plan is made if a worker reports a place in its group, a next
   neighbor or a number of workers that differs from the planner's layout.
@@ -171,8 +213,10 @@ sent, or not at all, which is the checksum's job.
 - A `Cluster` has the groups that you asked for, and every worker has your buffers, even on a spare.
   `kill` wipes exactly that machine's workers. Neither `kill` nor `recover` takes a message off the
   network, and `deliver` and `lose` take just the one that you name and keep the rest in order.
-  `recover` fails with `:no_spare` exactly when there are too few spares, and then changes nothing.
-  It only returns a step if every worker has begun to recover that one.
+- A plain `recover` fails with `:no_spare` exactly when there are too few spares. One that's told to
+  share never does if there are enough. That failure changes nothing. Otherwise each worker of a
+  dead machine is moved to a spare or a running machine, and no other worker moves. It only returns
+  a step if every worker has begun to recover that one.
 - A `Cluster`'s `save` succeeds exactly when that worker is alive and idle and the step is new, and
   hands it your bytes. Its `resume` succeeds exactly when that worker is `:resumable`, and returns
   that worker's checkpoint. Its `try_again` fails exactly when that worker is dead.
@@ -193,6 +237,8 @@ sent, or not at all, which is the checksum's job.
 - That nobody gets wrong bytes when the spares or the launcher have a different layout.
 - That a `Cluster` passes the right messages and reports between its workers, and which spare takes
   over which machine.
+- That a `Cluster` that's short of spares shares out whenever it can, in the order that the machines
+  died, and among all the running ones.
 - That with no loss and no try, there's one parcel in flight for each slice that's awaited, and
   repeats never make a worker send more to the others. How much memory a worker holds.
 - That a layout is refused only if it has no workers or one machine has over half of them, and that
