@@ -173,10 +173,9 @@ moves looks at every listed machine, so placing 8,000 workers among 8,000 machin
 **A whole job.** proved.stet runs the real `Worker` and `Plan` code, for any layout and states, and
 any buffers on each worker. Messages may be reordered, repeated or lost, any worker may try again at
 any moment, and any workers may die at any point, any number of times, even during a recovery. Any
-machine may be shared out at any point too.
+machine may be shared out at any point too. These hold, within the limits that follow them:
 - Every worker that resumes does so from the plan's step, with exactly the bytes that it saved for
-  that step. Bytes that were rolled back never come back. So however much is lost, nobody is given
-  wrong bytes.
+  that step, however much was lost. Bytes that were rolled back never come back.
 - That step is never older than one that any worker, even a dead one, was told is complete.
 - A worker gives up its completed checkpoint only once every worker, in every group, holds a
   complete share of the next.
@@ -184,18 +183,24 @@ machine may be shared out at any point too.
   same goes for any deaths that leave no group with two members to rebuild.
 - A message or a plan with another job's id may reach any worker at any point, and changes nothing.
 
-That proof stops in four places. It doesn't show that a checkpoint or a recovery ever finishes. It
-halts all the survivors at one moment, and then lets each take the plan and resume in its own time.
-It gives everyone the same layout. And it takes messages, reports and plans to arrive as they were
-sent, or not at all, which is the checksum's job.
+That proof doesn't show that a checkpoint or a recovery ever finishes, and it doesn't run a
+`Cluster`. It also assumes four things. **If either of the first two is false, a worker can resume
+with wrong bytes and no error,** as REVIEWS.md shows.
+- Every worker has the same layout. A plan checks the survivors and the spares, but not the layout
+  that a dead worker had.
+- No order to halt, and no plan, arrives late from an earlier recovery. A survivor refuses those,
+  but a spare that has just started doesn't.
+- Everyone halts at one moment, though each takes the plan and resumes in its own time.
+- Messages, reports and plans arrive as they were sent, or not at all, which is the checksum's job.
 
 **The parts.**
 - Every worker is in exactly one group, under the machine that you named. No group has two workers
   from the same machine, or only one member, even after spares take over or workers are shared out.
 - `share_out` moves all the dead machine's workers and no others, each to the listed machine that it
   prefers, and returns just those. Everyone keeps their group and their place in it. It fails
-  exactly when the table above says, with that error, and then changes nothing. Which worker or
-  machine the error names, and the order of the numbers that it returns, are only tested.
+  exactly when the table in "Sharing out a dead machine" says, with that error, and then changes
+  nothing. Which worker or machine the error names, and the order of the numbers that it returns,
+  are only tested.
 - A plan picks the newest checkpoint that every survivor reports holding. No checkpoint is picked if
   a group has lost two members. No plan is made if a worker reports a place in its group, a next
   neighbor or a number of workers that differs from the planner's layout.
@@ -208,15 +213,17 @@ sent, or not at all, which is the checksum's job.
 - A try changes no share, and nothing at all on a worker that isn't waiting. It sends at most one
   message for each buffer, and asks for no slice but those that the worker awaits.
 - A worker awaits `:nothing` exactly when it isn't waiting, and otherwise `:group` exactly while its
-  share is incomplete. A waiting worker 0 lists exactly the workers that it hasn't counted, in
-  rising order, and any other list is empty.
+  share is incomplete. On a waiting worker 0, `unheard_from()` lists exactly the workers that it
+  hasn't counted as finished, in rising order. Otherwise it's empty.
 - A `Cluster` has the groups that you asked for, and every worker has your buffers, even on a spare.
   `kill` wipes exactly that machine's workers. Neither `kill` nor `recover` takes a message off the
   network, and `deliver` and `lose` take just the one that you name and keep the rest in order.
-- A plain `recover` fails with `:no_spare` exactly when there are too few spares. One that's told to
-  share never does if there are enough. That failure changes nothing. Otherwise each worker of a
-  dead machine is moved to a spare or a running machine, and no other worker moves. It only returns
-  a step if every worker has begun to recover that one.
+- A `Cluster`'s `recover` never fails with `:no_spare` if there are enough spares. With too few it
+  always does, unless it's told to share. That failure changes nothing. Otherwise each worker of a
+  dead machine moves to a spare or a running machine, and no other worker moves. All this goes by
+  the cluster's lists of dead machines and spares. That `kill` and `add_spare` keep those lists
+  right is only tested.
+- A `Cluster`'s `recover` only returns a step if every worker has begun to recover that one.
 - A `Cluster`'s `save` succeeds exactly when that worker is alive and idle and the step is new, and
   hands it your bytes. Its `resume` succeeds exactly when that worker is `:resumable`, and returns
   that worker's checkpoint. Its `try_again` fails exactly when that worker is dead.
@@ -230,8 +237,8 @@ sent, or not at all, which is the checksum's job.
 - What a try costs in all, that its repeats aren't passed on or answered, and that what a worker
   keeps doesn't grow with the tries.
 - The number of bytes that a worker lacks, and that it only falls.
-- That the promises still hold when workers halt one by one, and when messages, reports and plans
-  travel as bytes.
+- That what's proved of a whole job still holds when workers halt one by one, and when messages,
+  reports and plans travel as bytes.
 - That a damaged message, report or plan is refused, and the job goes on as it would without it.
   Tests flip every bit and cut at every length in a small job, and draw other kinds of damage.
 - That nobody gets wrong bytes when the spares or the launcher have a different layout.
