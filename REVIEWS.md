@@ -68,3 +68,74 @@ I renamed one machine in one machine's layout in 13,632 ways, and 210 of them ga
 - Decoding a message, a report and a plan as each of the others. All were refused.
 - Two deaths and one spare, in both orders, on small layouts. The order never decided whether the
   checkpoint was recovered.
+
+## 2027-01-09, a second review, at ae73e8c
+One new bug, which costs time and no data. I found no new way to get wrong bytes while following
+README.md. The code hasn't changed since the review above, so its two bugs still stand, and are worse.
+
+### Bug
+**With many small buffers, a checkpoint or a rebuild takes minutes where a second would do.**
+1. Make `Cluster.new(["n0", "n1"], 2, Buffers { size: 1400, count: 1_000_000 })`. That's a caller who
+   wants each parcel to fit a packet, and no limit on how many are on their way.
+2. Each worker saves 512 MiB at step 1. Call `run`.
+3. Add a spare, kill n0, and call `recover` and `run`.
+
+- *Right answer:* a second or two for each `run`, as with `count: 2`, since the messages are the same
+  in number and size. SPEC.md has few buffers in mind, but README.md lets each worker choose any
+  count, and cluster.tests has "the largest buffers cost no more than the states need".
+- *What happened:* the bytes were right, but the rebuild took about two minutes, in each of two runs.
+  Half the state took under a quarter of the time.
+
+| `count` | Checkpoint | Rebuild |
+|-|-|-|
+| 2 | 0.4 to 1.5 s | 0.3 s |
+| 4,096 | 2 s | 2 s |
+| 65,536 | 19 s | 16 s |
+| 1,000,000 | 65 s | 115 to 142 s |
+
+### For the owner to decide
+README.md's steps don't allow the first three, but a real launcher could do them. The job's id is 7.
+Unless it says otherwise, workers 0, 1 and 2 are on ash, birch and cedar, and save "AAAA", "BBBB" and
+"CCCC" at step 100.
+- **Should a worker that restarts by itself be noticed? It can give its neighbors wrong bytes.** All
+  three save, and the oldest 15 messages are delivered. Worker 1's process is started again as it was
+  the first time, by `Worker.new`, with no recovery, and now saves "bbbb" at step 100. With tries, the
+  checkpoint completes, and nothing is refused. If ash then dies, worker 0 is rebuilt as "AAaa", and
+  if cedar does, worker 2 as "ccCC". README.md asks for a new id for each start of a job, but says
+  nothing of one process that starts again. After step 100 is complete, the same restart makes a plan
+  fail with `:lost`, though starting it as a spare then recovers everything.
+- **What if a machine was only thought to be dead?** Step 100 completes, and dogwood replaces birch.
+  The old worker 1 is still running, and also gets `halt(1)` and the plan, as it would from a
+  broadcast. Workers 0 and 2 become `:resumable` before the spare is rebuilt. The spare fails with
+  `:bad_message`, and stays `:recovering` however often it tries. Another recovery mends that, but if
+  cedar dies first, the plan fails with `:lost`.
+- **Should a launcher be able to learn the last epoch?** No worker, report or plan shows it, so one
+  that starts again may use it twice. With the last ticket's eight workers, worker 2 is replaced, and
+  all `halt(1)`. Only worker 7, which saved 300,000 bytes, takes the plan, and then it dies. Its spare
+  starts, and all `halt(1)` again. Nobody refuses that, and the spare is left stuck as above.
+- **Should `:wrong_job(worker)` advise starting that worker again?** A late report from job 6's worker
+  2, among the right ones after birch's death, gives "worker 2 was started for another job". This
+  job's worker 2 is a healthy survivor, and starting it as a spare gives `:lost`. README.md says
+  "Nothing is lost: start that spare again", and doesn't mention a stray report. A report doesn't show
+  its job, so it's only refused by `Plan.new`, and not "when it arrives" as rule 8 of NOTES.md has it.
+- **Should a machine that has rebooted be allowed as its own spare?** After birch dies,
+  `add_spare("birch")` fails with `:already_added`, and `replace("birch", "birch")` with
+  `:spare_in_use`. These three can't be shared out either, so birch has to come back by another name.
+
+### What else I tried, and found right
+- Every order of events in eight tiny jobs, 9.5 million states in all, with workers that halt one by
+  one, which the proof leaves out. They had two to four workers, and up to two checkpoints, three
+  deaths and two tries. Any message could be lost or repeated, except to a spare from before it
+  started, and the last recovery's orders could reach a survivor late. Nothing gave wrong bytes, an old
+  step or a needless `:lost`, and from every state one try each finished the round. When late orders
+  could reach a spare too, the search found the needless `:lost` of bug 1 above. Two larger searches
+  ran out of time, with nothing found.
+- 70,000 drawn `Cluster`s against a model of its dead machines, spares and placements, with 34,000
+  recoveries that shared out. They had uneven machines, spares that die, names that come back, workers
+  that save different steps, and recoveries with nobody dead.
+- Real builds from before the checksum and from before `try_again`, each reading the others' bytes.
+  They accept and refuse just what README.md says.
+- Messages sent in batches, inside a caller's own type, with each byte changed in every way and cut at
+  every length. None was read as something else.
+- One parcel of 2.2 GB as bytes, a group of 1,000, and the memory that a checkpoint and a rebuild take.
+- `stet release` of the package, and of README.md's example in a project that adds it.
