@@ -3,7 +3,7 @@
 import bytes
 import neighbors {
   Awaited, Buffers, Epoch, GroupSize, JobId, Layout, Message, Plan, Report, Saved, Step, Worker,
-  WorkerId,
+  WorkerError, WorkerId,
 }
 
 pub const first_states: List<Text> = ["AAAA", "BBBB", "CCCC"]
@@ -68,6 +68,16 @@ pub fn Job.run(edit self) -> ignorable Int {
   count
 }
 
+// Does the same, but drops each message that's refused, and returns the reasons.
+pub fn Job.run_past_refusals(edit self) -> ignorable Set<WorkerError> {
+  var errors = Set<WorkerError>()
+  while not @network.is_empty() {
+    @deliver() catch error { errors.add(error) }
+  }
+
+  errors
+}
+
 // Has each of these workers try again.
 pub fn Job.try_again(edit self, ids: [WorkerId] = [0, 1, 2]) {
   for id in ids { @workers[id].try_again() }
@@ -87,8 +97,19 @@ pub fn Job.expect_completed(self, step: Step) {
 }
 
 pub fn Job.lose_birch(edit self, buffers: Buffers = Buffers {}) {
-  @layout.replace("birch", "dogwood")
-  @workers[1] = Worker.spare(@layout, 1, buffers, job: @id)
+  @replace("birch", "dogwood", buffers)
+}
+
+pub fn Job.replace(edit self, dead: Str, spare: Str, buffers: Buffers = Buffers {}) {
+  @layout.replace(dead, spare)
+  @start_spares_on(spare, buffers)
+}
+
+// Starts each of a machine's workers as a spare.
+pub fn Job.start_spares_on(edit self, machine: Str, buffers: Buffers = Buffers {}) {
+  for id, edit worker in @workers {
+    if @layout.machine_of(id) == machine { worker = Worker.spare(@layout, id, buffers, job: @id) }
+  }
 }
 
 // Halts everyone, and returns their reports.
@@ -108,9 +129,20 @@ pub fn Job.recover(edit self, plan: [u8]) {
   @send_all()
 }
 
-pub fn Job.begin_recovery(edit self, epoch: Epoch = 1) {
+// Halts everyone, gives them the plan, and returns it.
+pub fn Job.begin_recovery(edit self, epoch: Epoch = 1) -> ignorable List<u8> {
   reports = @halt(epoch)
-  @recover(@plan(reports))
+  plan = @plan(reports)
+  @recover(plan)
+  plan
+}
+
+// Gives one worker a recovery's halt and plan, and drops whichever it refuses.
+pub fn Job.repeat_orders(edit self, id: WorkerId, epoch: Epoch, plan: [u8]) {
+  decoded = bytes.try_decode<Plan>(plan) else panic("a plan can be decoded")
+  _ = @workers[id].halt(epoch) catch _ {}
+  @workers[id].recover(decoded) catch _ {}
+  @send_all()
 }
 
 // Finishes the recovery, and checks what each worker resumes with.
@@ -119,4 +151,9 @@ pub fn Job.expect_to_resume(edit self, step: Step, states: [Text]) {
   for id, state in states {
     expect @workers[id].resume() == Saved { step, state: copy state.bytes }
   }
+}
+
+pub fn Job.expect_to_start_over(edit self) {
+  @run_past_refusals()
+  for edit worker in @workers { expect worker.resume() is none }
 }
