@@ -1,5 +1,6 @@
 // A launcher's halt and plan may arrive again, long after their recovery, and at another process.
-import neighbors { PlanError }
+import bytes
+import neighbors { Buffers, Epoch, Plan, PlanError, Status, Step }
 import ./job { Job, first_states }
 
 test "late orders to a new spare don't hide that too much was lost" {
@@ -35,4 +36,90 @@ test "a machine that has rebooted is its own spare, with no move" {
   job.start_spares_on("birch")
   job.begin_recovery()
   job.expect_to_resume(100, first_states)
+}
+
+const machines: List<Text> = ["a", "b", "a", "c", "d"]
+
+type Id = Int where 0 <= it < 5
+
+// The victim's machine dies after `before` turns, and the others take `unnoticed` more until the
+// halt. If it reboots, it's its own spare.
+data Failure { before: u8, victim: Id, reboots: Bool, unnoticed: u8 }
+type Failures = List<Failure> where it.size <= 5
+
+// What a job's user sees of it.
+type Outcome = planned(Step?) | refused(PlanError) | resumed(Id, Step?) | ended(Status, Step?)
+
+type Nuisance = quiet | late_orders
+
+type Launcher {
+  job: Job,
+  nuisance: Nuisance,
+  plans: List<(Epoch, List<u8>)> = [],
+  saved: Map<(Int, Step), Text> = Map(),
+  outcomes: List<Outcome> = [],
+}
+
+// In each turn, every worker that can save or resume does, and then one message is delivered.
+fn Launcher.take_turns(edit self, turns: Int) {
+  for _ in 0..turns {
+    for id in 0..machines.size { @save_or_resume(id) }
+    if not @job.network.is_empty() {
+      @job.deliver() catch _ {}
+    }
+  }
+}
+
+fn Launcher.save_or_resume(edit self, id: Id) {
+  if @job.workers[id].status == :resumable {
+    resumed = @job.workers[id].resume()
+    if resumed is some(kept) { expect kept.state.utf8() == @saved.get((id, kept.step)) }
+    @outcomes.push(:resumed(id, resumed?.step))
+  } else if @job.workers[id].status == :idle {
+    step = (@job.workers[id].completed_step() else 0) + 1
+    state = "step {step} of worker {id}, after {@plans.size} plans"
+    @saved[(id, step)] = state
+    @job.save_one(id, step, state)
+  }
+}
+
+fn Launcher.disturb(edit self) {
+  if @nuisance != :late_orders { return }
+  for (epoch, plan) in @plans {
+    for id in 0..machines.size { @job.repeat_orders(id, epoch, plan) }
+  }
+}
+
+fn Launcher.go_through(edit self, failure: Failure, epoch: Epoch) {
+  @take_turns(failure.before)
+  dead = copy @job.layout.machine_of(failure.victim)
+  if failure.reboots { @job.start_spares_on(dead) } else { @job.replace(dead, "spare {epoch}") }
+  @disturb()
+  @take_turns(failure.unnoticed)
+
+  reports = @job.halt(epoch)
+  @disturb()
+  plan = @job.plan(reports) catch error {
+    @outcomes.push(:refused(error))
+    return
+  }
+
+  @plans.push((epoch, plan))
+  @outcomes.push(:planned(bytes.try_decode<Plan>(plan)?.step()))
+  @job.recover(plan)
+  @disturb()
+}
+
+fn outcomes_of(failures: Failures, nuisance: Nuisance) -> List<Outcome> {
+  var launcher = Launcher { job: Job.on(machines, [Buffers {}; 5], id: 7, group_size: 2), nuisance }
+  for at, failure in failures { launcher.go_through(failure, at + 1) }
+  launcher.take_turns(100)
+  launcher.outcomes
+    + launcher.job.workers.map(worker => Outcome.ended(worker.status, worker.completed_step()))
+}
+
+test "a job goes the same way if all its orders so far keep reaching everyone" (
+  failures: Failures,
+) {
+  expect outcomes_of(failures, :late_orders) == outcomes_of(failures, :quiet)
 }
