@@ -6,7 +6,7 @@
 ## Rules that must always hold
 1. No group ever contains two workers from the same machine, even after spares have taken over or workers have been shared out.
 2. After one machine fails, at any point, every worker resumes from the same completed checkpoint.
-3. Every worker gets back exactly the bytes that it saved, even one that has moved.
+3. Every worker gets back exactly the bytes that it saved, even one that has moved, and even if orders come late.
 4. Nothing is discarded before its replacement is complete, in every group.
 5. Once any worker has been told that a checkpoint is complete, nobody resumes from an older one.
 6. If more is lost than parity can rebuild, I'm told so, and never given wrong bytes.
@@ -18,6 +18,7 @@
 12. A try never starts over, and never asks for bytes that have arrived. It costs at most one trip around the group for each of that worker's buffers, and a message or two more.
 13. What a worker keeps doesn't grow with the number of tries, even if it's slow to save or to take the plan.
 14. Sharing out that fails moves nobody, and uses up no spare.
+15. One death never loses a completed checkpoint, and an earlier recovery's orders never change a later one's outcome.
 
 ## Other rules
 - If a machine dies before any checkpoint was completed, every worker is told to start from the beginning.

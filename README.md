@@ -61,16 +61,18 @@ give each process a `Worker`, which does no input or output of its own.
    `try_again()`, send its messages as in 3, and start that wait over. The clock is yours. To tell
    a lost message from a worker that hasn't saved, see "When a worker keeps waiting".
 5. When a machine dies, call `layout.replace(dead, spare)`, or else `layout.share_out(dead, among)`,
-   where `among` lists running machines. Make the same call wherever messages are routed. For each
-   worker that moved, start a `Worker.spare(layout, id, job: job_id)` on `layout.machine_of(id)`.
+   where `among` lists running machines. Make the same call wherever messages are routed. **Raise
+   `epoch`,** which begins at 0. For each worker that moved, start a
+   `Worker.spare(layout, id, epoch, job: job_id)` on `layout.machine_of(id)`. It then refuses any
+   earlier recovery's orders, with `:wrong_epoch`.
 
    **A process that starts later** makes its layout from the machines and group size that the job
    *began* with, since the groups depend on the names. It then repeats every `replace` and
    `share_out` that has succeeded, in the same order and with the same lists, so have your launcher
    keep those. A plan doesn't compare machines, so nothing tells you if a process left one out.
-6. Call `halt(epoch)` on every worker, spares included, with a higher epoch than the last time. Make
-   `Plan.new(layout, reports, job: job_id)` from what they return, and pass it to each one's
-   `recover`. Then 3 and 4 apply, as they do to a checkpoint.
+6. Call `halt(epoch)` on every worker, spares included. Each recovery needs a higher epoch than the
+   last, even if it starts no spare. Make `Plan.new(layout, reports, job: job_id)` from what they
+   return, and pass it to each one's `recover`. Then 3 and 4 apply, as they do to a checkpoint.
 7. When a worker's `status` is `:resumable`, `resume()` returns the step and state to go on from.
 
 If another machine dies meanwhile, go back to 5. Noticing a death is your launcher's job, and so is

@@ -214,7 +214,7 @@ pub fn Cluster.recover(edit self, share_out: Bool = false) -> Step? fails Cluste
   @epoch += 1
   var reports = List<Report>()
   for id, edit slot in @workers {
-    var worker = slot.take() else Worker.spare(@layout, id, @buffers)
+    var worker = slot.take() else Worker.spare(@layout, id, @epoch, @buffers)
     reports.push(worker.halt(@epoch) catch _ { panic("the epoch is new") })
     slot = worker
   }

@@ -202,7 +202,7 @@ fn Job.halted(self, dead: [WorkerId], buffers: [Buffers]) -> (List<Worker>, List
     }
 
     var worker = if dead.has(id) {
-      Worker.spare(@layout, id, buffers[id], @id)
+      Worker.spare(@layout, id, @epoch + 1, buffers[id], @id)
     } else {
       copy before
     }

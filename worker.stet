@@ -124,16 +124,21 @@ pub fn Worker.new(
 
 // Makes the replacement for a worker whose machine has died. It then halts, reports and recovers
 // along with the survivors.
+//
+// `epoch` is that of the recovery that it's started for, and has to be higher than any so far. A
+// new process has no other way to tell that an order is left over from an earlier recovery.
 pub fn Worker.spare(
   layout: Layout,
   id: WorkerId,
+  epoch: Epoch,
   buffers: Buffers = Buffers {},
   job: JobId? = none,
 ) -> Worker {
-  require id < layout.worker_count()
-  claim result.job == job
+  require id < layout.worker_count(), epoch > 0
+  claim result.job == job and result.round.epoch == epoch
 
-  Worker { ..Worker.new(layout, id, buffers, job), status: :halted, is_spare: true }
+  round = Round { epoch, number: 0, point: :start }
+  Worker { ..Worker.new(layout, id, buffers, job), status: :halted, round, is_spare: true }
 }
 
 internal fn Worker.role(self) -> Role {

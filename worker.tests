@@ -114,7 +114,7 @@ test "a message that makes no sense is refused" {
 
 // Replaces some workers with spares, halts everyone, and returns the plan.
 fn lose(edit workers: List<Worker>, dead: [Int], epoch: Size) -> Plan {
-  for id in dead { workers[id] = Worker.spare(layout(), id, tiny) }
+  for id in dead { workers[id] = Worker.spare(layout(), id, epoch, tiny) }
   Plan.new(layout(), List.filled_by(workers.size, id => workers[id].halt(epoch)))
 }
 
@@ -241,4 +241,13 @@ test "no try completes a checkpoint that was saved with different steps" {
   }
 
   expect workers.all(worker => worker.status == :saving and worker.checkpoint() is none)
+}
+
+test "a spare refuses the orders of any recovery before its own" {
+  var workers = two_pairs()
+  old_plan = lose(edit workers, [1], 1)
+  var spare = Worker.spare(layout(), 1, epoch: 2)
+  expect spare.halt(each(0, 1)) fails :wrong_epoch
+  expect spare.recover(old_plan) fails :wrong_epoch
+  expect spare == Worker.spare(layout(), 1, epoch: 2)
 }

@@ -44,7 +44,7 @@ fn main() -> u8 {
   }
 
   lost = workers[..per_machine].sum(worker => worker.bytes_held())
-  for id in 0..per_machine { workers[id] = Worker.spare(layout, id) }
+  for id in 0..per_machine { workers[id] = Worker.spare(layout, id, epoch: 1) }
   start = Clock.monotonic()
   plan = Plan.new(layout, List.filled_by(workers.size, id => workers[id].halt(1)))
   for edit worker in workers { worker.recover(plan) }

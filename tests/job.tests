@@ -10,7 +10,13 @@ pub const first_states: List<Text> = ["AAAA", "BBBB", "CCCC"]
 
 pub data Packet { to: WorkerId, bytes: List<u8> }
 
-pub data Job { id: JobId?, layout: Layout, workers: List<Worker>, network: Deque<Packet> = Deque() }
+pub data Job {
+  id: JobId?,
+  layout: Layout,
+  workers: List<Worker>,
+  network: Deque<Packet> = Deque(),
+  last_epoch: Epoch = 0,
+}
 
 pub fn Job.new(buffers: [Buffers] = [Buffers {}; 3], id: JobId? = none) -> Job {
   Job.on(["ash", "birch", "cedar"], buffers, id)
@@ -108,12 +114,15 @@ pub fn Job.replace(edit self, dead: Str, spare: Str, buffers: Buffers = Buffers 
 // Starts each of a machine's workers as a spare.
 pub fn Job.start_spares_on(edit self, machine: Str, buffers: Buffers = Buffers {}) {
   for id, edit worker in @workers {
-    if @layout.machine_of(id) == machine { worker = Worker.spare(@layout, id, buffers, job: @id) }
+    if @layout.machine_of(id) == machine {
+      worker = Worker.spare(@layout, id, @last_epoch + 1, buffers, job: @id)
+    }
   }
 }
 
 // Halts everyone, and returns their reports.
 pub fn Job.halt(edit self, epoch: Epoch) -> List<List<u8>> {
+  @last_epoch = epoch
   List.filled_by(@workers.size, id => bytes.encode(@workers[id].halt(epoch)))
 }
 

@@ -93,10 +93,10 @@ fn job_without_birch(id: JobId, states: [Text]) -> Job {
 
 test "a spare that was started for another job, or for none, is named and can be started again" {
   var job = job_without_birch(2, second_states)
-  job.workers[1] = Worker.spare(job.layout, 1, job: each(some(1), none))
+  job.workers[1] = Worker.spare(job.layout, 1, epoch: 1, job: each(some(1), none))
   expect job.begin_recovery(1) fails PlanError.wrong_job(1)
 
-  job.workers[1] = Worker.spare(job.layout, 1, job: 2)
+  job.workers[1] = Worker.spare(job.layout, 1, epoch: 2, job: 2)
   job.begin_recovery(2)
   job.expect_to_resume(100, second_states)
 }

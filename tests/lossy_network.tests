@@ -112,11 +112,11 @@ fn Job.try_once_each(edit self) {
 
 fn Job.kill_any(edit self) {
   dead = copy @layout.machine_of(@rng.below(@workers.size))
+  @epoch += 1
   for id, edit worker in @workers {
-    if @layout.machine_of(id) == dead { worker = Worker.spare(@layout, id, @buffers[id]) }
+    if @layout.machine_of(id) == dead { worker = Worker.spare(@layout, id, @epoch, @buffers[id]) }
   }
 
-  @epoch += 1
   @plan = Plan.new(@layout, List.filled_by(@workers.size, id => @workers[id].halt(@epoch)))
 }
 

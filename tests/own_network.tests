@@ -89,7 +89,7 @@ fn Job.kill(edit self, machine: Str) {
   @layout.replace(machine, "spare {@epoch}")
   for id, edit worker in @workers {
     if @layout.machine_of(id) == "spare {@epoch}" {
-      worker = Worker.spare(@layout, id, buffers, @id)
+      worker = Worker.spare(@layout, id, @epoch, buffers, @id)
     }
 
     _ = @unaware.add(id)

@@ -71,7 +71,7 @@ fn messages_sent(
   for id, state in states { job.workers[id].save(10, state) }
   job.settle()
 
-  job.workers[victim] = Worker.spare(layout, victim, buffers)
+  job.workers[victim] = Worker.spare(layout, victim, 1, buffers)
   plan = Plan.new(layout, List.filled_by(states.size, id => job.workers[id].halt(1)))
   for edit worker in job.workers { worker.recover(plan) }
   job.settle()

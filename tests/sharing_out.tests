@@ -249,7 +249,7 @@ test "on a program's own network, moved workers are rebuilt though a message is 
     var own_layout = Layout.new(pairs, 2)
     own_layout.share_out("birch", ["cedar", "ash"])
     expect own_layout == job.layout
-    job.workers[id] = Worker.spare(own_layout, id, job: job.id)
+    job.workers[id] = Worker.spare(own_layout, id, epoch: 1, job: job.id)
   }
 
   // Each worker sends one message on taking the plan, and any of them could be the first.

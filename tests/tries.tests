@@ -243,8 +243,7 @@ test "tries from before a halt change nothing, even when the same step is saved 
   job.run()
   job.expect_completed(200)
 
-  job.layout.replace("cedar", "elm")
-  job.workers[2] = Worker.spare(job.layout, 2)
+  job.replace("cedar", "elm")
   job.begin_recovery(2)
   job.expect_to_resume(200, states)
 }

@@ -37,10 +37,10 @@ test "a spare that made its layout from today's machines is refused, and can be 
   var workers = saved_workers(layout)
   layout.replace("birch", "spare")
 
-  workers[1] = Worker.spare(Layout.new(["ash", "spare", "cedar", "elm"]), 1)
+  workers[1] = Worker.spare(Layout.new(["ash", "spare", "cedar", "elm"]), 1, epoch: 1)
   expect expect_recovery(edit workers, layout, 1) fails PlanError.wrong_layout(1)
 
-  workers[1] = Worker.spare(layout, 1)
+  workers[1] = Worker.spare(layout, 1, epoch: 2)
   expect_recovery(edit workers, layout, 2)
 }
 
@@ -95,7 +95,7 @@ test "whatever layout the spares or the launcher have, a plan restores every byt
   for id, machine in machines {
     if not dead.has(machine) { continue }
     is_misled = misled != :launcher and id < other.worker_count()
-    workers[id] = Worker.spare(if is_misled { other } else { layout }, id)
+    workers[id] = Worker.spare(if is_misled { other } else { layout }, id, epoch: 1)
   }
 
   launchers_layout = if misled == :spares { layout } else { other }
