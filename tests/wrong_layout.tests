@@ -1,6 +1,7 @@
-// A spare's process makes its own Layout, long after the others did, and so may a launcher's. These
-// tests give them one that isn't the job's.
-import neighbors { Layout, Plan, PlanError, Worker }
+// Each worker's process makes its own Layout, and so do a spare's and a launcher's. These tests
+// give them one that isn't the job's.
+import neighbors { Buffers, Layout, Plan, PlanError, Worker }
+import ./job { Job }
 
 // The states are all of one size, so that a mix-up can't be caught by its size.
 fn state_of(id: Int) -> List<u8> { List.filled_by(12, at => u8.wrap(id * 37 + at * at)) }
@@ -103,4 +104,57 @@ test "whatever layout the spares or the launcher have, a plan restores every byt
     // Names alone are no reason to refuse.
     expect dead[0] != dead[1] or workers_by_group(other) != workers_by_group(layout)
   }
+}
+
+// Starts a job, in which the workers on ash know their machine by another name.
+fn job_with_ash_as(name: Str, machines: [Text], group_size: Int) -> Job {
+  var job = Job.on(machines, List.filled(machines.size, Buffers {}), id: 7, group_size: group_size)
+  own = Layout.new(
+    machines.map(machine => if machine == "ash" { name } else { machine }),
+    group_size,
+  )
+  for id, machine in machines {
+    if machine == "ash" { job.workers[id] = Worker.new(own, id, job: 7) }
+  }
+
+  job
+}
+
+// Saves step 100, and then has everyone try again twice.
+fn Job.expect_layouts_to_differ(edit self, states: [Text]) {
+  @save(100, states)
+  for _ in 0..3 {
+    errors = @run_past_refusals()
+    expect errors.size == 1 and errors.all(error => "{error}".contains("layouts differ"))
+    expect @workers.all(worker => worker.completed_step() is none)
+    @try_again(List.filled_by(states.size, id => id))
+  }
+}
+
+test "a worker whose layout has its group in another order completes no checkpoint" {
+  var job = job_with_ash_as("localhost", ["ash", "birch"], 8)
+  job.expect_layouts_to_differ(["AAAA", "BBBB"])
+
+  job.replace("ash", "cedar")
+  job.begin_recovery()
+  job.expect_to_start_over()
+}
+
+test "nor do the groups that such a worker isn't in" {
+  machines: List<Text> = ["ash", "ash", "birch", "birch", "cedar", "cedar", "dogwood", "dogwood"]
+  var job = job_with_ash_as("localhost", machines, 2)
+  job.expect_layouts_to_differ(List.filled_by(8, id => "state {id}"))
+
+  job.replace("ash", "elm")
+  job.begin_recovery()
+  job.expect_to_start_over()
+}
+
+test "a layout that only has another name for a machine works with the rest" {
+  var job = job_with_ash_as("ash.local", ["ash", "birch"], 8)
+  job.complete(100, ["AAAA", "BBBB"])
+
+  job.replace(each("ash", "birch"), "cedar")
+  job.begin_recovery()
+  job.expect_to_resume(100, ["AAAA", "BBBB"])
 }
