@@ -74,11 +74,15 @@ pub fn Job.run(edit self) -> ignorable Int {
   count
 }
 
-// Does the same, but drops each message that's refused, and returns the reasons.
+// Does the same, but drops each message that's for nobody or is refused, and returns the errors.
 pub fn Job.run_past_refusals(edit self) -> ignorable Set<WorkerError> {
   var errors = Set<WorkerError>()
   while not @network.is_empty() {
-    @deliver() catch error { errors.add(error) }
+    if @network[0].to >= @workers.size {
+      @lose()
+    } else {
+      @deliver() catch error { errors.add(error) }
+    }
   }
 
   errors

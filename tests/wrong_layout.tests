@@ -74,6 +74,12 @@ fn mistaken_layout(take machines: List<Text>, group_size: Int, mistake: Mistake)
   Layout.new(machines, group_size)
 }
 
+fn machines_with(loads: Loads) -> List<Text> {
+  var machines = List<Text>()
+  for machine, load in loads { machines.grow_by(load, "m{machine}") }
+  machines
+}
+
 fn workers_by_group(layout: Layout) -> List<List<Int>> {
   layout.groups.map(group => group.map(member => Int(member.worker)))
 }
@@ -85,9 +91,7 @@ test "whatever layout the spares or the launcher have, a plan restores every byt
   victims: (Index, Index?),
   misled: Misled,
 ) {
-  var machines = List<Text>()
-  for machine, load in loads { machines.grow_by(load, "m{machine}") }
-
+  machines = machines_with(loads)
   layout = Layout.new(machines, group_size)
   other = mistaken_layout(machines, group_size, mistake)
   dead = [victims.0, victims.1 else victims.0].map(id => copy machines[id % machines.size])
@@ -157,4 +161,41 @@ test "a layout that only has another name for a machine works with the rest" {
   job.replace(each("ash", "birch"), "cedar")
   job.begin_recovery()
   job.expect_to_resume(100, ["AAAA", "BBBB"])
+}
+
+test "whatever layout some workers have, all resume with their bytes or none completes" (
+  loads: Loads,
+  group_size: SmallGroupSize,
+  mistake: Mistake,
+  misled: (Index, Index),
+  victim: Index,
+) {
+  machines = machines_with(loads)
+  other = mistaken_layout(machines, group_size, mistake)
+  var job = Job.on(machines, List.filled(machines.size, Buffers {}), id: 7, group_size: group_size)
+  for id in 0..min(machines.size, other.worker_count()) {
+    if [misled.0 % min(machines.size, other.worker_count()), misled.1].any(
+      at => machines.get(at) == machines[id]
+    ) {
+      job.workers[id] = Worker.new(other, id, job: 7)
+    }
+  }
+
+  for id, edit worker in job.workers { worker.save(10, state_of(id)) }
+  job.try_again(List.filled_by(machines.size, id => id))
+  errors = job.run_past_refusals()
+  is_same = workers_by_group(other).sorted() == workers_by_group(job.layout).sorted()
+  expect job.workers.all(worker => (worker.completed_step() == 10) == is_same)
+  expect errors.is_empty() == is_same
+
+  job.replace(machines[victim % machines.size], "spare")
+  job.begin_recovery() catch PlanError(error) {
+    expect error is :wrong_layout(_) and not is_same
+    return
+  }
+
+  job.run()
+  for id, edit worker in job.workers {
+    expect worker.resume()?.state == if is_same { some(state_of(id)) } else { none }
+  }
 }
