@@ -6,7 +6,7 @@
 ## Rules that must always hold
 1. No group ever contains two workers from the same machine, even after spares have taken over or workers have been shared out.
 2. After one machine fails, at any point, every worker resumes from the same completed checkpoint.
-3. Every worker gets back exactly the bytes that it saved, even one that has moved, and even if orders come late.
+3. Every worker gets back exactly the bytes that it saved, even one that has moved, and even if orders come late or a worker has another layout.
 4. Nothing is discarded before its replacement is complete, in every group.
 5. Once any worker has been told that a checkpoint is complete, nobody resumes from an older one.
 6. If more is lost than parity can rebuild, I'm told so, and never given wrong bytes.
@@ -32,11 +32,11 @@
 - A saved step has to be later than the last completed one. After a recovery, the steps that were rolled back can be saved again.
 - If workers save different steps for one checkpoint, it never completes, however often they try, and `receive` fails with `:steps_differ`. A recovery with no dead machine goes back to the last good one.
 - If a group loses a second member before the first is rebuilt, planning fails with `:lost` and the workers stay halted, unless a survivor never finished the first checkpoint, in which case everyone starts from the beginning. Several deaths that cost each group at most one member are survived.
-- If a worker was started with a layout that gives it another role than the planner's does, planning fails with `:wrong_layout` and names that worker. Nothing is lost: start that spare again with the right layout, and halt everyone with a higher epoch.
+- Two layouts are the same if each group has the same workers in the same order, whichever group comes first. If a worker's isn't the planner's, planning fails with `:wrong_layout` and names that worker. Nothing is lost: start it again as a spare with the right layout, and halt everyone with a higher epoch.
 - Of two copies of a message, the one that reaches a worker first counts. If a try's copy overtakes an older one and is then lost, it takes another try.
 - Worker 0 has heard from a worker once it has counted that worker's word that it finished. A word that came before worker 0 saved, or took the plan, is counted when worker 0 has sent it on to itself.
 - A job's id may be any Int. A job that's given none is a different job from every one that has an id, even 0. A cluster has none, since nothing else can reach its network.
-- The job is checked first: another job's message, plan or report gives `:wrong_job`, whatever else is wrong with it. If several reports are from another job, planning names the first one's worker.
+- The job is checked first: another job's message, plan or report gives `:wrong_job`, whatever else is wrong with it. A message's layout is checked next. If several reports are from another job, planning names the first one's worker.
 - A cluster uses its spares in the order that they were added, and the machine that died first gets the first. A spare's workers have the cluster's buffers. With too few, `recover` fails with `:no_spare` and changes nothing, so it can be called again after `add_spare`.
 - A cluster that's told to share uses its spares in that same order, even if another order would let the rest be shared out. It then shares out each dead machine that's left, in the order that they died, among all the running machines, those spares included.
 - A recovery that fails with `:lost` has already moved the workers, whether to spares or by sharing them out.

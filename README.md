@@ -86,6 +86,12 @@ spare again with the right id, and go back to 6. Programs that give no id all co
 nothing keeps their messages apart. `halt` takes no id, so your own order to halt has to say which
 job it's for.
 
+`receive` fails with `:layouts_differ` if the sender's layout has other groups, or has a group's
+members in another order, and then no checkpoint completes. What a layout calls the machines only
+matters if it changes those. This message's `to` may be out of range too. Go to 6, where `Plan.new`
+fails with `:wrong_layout(worker)`. If the launcher's own layout is right, start that worker again
+as a spare with it.
+
 `bytes.encode` and `bytes.try_decode` carry messages, reports and plans, each with a CRC-32C.
 `try_decode` returns none for one that was damaged, so drop it. Messages between live workers may be
 reordered, repeated, damaged or lost, and a try makes up for any that don't arrive intact.

@@ -2,6 +2,7 @@
 
 part proofs/sharing
 
+import xxh
 import ./parity { Place }
 import ./stripes { next_position }
 
@@ -16,10 +17,22 @@ pub data Member { worker: WorkerId, machine: Text }
 // Where to find a worker among the groups.
 pub data Seat { group: Size, position: Size }
 
-// All that a worker takes from the layout. Its parity only fits its neighbors' if they agree on it.
-pub data Role { place: Place, next_in_group: WorkerId, worker_count: Size }
+// A hash of who is in each group, and in what order. The machines' names are no part of it.
+pub type LayoutDigest = u64
 
-pub type Layout { pub readonly groups: List<List<Member>>, seats: List<Seat> }
+// All that a worker takes from the layout. Its parity only fits its neighbors' if they agree on it.
+pub data Role {
+  place: Place,
+  next_in_group: WorkerId,
+  worker_count: Size,
+  layout_digest: LayoutDigest,
+}
+
+pub type Layout {
+  pub readonly groups: List<List<Member>>,
+  seats: List<Seat>,
+  internal readonly digest: LayoutDigest,
+}
   // No group has two workers from the same machine, and no worker is without a neighbor.
   claim every group in @groups { is_spread_out(group) and group.size >= 2 }
   // Every worker is in exactly one group, and just once.
@@ -62,7 +75,19 @@ pub fn Layout.new(machines: [Text], group_size: GroupSize = 8) -> Layout fails L
   // A machine's workers are next to each other, and there are no more of them than there are
   // groups, so each lands in a different group.
   groups = deal(members, max(load, members.size / group_size))
-  Layout { groups, seats: seats_in(groups, members.size) }
+  Layout { groups, seats: seats_in(groups, members.size), digest: digest_of(groups) }
+}
+
+// Which group comes first makes no difference to any worker, so it makes none to this.
+fn digest_of(groups: [List<Member>]) -> LayoutDigest {
+  var digest = u64(0)
+  for group in groups {
+    var hash = xxh.Xxh64.new()
+    for member in group { hash.add(u64(member.worker).le_bytes()) }
+    digest ^= hash.digest()
+  }
+
+  digest
 }
 
 fn by_machine(machines: [Text]) -> List<Member> {
@@ -165,7 +190,7 @@ fn every_nth(members: [Member], first: Size, stride: Size) -> List<Member> {
 pub fn Layout.replace(edit self, dead: Str, spare: Str) fails LayoutError {
   claim succeeds == ((old self).has_machine(dead) and not (old self).has_machine(spare))
   claim if fails { identical(self, old self) }
-  claim @seats == old @seats
+  claim @seats == old @seats and @digest == old @digest
   claim if succeeds {
     every id in 0..@worker_count() {
       was_on = (old self).machine_of(id)
@@ -227,7 +252,9 @@ pub fn Layout.share_out(edit self, dead: Str, among: [Text]) -> ignorable List<W
   }
 
   // The parity that was made before still fits.
-  claim @seats == before.seats and have_same_workers(@groups, before.groups)
+  claim @seats == before.seats
+    and @digest == before.digest
+    and have_same_workers(@groups, before.groups)
 
   if not @has_machine(dead) { fail :unknown_machine(dead) }
   if among.any(machine => machine == dead) { fail :dead_in_list(dead) }
@@ -354,12 +381,14 @@ internal fn Layout.role_of(self, worker: WorkerId) -> Role {
     place: Place { position: seat.position, members: group.size },
     next_in_group: group[(seat.position + 1) % group.size].worker,
     worker_count: @worker_count(),
+    layout_digest: @digest,
   }
 }
 
 internal spec fn Layout.gives_role(self, worker: Int, role: Role) -> Bool {
   group = @group_of(worker)
   role.worker_count == @worker_count()
+    and role.layout_digest == @digest
     and role.place.position == @position_of(worker)
     and role.place.members == group.size
     and group.get(next_position(role.place.position, group.size))?.worker == role.next_in_group

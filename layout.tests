@@ -58,3 +58,11 @@ test "every worker gets one seat, unless a machine has over half of them" (
     expect group.count(member => machines[member.worker] == machine) == 1
   }
 }
+
+test "a digest goes by the groups, and not by the machines' names or by which group is first" {
+  digest = Layout.new(["a", "b", "c", "d"], 2).digest
+  expect Layout.new(["e", "f", "g", "h"], 2).digest == digest
+  expect Layout.new(["b", "a", "d", "c"], 2).digest == digest
+  expect Layout.new(["c", "b", "a", "d"], 2).digest != digest
+  expect Layout.new(["a", "b", "c", "d"], 4).digest != digest
+}

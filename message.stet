@@ -4,7 +4,7 @@ import bytes { Bytes }
 import format { Levels, Reader, Writer }
 import ./checkpoint { Slice, Step }
 import ./checksum { decode_checked, encode_checked }
-import ./layout { WorkerId }
+import ./layout { LayoutDigest, WorkerId }
 
 // A point that the simulation can be resumed from.
 pub type Point = start | step(Step)
@@ -27,15 +27,18 @@ pub type Attempt = Size
 pub type Message {
   pub to: WorkerId,
   internal job: JobId?,
+  // Each process makes its own layout, so the sender's is compared with the receiver's.
+  internal layout_digest: LayoutDigest,
   internal round: Round,
   internal body: Body,
   internal attempt: Attempt = 0,
 }
 
-// `attempt` has no default, so that a message from a build that can't try again is refused.
+// No field has a default, so that a message from an older build is refused.
 data MessageFields is Bytes {
   to: WorkerId,
   job: JobId?,
+  layout_digest: LayoutDigest,
   round: Round,
   body: Body,
   attempt: Attempt,
@@ -46,14 +49,22 @@ data MessageFields is Bytes {
 pub Message is Bytes {
   fn put_to(self, edit out: bytes.Out, _: Levels) {
     bulk = if @body is :parcel(parcel) { parcel.sum.size } else { 0 }
-    fields = MessageFields { to: @to, job: @job, round: @round, body: @body, attempt: @attempt }
+    fields = MessageFields {
+      to: @to,
+      job: @job,
+      layout_digest: @layout_digest,
+      round: @round,
+      body: @body,
+      attempt: @attempt,
+    }
+
     out.put_bytes(encode_checked(fields, bulk))
   }
 
   fn get_from<I: Reader of bytes.In>(edit input: I, _: Levels) -> Message? {
     fields = try decode_checked<MessageFields>(try input.byte_view())
-    MessageFields { to, job, round, body, attempt } = take fields
-    Message { to, job, round, body, attempt }
+    MessageFields { to, job, layout_digest, round, body, attempt } = take fields
+    Message { to, job, layout_digest, round, body, attempt }
   }
 }
 

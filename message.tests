@@ -23,7 +23,21 @@ test "this build and the one before tries refuse each other's messages" {
 
   FieldsBeforeTries { to, job, round, body } =
     decode_as_before_tries(sent) else panic("it's intact")
-  message = Message { to, job, round, body, attempt: each(0, 1) }
+  message = Message { to, job, layout_digest: 0, round, body, attempt: each(0, 1) }
   expect decode_as_before_tries(bytes.encode(message)) is none
   expect bytes.try_decode<Message>(bytes.encode(message)) == message
+}
+
+// The same four, as the build before digests sent them.
+const from_before_digests: List<Text> = [
+  "582d85610a8d64dfa230ad08f20100c13e9d82c8a11ae6430000000083766b3f74bdf401c14bdd18640007d141bf42",
+  "583b85610a8d64dfa230ad08f20200c1b1b883d8d71ae6e6e782c0abfbc682241ff4610200000042424283766b"
+    + "3f74bdf401c14bdd1864000715e1c435",
+  "582485610a8d64dfa230ad08f20000c142db0083766b3f74bdf401c14bdd18640007cb42d86f",
+  "582385610a8d64dfa230ad08f20200c0b7e383766b3f74bdf401c14bdd18640007ce2ae304",
+]
+
+test "a message from the build before digests is refused" {
+  sent = codec.from_hex(from_before_digests[each(0..4)]) else panic("that's hex")
+  expect bytes.try_decode<Message>(sent) is none
 }

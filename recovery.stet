@@ -14,7 +14,7 @@ pub type Report {
   internal job: JobId?,
   internal epoch: Epoch,
   internal held: List<Point>,
-  // Each process makes its own layout, and this is where they're compared.
+  // Each process makes its own layout, so the worker's is compared with the planner's.
   internal role: Role,
 }
 

@@ -1,3 +1,4 @@
+import codec
 import ./layout { Layout }
 import ./message { Point }
 
@@ -48,4 +49,9 @@ test "a report that's missing, repeated or from another epoch is refused" {
   reports[3] =
     each(reports[2], Report { ..reports[3], worker: 4 }, Report { ..reports[3], epoch: 2 })
   expect plan_for(reports) fails :bad_reports
+}
+
+test "a report from the build before digests is refused" {
+  hex = "582885e63d0fa099a208f2bdf483aa53ef5a2afa010382f27f45dd030061c14bdd1864000701d29db430"
+  expect bytes.try_decode<Report>(codec.from_hex(hex) else panic("that's hex")) is none
 }

@@ -14,7 +14,7 @@
 part transitions
 
 import ./checkpoint { Checkpoint, Slice, SliceSize, Step }
-import ./layout { Layout, Role, WorkerId }
+import ./layout { Layout, LayoutDigest, Role, WorkerId }
 import ./message { Attempt, Body, Epoch, JobId, Message, Parcel, Point, RollCall, Round, Subject }
 import ./parity { Place }
 import ./recovery { Plan, Report }
@@ -61,6 +61,7 @@ pub type WorkerError =
   | wrong_epoch
   | bad_plan
   | wrong_job
+  | layouts_differ
 
 WorkerError is Shown {
   fn text(self) -> Text {
@@ -72,6 +73,7 @@ WorkerError is Shown {
       :wrong_epoch => "that isn't the epoch that the worker expects"
       :bad_plan => "the plan wasn't made from this worker's report"
       :wrong_job => "that message or plan is from another job"
+      :layouts_differ => "the workers' layouts differ"
     }
   }
 }
@@ -80,6 +82,7 @@ pub type Worker {
   pub readonly id: WorkerId,
   pub readonly status: Status = :idle,
   internal readonly job: JobId?,
+  internal readonly layout_digest: LayoutDigest,
   internal readonly place: Place,
   internal readonly next_in_group: WorkerId,
   internal readonly buffers: Buffers,
@@ -118,8 +121,8 @@ pub fn Worker.new(
   require id < layout.worker_count()
   claim layout.gives_role(id, result.role()) and result.job == job
 
-  Role { place, next_in_group, worker_count } = layout.role_of(id)
-  Worker { id, job, place, next_in_group, buffers, tally: Tally.new(worker_count) }
+  Role { place, next_in_group, worker_count, layout_digest } = layout.role_of(id)
+  Worker { id, job, layout_digest, place, next_in_group, buffers, tally: Tally.new(worker_count) }
 }
 
 // Makes the replacement for a worker whose machine has died. It then halts, reports and recovers
@@ -142,7 +145,12 @@ pub fn Worker.spare(
 }
 
 internal fn Worker.role(self) -> Role {
-  Role { place: @place, next_in_group: @next_in_group, worker_count: @tally.worker_count }
+  Role {
+    place: @place,
+    next_in_group: @next_in_group,
+    worker_count: @tally.worker_count,
+    layout_digest: @layout_digest,
+  }
 }
 
 // Returns the step of the last checkpoint that this worker knows every group to have finished.
@@ -338,9 +346,14 @@ pub fn Worker.receive(edit self, take message: Message) fails WorkerError {
 
   claim has_handled(old self, old message, self)
   claim (fails :wrong_job) == ((old message).job != @job)
-  claim if (old message).job != @job { identical(self, old self) }
+  claim (fails :layouts_differ)
+    == ((old message).job == @job and (old message).layout_digest != @layout_digest)
+  claim if (old message).job != @job or (old message).layout_digest != @layout_digest {
+    identical(self, old self)
+  }
 
   if message.job != @job { fail :wrong_job }
+  if message.layout_digest != @layout_digest { fail :layouts_differ }
   if not @is_well_formed(message) { fail :bad_message }
   if message.round.epoch != @round.epoch { return }
 
@@ -353,7 +366,7 @@ pub fn Worker.receive(edit self, take message: Message) fails WorkerError {
   if message.round.number < @round.number or not @is_waiting() {
     // That round is over, but its commit may not have reached the sender.
     if is_new_try and message.body is :finished(worker) {
-      @outbox.push_back(Message { to: worker, job: @job, round: message.round, body: :commit })
+      @outbox.push_back(Message { ..message, to: worker, body: :commit, attempt: 0 })
     }
 
     return
@@ -419,6 +432,7 @@ fn Worker.on_roll_call(edit self, take call: RollCall, attempt: Attempt) fails W
   spec message = Message {
     to: old @id,
     job: old @job,
+    layout_digest: old @layout_digest,
     round: old @round,
     body: :roll_call(old call),
     attempt,
@@ -507,5 +521,12 @@ fn Worker.on_commit(edit self) fails WorkerError {
 }
 
 fn Worker.send(edit self, to: WorkerId, take body: Body, attempt: Attempt = 0) {
-  @outbox.push_back(Message { to, job: @job, round: @round, body, attempt })
+  @outbox.push_back(Message {
+    to,
+    job: @job,
+    layout_digest: @layout_digest,
+    round: @round,
+    body,
+    attempt,
+  })
 }

@@ -100,13 +100,21 @@ test "a message that makes no sense is refused" {
   ]
 
   round = workers[0].round
+  layout_digest = layout().digest
   for body in bodies {
-    expect workers[0].receive(Message { to: 0, job: none, round, body }) fails :bad_message
+    expect workers[0].receive(Message {
+      to: 0,
+      job: none,
+      layout_digest,
+      round,
+      body,
+    }) fails :bad_message
   }
 
   expect workers[0].receive(Message {
     to: 1,
     job: none,
+    layout_digest,
     round,
     body: :finished(1),
   }) fails :bad_message
