@@ -1,6 +1,7 @@
 // A worker's process may be started again by `Worker.new`, with no recovery, and save other bytes.
-import neighbors { PlanError, Worker }
-import ./job { Job, first_states }
+import neighbors { Buffers, PlanError, Step, Worker }
+import random
+import ./job { Job, Packet, first_states }
 
 fn Job.restart(edit self, id: Int, step: Int, state: Str) {
   @workers[id] = Worker.new(@layout, id, job: @id)
@@ -27,4 +28,89 @@ test "a process that restarts at any point of a checkpoint spoils nobody's bytes
   expect states == ["AAAA", "BBBB", "CCCC"]
     or states == ["AAAA", "bbbb", "CCCC"]
     or states == ["start", "start", "start"]
+}
+
+// One group, which saves steps 1 and 2 on a network that loses, repeats and reorders messages.
+type Run {
+  job: Job,
+  rng: random.Rng,
+  // Any of these may arrive again, even at a later process.
+  delivered: List<Packet> = [],
+  // All that any of a worker's processes has saved.
+  saved: Set<(Int, Step, Text)> = Set(),
+}
+
+// There are few of these, so that a restarted process often saves the same bytes, or as many.
+const drawn_states: List<Text> = ["", "x", "AAAAAA", "aaaaaa", "AAAAAa", "a longer one"]
+
+fn Run.save(edit self, id: Int) {
+  step = (@job.workers[id].completed_step() else 0) + 1
+  if @job.workers[id].status != :idle or step > 2 { return }
+  state = drawn_states[@rng.below(drawn_states.size)]
+  @saved.add((id, step, copy state))
+  @job.save_one(id, step, state)
+}
+
+fn Run.act(edit self) {
+  id = @rng.below(@job.workers.size)
+  match @rng.below(20) {
+    0 | 1 => @save(id)
+    2 => @job.try_again([id])
+    3 => if not @job.network.is_empty() { @job.lose() }
+    4 | 5 => if @rng.choice(@delivered) is some(repeat) { @job.network.push_back(copy repeat) }
+    else => if not @job.network.is_empty() {
+      packet = @job.network.remove(@rng.below(@job.network.size))
+      @delivered.push(packet)
+      @job.network.push_front(packet)
+      @job.deliver() catch _ {}
+    }
+  }
+}
+
+// Kills a machine in a copy of the job, and returns the step that everyone resumes from, if any.
+fn Run.step_after_death(self, victim: Int) -> Step? {
+  var job = copy @job
+  job.replace("m{victim}", "spare")
+  job.begin_recovery() catch PlanError(_) { return none }
+  job.run_past_refusals()
+
+  var step: Step? = none
+  for id, edit worker in job.workers {
+    resumed = worker.resume() catch _ { none }
+    if resumed is some(kept) { expect @saved.has((id, kept.step, kept.state.utf8_lossy())) }
+    expect id == 0 or resumed?.step == step
+    step = resumed?.step
+  }
+
+  step
+}
+
+type Members = Int where 2 <= it <= 4
+type Restarts = Int where 1 <= it <= 4
+
+test "whoever restarts, and whenever, nobody resumes with bytes that it didn't save" (
+  members: Members,
+  restarts: Restarts,
+  seed: u64,
+) {
+  buffers = Buffers { size: 2 }
+  job = Job.on(List.filled_by(members, id => "m{id}"), List.filled(members, buffers), id: 7)
+  var run = Run { job, rng: random.new(seed) }
+  for _ in 0..restarts {
+    for _ in 0..run.rng.below(12 * members * members) { run.act() }
+    id = run.rng.below(members)
+    run.job.workers[id] = Worker.new(run.job.layout, id, buffers, job: 7)
+  }
+
+  for _ in 0..6 {
+    for _ in 0..8 * members * members { run.act() }
+    completed = run.job.workers[0].completed_step() else 0
+    is_agreed = run.job.workers.all(worker => worker.completed_step() == completed)
+    for victim in 0..members {
+      step = run.step_after_death(victim)
+
+      // What everyone takes to be complete really is.
+      if is_agreed and restarts == 1 { expect (step else 0) >= completed }
+    }
+  }
 }
