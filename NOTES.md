@@ -6,7 +6,7 @@
 ## Rules that must always hold
 1. No group ever contains two workers from the same machine, even after spares have taken over or workers have been shared out.
 2. After one machine fails, at any point, every worker resumes from the same completed checkpoint.
-3. Every worker gets back exactly the bytes that it saved, even one that has moved, and even if orders come late or a worker has another layout.
+3. Every worker gets back exactly the bytes that it saved, even one that has moved, and even if orders come late, a worker has another layout or a process restarts.
 4. Nothing is discarded before its replacement is complete, in every group.
 5. Once any worker has been told that a checkpoint is complete, nobody resumes from an older one.
 6. If more is lost than parity can rebuild, I'm told so, and never given wrong bytes.

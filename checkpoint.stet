@@ -4,6 +4,7 @@
 // spare. Either way it's filled in a slice at a time, with the XOR of what every other member of
 // the group has in that slice.
 
+import ./digests { Digest, Digests, add_unknown, digest_of }
 import ./parity { Place, Span, accumulate, cut_before, cuts_span_the_state, piece_size }
 import ./stripes { Stripes, parity_ends_with_the_pieces }
 
@@ -20,6 +21,8 @@ pub type Checkpoint {
   pub readonly state: List<u8>,
   pub readonly place: Place,
   pub readonly is_on_spare: Bool,
+  // Which states this share is of. It has heard of every member's once it knows their sizes.
+  pub readonly digests: Digests,
   parity: List<u8> = [],
   // The size of every member's state, once it's known. A spare learns its own size from this.
   pub readonly state_sizes: List<Size>? = none,
@@ -114,7 +117,9 @@ pub fn Checkpoint.of_state(place: Place, step: Step, take state: List<u8>) -> Ch
     }
   }
 
-  Checkpoint { step, state, place, is_on_spare: false }
+  var digests: Digests = List.filled(place.members, none)
+  digests[place.position] = digest_of(state, place.position)
+  Checkpoint { step, state, place, is_on_spare: false, digests }
 }
 
 pub fn Checkpoint.to_rebuild(place: Place, step: Step) -> Checkpoint {
@@ -122,7 +127,13 @@ pub fn Checkpoint.to_rebuild(place: Place, step: Step) -> Checkpoint {
     if stripes.states.size == place.members { result.agrees_with(stripes) }
   }
 
-  Checkpoint { step, state: [], place, is_on_spare: true }
+  Checkpoint {
+    step,
+    state: [],
+    place,
+    is_on_spare: true,
+    digests: List.filled(place.members, none),
+  }
 }
 
 pub fn Checkpoint.is_complete(self) -> Bool {
@@ -135,6 +146,13 @@ pub fn Checkpoint.bytes_held(self) -> Int { @state.size + @parity.size }
 pub fn Checkpoint.bytes_lacking(self) -> Int? {
   if @state_sizes is none { return none }
   @unrequested.sum(slice => slice.span.size()) + @requested.sum(slice => slice.span.size())
+}
+
+// Notes the digests that a roll call has collected.
+pub fn Checkpoint.learn_digests(edit self, told: [Digest?]) {
+  require told.size == @digests.size
+
+  add_unknown(edit @digests, told)
 }
 
 // Writes the sizes that this member knows into a list with an entry for each member.

@@ -4,6 +4,7 @@ import bytes { Bytes }
 import format { Levels, Reader, Writer }
 import ./checkpoint { Slice, Step }
 import ./checksum { decode_checked, encode_checked }
+import ./digests { Digest, Digests }
 import ./layout { LayoutDigest, WorkerId }
 
 // A point that the simulation can be resumed from.
@@ -89,8 +90,8 @@ pub fn Body.subject(self) -> Subject {
   }
 }
 
-// Collects the size of each member's state.
-pub data RollCall { asker: Size, sizes: List<Size> }
+// Collects the size and the digest of each member's state.
+pub data RollCall { asker: Size, sizes: List<Size>, digests: Digests }
 
-// Collects the XOR of what the members have in one slice.
-pub data Parcel { asker: Size, slice: Slice, sum: List<u8> }
+// Collects the XOR of what the members have in one slice, and of their states' digests.
+pub data Parcel { asker: Size, slice: Slice, sum: List<u8>, digest_sum: Digest }

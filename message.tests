@@ -11,7 +11,21 @@ const from_before_tries: List<Text> = [
 ]
 
 // What that build decodes.
-data FieldsBeforeTries is Bytes { to: WorkerId, job: JobId?, round: Round, body: Body }
+data FieldsBeforeTries is Bytes { to: WorkerId, job: JobId?, round: Round, body: OldBody }
+type OldBody = roll_call(OldRollCall) | parcel(OldParcel) | finished(WorkerId) | commit
+data OldRollCall { asker: Size, sizes: List<Size> }
+data OldParcel { asker: Size, slice: Slice, sum: List<u8> }
+
+fn with_digests(body: OldBody) -> Body {
+  match body {
+    :roll_call(call) =>
+      :roll_call(RollCall { asker: call.asker, sizes: call.sizes, digests: [1, none] })
+    :parcel(parcel) =>
+      :parcel(Parcel { asker: parcel.asker, slice: parcel.slice, sum: parcel.sum, digest_sum: 1 })
+    :finished(worker) => :finished(worker)
+    :commit => :commit
+  }
+}
 
 fn decode_as_before_tries(sent: [u8]) -> FieldsBeforeTries? {
   decode_checked<FieldsBeforeTries>(try bytes.try_decode<List<u8>>(sent))
@@ -23,7 +37,15 @@ test "this build and the one before tries refuse each other's messages" {
 
   FieldsBeforeTries { to, job, round, body } =
     decode_as_before_tries(sent) else panic("it's intact")
-  message = Message { to, job, layout_digest: 0, round, body, attempt: each(0, 1) }
+  message = Message {
+    to,
+    job,
+    layout_digest: 0,
+    round,
+    body: with_digests(body),
+    attempt: each(0, 1),
+  }
+
   expect decode_as_before_tries(bytes.encode(message)) is none
   expect bytes.try_decode<Message>(bytes.encode(message)) == message
 }

@@ -5,6 +5,9 @@
 // keep going around until its parity is complete. It tells the leader when it has finished, and
 // keeps its previous checkpoint until the leader says that everyone has.
 //
+// The roll calls tell each member a digest of the others' states. It refuses any later roll call,
+// and any parcel of its own, that has been through a process which saved something else.
+//
 // A recovery is the same kind of round. There the survivors have finished from the start, and the
 // spares collect their states as well as their parity.
 //
@@ -14,6 +17,7 @@
 part transitions
 
 import ./checkpoint { Checkpoint, Slice, SliceSize, Step }
+import ./digests { add_unknown, clash, xor_without }
 import ./layout { Layout, LayoutDigest, Role, WorkerId }
 import ./message { Attempt, Body, Epoch, JobId, Message, Parcel, Point, RollCall, Round, Subject }
 import ./parity { Place }
@@ -62,6 +66,7 @@ pub type WorkerError =
   | bad_plan
   | wrong_job
   | layouts_differ
+  | states_differ
 
 WorkerError is Shown {
   fn text(self) -> Text {
@@ -74,6 +79,7 @@ WorkerError is Shown {
       :bad_plan => "the plan wasn't made from this worker's report"
       :wrong_job => "that message or plan is from another job"
       :layouts_differ => "the workers' layouts differ"
+      :states_differ => "a worker has restarted, and saved another state for the same checkpoint"
     }
   }
 }
@@ -384,7 +390,9 @@ pub fn Worker.receive(edit self, take message: Message) fails WorkerError {
 
 fn Worker.is_well_formed(self, message: Message) -> Bool {
   message.to == @id and match message.body {
-    :roll_call(call) => call.asker < @place.members and call.sizes.size == @place.members
+    :roll_call(call) => call.asker < @place.members
+      and call.sizes.size == @place.members
+      and call.digests.size == @place.members
     :parcel(parcel) => parcel.asker < @place.members
       and parcel.slice.stripe < @place.members
       and parcel.slice.span.size() > 0
@@ -424,8 +432,10 @@ fn Worker.newest_share(self) -> read Checkpoint fails WorkerError {
 }
 
 fn Worker.call_roll(edit self, attempt: Attempt = 0) {
+  some(share) = @pending else panic("only a worker that's filling in a share calls the roll")
   sizes = List.filled(@place.members, Size(0))
-  @send(@next_in_group, :roll_call(RollCall { asker: @place.position, sizes }), attempt)
+  call = RollCall { asker: @place.position, sizes, digests: share.digests }
+  @send(@next_in_group, :roll_call(call), attempt)
 }
 
 fn Worker.on_roll_call(edit self, take call: RollCall, attempt: Attempt) fails WorkerError {
@@ -440,8 +450,11 @@ fn Worker.on_roll_call(edit self, take call: RollCall, attempt: Attempt) fails W
 
   claim if is_listening(old self, message) { has_handled(old self, message, self) }
 
+  if clash(@newest_share().digests, call.digests) { fail :states_differ }
   if call.asker != @place.position {
     if not @relay.add_roll_call(call.asker, attempt) { return }
+    if edit @pending is some(share) { share.learn_digests(call.digests) }
+    add_unknown(edit call.digests, @newest_share().digests)
     @newest_share().tell_sizes(edit call.sizes)
     @send(@next_in_group, :roll_call(call), attempt)
     return
@@ -449,6 +462,7 @@ fn Worker.on_roll_call(edit self, take call: RollCall, attempt: Attempt) fails W
 
   edit share = @pending else fail :bad_message
   if not share.learn_sizes(take call.sizes) { return }
+  share.learn_digests(call.digests)
   if share.is_complete() { @send(leader, :finished(@id)) }
   for used in 0..@buffers.count {
     invariant if @pending is some(filling) { filling.requested.size <= used }
@@ -470,18 +484,25 @@ fn Worker.request_slice(edit self, take buffer: List<u8>) -> Bool {
 fn Worker.send_parcel(edit self, slice: Slice, take buffer: List<u8>, attempt: Attempt = 0) {
   buffer.clear()
   buffer.reserve(slice.span.size())
-  @send(@next_in_group, :parcel(Parcel { asker: @place.position, slice, sum: buffer }), attempt)
+  @send(
+    @next_in_group,
+    :parcel(Parcel { asker: @place.position, slice, sum: buffer, digest_sum: 0 }),
+    attempt,
+  )
 }
 
 fn Worker.on_parcel(edit self, take parcel: Parcel, attempt: Attempt) fails WorkerError {
   if parcel.asker != @place.position {
     if not @relay.add_parcel(parcel.asker, parcel.slice, attempt) { return }
-    @newest_share().contribute(parcel.slice, edit parcel.sum)
+    share = @newest_share()
+    parcel.digest_sum ^= share.digests[@place.position] else fail :bad_message
+    share.contribute(parcel.slice, edit parcel.sum)
     @send(@next_in_group, :parcel(parcel), attempt)
     return
   }
 
   edit share = @pending else fail :bad_message
+  if parcel.digest_sum != xor_without(share.digests, @place.position) { fail :states_differ }
   if parcel.sum.size != parcel.slice.span.size() { fail :bad_message }
   if not share.store_slice(parcel.slice, parcel.sum) { return }
   if share.is_complete() {

@@ -87,16 +87,18 @@ test "a message that makes no sense is refused" {
   bodies: List<Body> = [
     :commit,
     :finished(4),
-    :roll_call(RollCall { asker: 2, sizes: [0, 0] }),
-    :roll_call(RollCall { asker: 1, sizes: [0] }),
-    :parcel(Parcel { asker: 2, slice: Slice { stripe: 0, span }, sum: [] }),
-    :parcel(Parcel { asker: 1, slice: Slice { stripe: 2, span }, sum: [] }),
+    :roll_call(RollCall { asker: 2, sizes: [0, 0], digests: [none, none] }),
+    :roll_call(RollCall { asker: 1, sizes: [0], digests: [none, none] }),
+    :roll_call(RollCall { asker: 1, sizes: [0, 0], digests: [none] }),
+    :parcel(Parcel { asker: 2, slice: Slice { stripe: 0, span }, sum: [], digest_sum: 0 }),
+    :parcel(Parcel { asker: 1, slice: Slice { stripe: 2, span }, sum: [], digest_sum: 0 }),
     :parcel(Parcel {
       asker: 1,
       slice: Slice { stripe: 1, span: Span { start: 2, end: 2 } },
       sum: [],
+      digest_sum: 0,
     }),
-    :parcel(Parcel { asker: 0, slice: Slice { stripe: 0, span }, sum: [1] }),
+    :parcel(Parcel { asker: 0, slice: Slice { stripe: 0, span }, sum: [1], digest_sum: 0 }),
   ]
 
   round = workers[0].round

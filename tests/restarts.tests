@@ -1,5 +1,5 @@
 // A worker's process may be started again by `Worker.new`, with no recovery, and save other bytes.
-import neighbors { Buffers, PlanError, Step, Worker }
+import neighbors { Buffers, PlanError, Step, Worker, WorkerError }
 import random
 import ./job { Job, Packet, first_states }
 
@@ -113,4 +113,30 @@ test "whoever restarts, and whenever, nobody resumes with bytes that it didn't s
       if is_agreed and restarts == 1 { expect (step else 0) >= completed }
     }
   }
+}
+
+test "a process that restarts with other bytes is refused, and everyone can start over" {
+  var job = Job.new(id: 7)
+  job.save(100, first_states)
+  for _ in 0..15 { job.deliver() }
+  job.restart(1, 100, each("bbbb", "BBBBB", ""))
+  job.try_again()
+  expect job.run_past_refusals() == Set.of([WorkerError.states_differ])
+  expect job.workers.all(worker => worker.completed_step() is none)
+
+  job.begin_recovery()
+  job.expect_to_start_over()
+  job.complete(100, first_states)
+}
+
+test "a process that restarts after a checkpoint leaves no plan, until it starts as a spare" {
+  var job = Job.new(id: 7)
+  job.complete(100, first_states)
+  job.restart(1, 100, "bbbb")
+  job.run_past_refusals()
+  expect job.begin_recovery(1) fails PlanError.lost
+
+  job.start_spares_on("birch")
+  job.begin_recovery(2)
+  job.expect_to_resume(100, first_states)
 }
