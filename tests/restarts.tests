@@ -140,3 +140,20 @@ test "a process that restarts after a checkpoint leaves no plan, until it starts
   job.begin_recovery(2)
   job.expect_to_resume(100, first_states)
 }
+
+test "a worker that needs no parcel doesn't complete a checkpoint with what it heard before" {
+  var job = Job.new(id: 7)
+  job.save(100, ["AAAA", "", ""])
+
+  // Only worker 0's roll call gets anywhere, and it's held up on the way back.
+  while job.network.size > 1 { _ = job.network.pop_back() }
+  for _ in 0..2 { job.deliver() }
+  held_up = job.network.pop_front() else panic("the roll call is in flight")
+
+  job.restart(1, 100, "bbbb")
+  job.try_again([2])
+  job.run_past_refusals()
+  job.network.push_back(held_up)
+  job.run_past_refusals()
+  expect job.workers.all(worker => worker.completed_step() is none)
+}
