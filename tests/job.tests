@@ -44,10 +44,12 @@ pub fn Job.save_one(edit self, id: WorkerId, step: Step, state: Str) {
 }
 
 fn Job.send_all(edit self) {
-  for edit worker in @workers {
-    while worker.next_message() is some(message) {
-      @network.push_back(Packet { to: message.to, bytes: bytes.encode(message) })
-    }
+  for edit worker in @workers { send_from(edit worker, edit @network) }
+}
+
+pub fn send_from(edit worker: Worker, edit network: Deque<Packet>) {
+  while worker.next_message() is some(message) {
+    network.push_back(Packet { to: message.to, bytes: bytes.encode(message) })
   }
 }
 
@@ -152,10 +154,14 @@ pub fn Job.begin_recovery(edit self, epoch: Epoch = 1) -> ignorable List<u8> {
 
 // Gives one worker a recovery's halt and plan, and drops whichever it refuses.
 pub fn Job.repeat_orders(edit self, id: WorkerId, epoch: Epoch, plan: [u8]) {
-  decoded = bytes.try_decode<Plan>(plan) else panic("a plan can be decoded")
-  _ = @workers[id].halt(epoch) catch _ {}
-  @workers[id].recover(decoded) catch _ {}
+  give_orders(edit @workers[id], epoch, plan)
   @send_all()
+}
+
+pub fn give_orders(edit worker: Worker, epoch: Epoch, plan: [u8]) {
+  decoded = bytes.try_decode<Plan>(plan) else panic("a plan can be decoded")
+  _ = worker.halt(epoch) catch _ {}
+  worker.recover(decoded) catch _ {}
 }
 
 // Finishes the recovery, and checks what each worker resumes with.

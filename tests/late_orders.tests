@@ -1,7 +1,8 @@
 // A launcher's halt and plan may arrive again, long after their recovery, and at another process.
+// They may also reach a worker whose machine was only thought dead.
 import bytes
-import neighbors { Buffers, Epoch, Plan, PlanError, Status, Step }
-import ./job { Job, first_states }
+import neighbors { Buffers, Epoch, Plan, PlanError, Status, Step, Worker }
+import ./job { Job, first_states, send_from }
 
 test "late orders to a new spare don't hide that too much was lost" {
   var job = Job.new(id: 7)
@@ -28,6 +29,31 @@ test "late orders to start from the beginning don't make one death lose a checkp
   job.run_past_refusals()
   job.begin_recovery(2)
   job.expect_to_resume(100, first_states)
+}
+
+// Runs a recovery whose halt and plan go first to a worker that has been replaced.
+fn Job.expect_recovery_despite(edit self, edit replaced: Worker, epoch: Epoch) {
+  _ = replaced.halt(epoch)
+  reports = @halt(epoch)
+  plan = @plan(reports)
+  decoded = bytes.try_decode<Plan>(plan) else panic("a plan can be decoded")
+  expect replaced.recover(decoded) fails :bad_plan
+  send_from(edit replaced, edit @network)
+  @run()
+
+  @recover(plan)
+  @expect_to_resume(100, first_states)
+}
+
+test "a worker that was only thought dead refuses the plan, and the next one" {
+  var job = Job.new(id: 7)
+  job.complete(100, first_states)
+  var replaced = copy job.workers[1]
+  job.lose_birch()
+  job.expect_recovery_despite(edit replaced, 1)
+
+  job.replace("cedar", "elm")
+  job.expect_recovery_despite(edit replaced, 2)
 }
 
 test "a machine that has rebooted is its own spare, with no move" {
