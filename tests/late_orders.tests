@@ -2,7 +2,7 @@
 // They may also reach a worker whose machine was only thought dead.
 import bytes
 import neighbors { Buffers, Epoch, Plan, PlanError, Status, Step, Worker }
-import ./job { Job, first_states, send_from }
+import ./job { Job, first_states, give_orders, send_from }
 
 test "late orders to a new spare don't hide that too much was lost" {
   var job = Job.new(id: 7)
@@ -76,12 +76,13 @@ type Failures = List<Failure> where it.size <= 5
 // What a job's user sees of it.
 type Outcome = planned(Step?) | refused(PlanError) | resumed(Id, Step?) | ended(Status, Step?)
 
-type Nuisance = quiet | late_orders
+type Nuisance = quiet | late_orders | replaced_workers
 
 type Launcher {
   job: Job,
   nuisance: Nuisance,
   plans: List<(Epoch, List<u8>)> = [],
+  replaced: List<Worker> = [],
   saved: Map<(Int, Step), Text> = Map(),
   outcomes: List<Outcome> = [],
 }
@@ -116,9 +117,19 @@ fn Launcher.disturb(edit self) {
   }
 }
 
+fn Launcher.order_the_replaced(edit self, epoch: Epoch, plan: [u8]) {
+  if @nuisance != :replaced_workers { return }
+  for edit worker in @replaced {
+    give_orders(edit worker, epoch, plan)
+    worker.try_again()
+    send_from(edit worker, edit @job.network)
+  }
+}
+
 fn Launcher.go_through(edit self, failure: Failure, epoch: Epoch) {
   @take_turns(failure.before)
   dead = copy @job.layout.machine_of(failure.victim)
+  @replaced += @job.workers.filter(worker => @job.layout.machine_of(worker.id) == dead)
   if failure.reboots { @job.start_spares_on(dead) } else { @job.replace(dead, "spare {epoch}") }
   @disturb()
   @take_turns(failure.unnoticed)
@@ -132,6 +143,7 @@ fn Launcher.go_through(edit self, failure: Failure, epoch: Epoch) {
 
   @plans.push((epoch, plan))
   @outcomes.push(:planned(bytes.try_decode<Plan>(plan)?.step()))
+  @order_the_replaced(epoch, plan)
   @job.recover(plan)
   @disturb()
 }
@@ -148,4 +160,10 @@ test "a job goes the same way if all its orders so far keep reaching everyone" (
   failures: Failures,
 ) {
   expect outcomes_of(failures, :late_orders) == outcomes_of(failures, :quiet)
+}
+
+test "a job goes the same way if every worker that was ever replaced still runs" (
+  failures: Failures,
+) {
+  expect outcomes_of(failures, :replaced_workers) == outcomes_of(failures, :quiet)
 }
