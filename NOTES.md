@@ -18,7 +18,8 @@
 12. A try never starts over, and never asks for bytes that have arrived. It costs at most one trip around the group for each of that worker's buffers, and a message or two more.
 13. What a worker keeps doesn't grow with the number of tries, even if it's slow to save or to take the plan.
 14. Sharing out that fails moves nobody, and uses up no spare.
-15. One death never loses a completed checkpoint, and an earlier recovery's orders never change a later one's outcome.
+15. One death never loses a completed checkpoint, even if the machine was only thought dead, and an earlier recovery's orders never change a later one's outcome.
+16. Nobody resumes until every spare is rebuilt.
 
 ## Other rules
 - If a machine dies before any checkpoint was completed, every worker is told to start from the beginning.

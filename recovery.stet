@@ -11,6 +11,9 @@ import ./message { Epoch, JobId, Point }
 // What a halted worker could resume from without help. For a new spare, that's nothing.
 pub type Report {
   pub worker: WorkerId,
+  // The epoch that a spare was started with, or 0 if the process began with the job. A machine may
+  // only be thought dead, so this tells a worker's process from the ones that it replaced.
+  pub first_epoch: Epoch,
   internal job: JobId?,
   internal epoch: Epoch,
   internal held: List<Point>,
@@ -18,39 +21,62 @@ pub type Report {
   internal role: Role,
 }
 
-pub type Plan { internal job: JobId?, internal epoch: Epoch, internal point: Point }
+pub type Plan {
+  internal job: JobId?,
+  internal epoch: Epoch,
+  internal point: Point,
+  // Which processes it's for. Every worker gets a copy, so those whose first epoch is 0 are left
+  // out.
+  internal first_epochs: Map<WorkerId, Epoch>,
+}
 
 data ReportFields is Bytes {
   worker: WorkerId,
+  first_epoch: Epoch,
   job: JobId?,
   epoch: Epoch,
   held: List<Point>,
   role: Role,
 }
 
-data PlanFields is Bytes { job: JobId?, epoch: Epoch, point: Point }
+data PlanFields is Bytes {
+  job: JobId?,
+  epoch: Epoch,
+  point: Point,
+  first_epochs: Map<WorkerId, Epoch>,
+}
 
 pub Report is Bytes {
   fn put_to(self, edit out: bytes.Out, _: Levels) {
-    fields = ReportFields { worker: @worker, job: @job, epoch: @epoch, held: @held, role: @role }
+    fields = ReportFields {
+      worker: @worker,
+      first_epoch: @first_epoch,
+      job: @job,
+      epoch: @epoch,
+      held: @held,
+      role: @role,
+    }
+
     out.put_bytes(encode_checked(fields))
   }
 
   fn get_from<I: Reader of bytes.In>(edit input: I, _: Levels) -> Report? {
     fields = try decode_checked<ReportFields>(try input.byte_view())
-    ReportFields { worker, job, epoch, held, role } = take fields
-    Report { worker, job, epoch, held, role }
+    ReportFields { worker, first_epoch, job, epoch, held, role } = take fields
+    Report { worker, first_epoch, job, epoch, held, role }
   }
 }
 
 pub Plan is Bytes {
   fn put_to(self, edit out: bytes.Out, _: Levels) {
-    out.put_bytes(encode_checked(PlanFields { job: @job, epoch: @epoch, point: @point }))
+    fields = PlanFields { job: @job, epoch: @epoch, point: @point, first_epochs: @first_epochs }
+    out.put_bytes(encode_checked(fields))
   }
 
   fn get_from<I: Reader of bytes.In>(edit input: I, _: Levels) -> Plan? {
     fields = try decode_checked<PlanFields>(try input.byte_view())
-    Plan { job: fields.job, epoch: fields.epoch, point: fields.point }
+    PlanFields { job, epoch, point, first_epochs } = take fields
+    Plan { job, epoch, point, first_epochs }
   }
 }
 
@@ -84,6 +110,11 @@ pub fn Plan.new(layout: Layout, reports: [Report], job: JobId? = none) -> Plan f
     have_layout(layout, reports) and reports.first()?.epoch == result.epoch
   }
 
+  // It's for just the processes that made the reports.
+  claim if succeeds {
+    every report in reports { result.first_epoch_of(report.worker) == report.first_epoch }
+  }
+
   // A report from another job is named, whatever else is wrong with it.
   claim if succeeds { are_from_job(reports, job) and result.job == job }
   claim (fails :wrong_job(_)) == not are_from_job(reports, job)
@@ -113,7 +144,20 @@ pub fn Plan.new(layout: Layout, reports: [Report], job: JobId? = none) -> Plan f
   point = newest_common_point(reports) else fail :lost
   if point != :start and not is_within_parity(layout, reports) { fail :lost }
 
-  Plan { job, epoch: reports[0].epoch, point }
+  Plan { job, epoch: reports[0].epoch, point, first_epochs: first_epochs_in(reports) }
+}
+
+fn first_epochs_in(reports: [Report]) -> Map<WorkerId, Epoch> {
+  var first_epochs = Map<WorkerId, Epoch>()
+  for report in reports {
+    if report.first_epoch > 0 { first_epochs[report.worker] = report.first_epoch }
+  }
+
+  first_epochs
+}
+
+internal fn Plan.first_epoch_of(self, worker: WorkerId) -> Epoch {
+  @first_epochs.get(worker) else 0
 }
 
 // Returns the step that the workers will resume from, or none if they have to start from the

@@ -9,7 +9,14 @@ fn plan_for(reports: [Report]) -> Plan { Plan.new(layout(), reports) }
 
 fn holding(held: [List<Point>]) -> List<Report> {
   List.filled_by(held.size, worker => {
-    Report { worker, job: none, epoch: 1, held: held[worker], role: layout().role_of(worker) }
+    Report {
+      worker,
+      first_epoch: 0,
+      job: none,
+      epoch: 1,
+      held: held[worker],
+      role: layout().role_of(worker),
+    }
   })
 }
 
@@ -51,7 +58,9 @@ test "a report that's missing, repeated or from another epoch is refused" {
   expect plan_for(reports) fails :bad_reports
 }
 
-test "a report from the build before digests is refused" {
-  hex = "582885e63d0fa099a208f2bdf483aa53ef5a2afa010382f27f45dd030061c14bdd1864000701d29db430"
-  expect bytes.try_decode<Report>(codec.from_hex(hex) else panic("that's hex")) is none
+test "a report or a plan from the build before digests is refused" {
+  report = "582885e63d0fa099a208f2bdf483aa53ef5a2afa010382f27f45dd030061c14bdd1864000701d29db430"
+  plan = "52833f7408f2bdf4c14bdd1864070105b00211"
+  expect bytes.try_decode<Report>(codec.from_hex(report) else panic("that's hex")) is none
+  expect bytes.try_decode<Plan>(codec.from_hex(plan) else panic("that's hex")) is none
 }

@@ -16,6 +16,7 @@ pub spec fn is_lost(worker: Worker) -> Bool {
 
 pub spec fn is_report_of(report: Report, worker: Worker) -> Bool {
   report.worker == worker.id
+    and report.first_epoch == worker.first_epoch
     and report.job == worker.job
     and report.epoch == worker.round.epoch
     and report.role == worker.role()

@@ -88,6 +88,7 @@ pub type Worker {
   pub readonly id: WorkerId,
   pub readonly status: Status = :idle,
   internal readonly job: JobId?,
+  internal readonly first_epoch: Epoch = 0,
   internal readonly layout_digest: LayoutDigest,
   internal readonly place: Place,
   internal readonly next_in_group: WorkerId,
@@ -135,7 +136,8 @@ pub fn Worker.new(
 // along with the survivors.
 //
 // `epoch` is that of the recovery that it's started for, and has to be higher than any so far. A
-// new process has no other way to tell that an order is left over from an earlier recovery.
+// new process has no other way to tell that an order is left over from an earlier recovery,
+// and a plan has no other way to tell it from the process that it replaces.
 pub fn Worker.spare(
   layout: Layout,
   id: WorkerId,
@@ -144,10 +146,16 @@ pub fn Worker.spare(
   job: JobId? = none,
 ) -> Worker {
   require id < layout.worker_count(), epoch > 0
-  claim result.job == job and result.round.epoch == epoch
+  claim result.job == job and result.round.epoch == epoch and result.first_epoch == epoch
 
   round = Round { epoch, number: 0, point: :start }
-  Worker { ..Worker.new(layout, id, buffers, job), status: :halted, round, is_spare: true }
+  Worker {
+    ..Worker.new(layout, id, buffers, job),
+    status: :halted,
+    first_epoch: epoch,
+    round,
+    is_spare: true,
+  }
 }
 
 internal fn Worker.role(self) -> Role {
@@ -260,7 +268,14 @@ pub fn Worker.halt(edit self, epoch: Epoch) -> Report fails WorkerError {
     @outbox.clear()
   }
 
-  Report { worker: @id, job: @job, epoch, held: @points_held(), role: @role() }
+  Report {
+    worker: @id,
+    first_epoch: @first_epoch,
+    job: @job,
+    epoch,
+    held: @points_held(),
+    role: @role(),
+  }
 }
 
 fn Worker.points_held(self) -> List<Point> {
@@ -288,11 +303,13 @@ pub fn Worker.recover(edit self, plan: Plan) fails WorkerError {
     == (plan.job == @job
       and old @status == :halted
       and plan.epoch == old @round.epoch
+      and plan.first_epoch_of(@id) == @first_epoch
       and (is_lost(old self) or holds(old self, plan.point)))
 
   if plan.job != @job { fail :wrong_job }
   if @status != :halted { fail :not_now(@status) }
   if plan.epoch != @round.epoch { fail :wrong_epoch }
+  if plan.first_epoch_of(@id) != @first_epoch { fail :bad_plan }
   held = @points_held()
   if not held.is_empty() and not held.has(plan.point) { fail :bad_plan }
 

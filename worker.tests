@@ -178,7 +178,7 @@ test "an old epoch, an old plan and a plan for a step that isn't held are refuse
   expect workers[0].halt(2) == workers[0].halt(2)
   expect workers[0].halt(1) fails :wrong_epoch
   expect workers[0].recover(old_plan) fails :wrong_epoch
-  expect workers[0].recover(Plan { job: none, epoch: 2, point: :step(99) }) fails :bad_plan
+  expect workers[0].recover(Plan { ..old_plan, epoch: 2, point: :step(99) }) fails :bad_plan
 }
 
 test "a spare that was told to start from the beginning counts as a survivor" {

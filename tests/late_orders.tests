@@ -56,6 +56,19 @@ test "a worker that was only thought dead refuses the plan, and the next one" {
   job.expect_recovery_despite(edit replaced, 2)
 }
 
+test "a report says which process made it, and a spare refuses a plan that's for the old one" {
+  var job = Job.new(id: 7)
+  job.complete(100, first_states)
+  stale = job.workers[1].halt(1)
+  job.lose_birch()
+  var reports = List.filled_by(3, id => job.workers[id].halt(1))
+  expect stale.first_epoch == 0 and reports[1].first_epoch == 1
+  expect Plan.new(job.layout, reports + [stale], job: 7) fails :bad_reports
+
+  reports[1] = stale
+  expect job.workers[1].recover(Plan.new(job.layout, reports, job: 7)) fails :bad_plan
+}
+
 test "a machine that has rebooted is its own spare, with no move" {
   var job = Job.new(id: 7)
   job.complete(100, first_states)
