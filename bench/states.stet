@@ -2,7 +2,10 @@
 
 // States run from half of the mean size to one and a half times it.
 pub fn state_of(id: Int, step: Int, mean_size: Size) -> List<u8> {
-  size = mean_size / 2 + mean_size * (id * 37 % 101) / 100
+  state_of_size(id, step, mean_size / 2 + mean_size * (id * 37 % 101) / 100)
+}
+
+pub fn state_of_size(id: Int, step: Int, size: Size) -> List<u8> {
   seed = u32.wrap(id * 1000 + step)
   List.filled_by(size, at => u8.wrap(((u32.wrap(at) +% seed) *% 2_654_435_761) >> 24))
 }
