@@ -1,5 +1,5 @@
 #!/bin/sh
-# Checks that time doesn't grow with the square of the number of buffers.
+# Checks that time doesn't grow with the square of the number of buffers, in any order of arrival.
 set -e
 stet build bench/many_buffers.stet -o tmp/many_buffers
 
@@ -9,4 +9,5 @@ expect_quick() {
   awk '{ print } / ms, / && $(NF - 3) > 5000 { is_slow = 1 } END { exit is_slow }' tmp/many_buffers.out
 }
 
-expect_quick 256 1400
+expect_quick 256 1400 oldest
+for order in oldest newest shuffled lossy; do expect_quick 4 16 $order; done
