@@ -27,7 +27,10 @@ pub type Checkpoint {
   // The size of every member's state, once it's known. A spare learns its own size from this.
   pub readonly state_sizes: List<Size>? = none,
   unrequested: List<Slice> = [],
-  pub readonly requested: List<Slice> = [],
+  pub readonly requested: Set<Slice> = Set(),
+  // The bytes in all those slices. A caller may ask after each message, so they aren't added up
+  // then.
+  lacking: Int = 0,
 }
   claim if @state_sizes is none { @unrequested.is_empty() and @requested.is_empty() }
   claim every slice in @unrequested {
@@ -79,7 +82,7 @@ spec fn Checkpoint.has_state_of(self, stripes: Stripes) -> Bool {
   every at in 0..@state.size {
     saved.get(at) == @state[at]
       or covers_state(@unrequested, @place, @state.size, at)
-      or covers_state(@requested, @place, @state.size, at)
+      or covers_state(@requested.keys(), @place, @state.size, at)
   }
 }
 
@@ -87,7 +90,7 @@ spec fn Checkpoint.has_parity_of(self, stripes: Stripes) -> Bool {
   every at in 0..@parity.size {
     @parity[at] == stripes.byte(@place.position, @place.position, at)
       or covers_parity(@unrequested, @place, at)
-      or covers_parity(@requested, @place, at)
+      or covers_parity(@requested.keys(), @place, at)
   }
 }
 
@@ -145,7 +148,7 @@ pub fn Checkpoint.bytes_held(self) -> Int { @state.size + @parity.size }
 // Returns how many bytes are still missing, or none until the group's sizes are known.
 pub fn Checkpoint.bytes_lacking(self) -> Int? {
   if @state_sizes is none { return none }
-  @unrequested.sum(slice => slice.span.size()) + @requested.sum(slice => slice.span.size())
+  @lacking
 }
 
 // Notes the digests that a roll call has collected.
@@ -218,6 +221,7 @@ pub fn Checkpoint.learn_sizes(edit self, take sizes: List<Size>) -> Bool {
     size = @part(stripe).size
     if size > 0 and (@is_on_spare or stripe == @place.position) {
       @unrequested.push(Slice { stripe, span: Span { start: 0, end: size } })
+      @lacking += size
     }
   }
 
@@ -227,7 +231,12 @@ pub fn Checkpoint.learn_sizes(edit self, take sizes: List<Size>) -> Bool {
 // Picks the next slice to ask the group for, or returns none if all of them have been asked for.
 pub fn Checkpoint.request_slice(edit self, max_size: SliceSize) -> Slice? {
   claim if result is some(slice) { slice.span.size() <= max_size }
-  claim if result is some(slice) { @requested == old @requested + [slice] }
+  claim if result is some(slice) {
+    @requested.size <= old @requested.size + 1 and every other: Slice {
+      @requested.has(other) == (other == slice or (old @requested).has(other))
+    }
+  }
+
   claim (result is none) == (old @unrequested).is_empty()
   claim if result is none { identical(self, old self) } else { not @is_complete() }
   claim if result is some(slice) { @is_on_spare or slice.stripe == @place.position }
@@ -242,7 +251,7 @@ pub fn Checkpoint.request_slice(edit self, max_size: SliceSize) -> Slice? {
   }
 
   slice = Slice { stripe, span: Span { start: span.start, end: cut } }
-  @requested.push(slice)
+  @requested.add(slice)
   slice
 }
 
@@ -289,8 +298,8 @@ pub fn Checkpoint.store_slice(edit self, slice: Slice, sum: [u8]) -> Bool {
     if (old self).agrees_with(stripes) and is_right { @agrees_with(stripes) }
   }
 
-  index = @requested.find(slice) else return false
-  _ = @requested.swap_remove(index)
+  if not @requested.swap_remove(slice) { return false }
+  @lacking -= sum.size
   if slice.stripe == @place.position {
     @parity[slice.span.start..slice.span.end].copy_from(sum)
   } else {

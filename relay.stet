@@ -4,6 +4,7 @@
 // A try's copy has to go by once more, since the last one may have been lost further on. Only an
 // asker's newest try is remembered, which is enough because a try asks for all that's awaited.
 
+import sorted { SortedMap }
 import ./checkpoint { Slice }
 import ./message { Attempt }
 import ./parity { Span }
@@ -50,21 +51,29 @@ pub fn Relay.add_parcel(edit self, asker: Size, slice: Slice, attempt: Attempt =
 }
 
 // Which bytes of a stripe have gone by. It keeps the gaps between them and not each slice, so that
-// it doesn't grow with the states: every gap but the last has one of the asker's buffers on its
-// way.
-type Coverage { gaps: List<Span> }
-  claim every j, gap in @gaps {
-    every i, other in @gaps { i == j or gap.end < other.start or other.end < gap.start }
+// it doesn't grow with the states: every gap has one of the asker's buffers on its way.
+type Coverage {
+  // The end of the furthest slice so far.
+  reached: Size,
+  // The start of each gap before that, by its end. There can be one for every other buffer.
+  gaps: SortedMap<Int, Int>,
+}
+  claim @gaps.is_valid()
+  claim every gap in @gaps.entries() { 0 <= gap.value < gap.key < @reached }
+  claim every gap in @gaps.entries() {
+    every later in @gaps.entries() {
+      if gap.key < later.key { gap.key < later.value }
+    }
   }
 
 fn Coverage.new() -> Coverage {
-  claim every at in 0..Size.largest() { not result.has(at) }
+  claim every at: Size { not result.has(at) }
 
-  Coverage { gaps: [Span { start: 0, end: Size.largest() }] }
+  Coverage { reached: 0, gaps: SortedMap.new() }
 }
 
 spec fn Coverage.has(self, at: Int) -> Bool {
-  every gap in @gaps { not gap.start <= at < gap.end }
+  at < @reached and every gap in @gaps.entries() { not gap.value <= at < gap.key }
 }
 
 // Adds a span, or returns false and changes nothing if any of it has gone by already.
@@ -75,11 +84,19 @@ fn Coverage.add(edit self, span: Span) -> Bool {
     @has(at) == ((old self).has(at) or (result and span.start <= at < span.end))
   }
 
+  if span.start >= @reached {
+    if span.start > @reached { _ = @gaps.put(span.start, @reached) }
+    @reached = span.end
+    return true
+  }
+
   // Gaps never touch, so a span that has none of its bytes covered lies inside just one.
-  prove every gap in @gaps { @has(gap.end) }
-  index = @gaps.find_where(gap => gap.start <= span.start and span.end <= gap.end) else return false
-  gap = @gaps.swap_remove(index)
-  if gap.start < span.start { @gaps.push(Span { start: gap.start, end: span.start }) }
-  if span.end < gap.end { @gaps.push(Span { start: span.end, end: gap.end }) }
+  gap = @gaps.iter().at_least(span.end).first() else return false
+  (start, end) = (gap.value, gap.key)
+  if start > span.start { return false }
+
+  _ = @gaps.remove(end)
+  if start < span.start { _ = @gaps.put(span.start, start) }
+  if span.end < end { _ = @gaps.put(end, span.end) }
   true
 }

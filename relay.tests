@@ -13,10 +13,10 @@ test "a repeat has the same asker, stripe and bytes" {
 test "what's remembered doesn't grow with the state, even while one buffer is held up" {
   var relay = Relay.new()
   for n in 1..1000 { expect relay.add_parcel(1, slice_at(1, 4 * n)) }
-  expect relay.parcels.get((1, 1))?.gaps.size == 2
+  expect relay.parcels.get((1, 1))?.gaps.size == 1
 
   expect relay.add_parcel(1, slice_at(1, 0))
-  expect relay.parcels.get((1, 1))?.gaps.size == 1
+  expect relay.parcels.get((1, 1))?.gaps.size == 0
 }
 
 test "each try's roll call goes by once, unless a newer one has" {
@@ -45,5 +45,5 @@ test "the first copy of a slice goes by, however old it is" {
 test "what's remembered doesn't grow with the tries, even if every first copy is lost" {
   var relay = Relay.new()
   for n in 0..1000 { expect relay.add_parcel(1, slice_at(1, 4 * n), n + 1) }
-  expect relay.parcels.get((1, 1))?.gaps.size == 1 and relay.tries.get(1)?.slices.size == 1
+  expect relay.parcels.get((1, 1))?.gaps.size == 0 and relay.tries.get(1)?.slices.size == 1
 }

@@ -244,7 +244,7 @@ pub fn Worker.try_again(edit self) {
   match @pending {
     some(share) if share.state_sizes is none => @call_roll(@last_try)
     some(share) if not share.is_complete() => {
-      slices = copy share.requested
+      slices = share.requested.keys()
       for slice in slices { @send_parcel(slice, [], @last_try) }
     }
     else => @send(leader, :finished(@id), @last_try)
