@@ -3,7 +3,8 @@
 
 import ./checkpoint { Step }
 import ./layout { GroupSize, Layout, LayoutError, WorkerId, is_among }
-import ./message { Epoch, Message, Point }
+import ./message { Epoch, Point }
+import ./network { Network }
 import ./recovery { Plan, PlanError, Report }
 import ./worker { Buffers, Saved, Worker, WorkerError, is_unchanged }
 
@@ -15,7 +16,7 @@ pub type Cluster {
   // A worker is none from when its machine dies until a spare takes over.
   workers: List<Worker?>,
   dead_machines: List<Text> = [],
-  network: Deque<Message> = Deque(),
+  network: Network = Network.new(),
   epoch: Epoch = 0,
 }
   claim @workers.size == @layout.worker_count()
@@ -283,9 +284,9 @@ spec fn is_recovering(slot: Worker?, point: Point) -> Bool {
   slot is some(worker) and worker.status == :recovering and worker.round.point == point
 }
 
-fn send_all(edit worker: Worker, edit network: Deque<Message>) {
+fn send_all(edit worker: Worker, edit network: Network) {
   claim is_unchanged(old worker, worker)
   claim (old network).items().is_prefix_of(network.items())
 
-  while worker.next_message() is some(message) { network.push_back(message) }
+  while worker.next_message() is some(message) { network.push(message) }
 }

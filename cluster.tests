@@ -1,3 +1,4 @@
+import ./message { Message }
 import ./recovery { PlanError }
 import ./worker { Buffers, Saved, WorkerError }
 
@@ -79,6 +80,11 @@ test "a machine can't be added twice or killed twice" {
   expect cluster.kill("z") fails ClusterError.not_running("z")
 }
 
+fn Cluster.in_flight(self) -> List<Message> {
+  var network = copy @network
+  List.filled_by(network.size, _ => network.remove(0))
+}
+
 // Each worker has sent a roll call, so message n is worker n's.
 fn saving_cluster() -> Cluster {
   var cluster = saved_cluster()
@@ -88,7 +94,7 @@ fn saving_cluster() -> Cluster {
 
 test "the message at an index is delivered, and the others keep their order" {
   var cluster = saving_cluster()
-  var expected = cluster.network.map(message => copy message)
+  var expected = cluster.in_flight()
   index = each(0..6)
   delivered = expected.remove(index)
 
@@ -97,17 +103,17 @@ test "the message at an index is delivered, and the others keep their order" {
   expected.push(receiver.next_message() else panic("a roll call is passed on"))
 
   cluster.deliver(index)
-  expect cluster.network.map(message => copy message) == expected
+  expect cluster.in_flight() == expected
 }
 
 test "the message at an index is lost, and the others keep their order" {
   var cluster = saving_cluster()
-  var expected = cluster.network.map(message => copy message)
+  var expected = cluster.in_flight()
   index = each(0..6)
   _ = expected.remove(index)
 
   cluster.lose(index)
-  expect cluster.network.map(message => copy message) == expected
+  expect cluster.in_flight() == expected
 
   cluster.run()
   for id in 0..states.size { expect cluster.worker(id).status == :saving }
@@ -144,25 +150,25 @@ test "a death wipes every worker of that machine, the leader too, and no other" 
 
 test "the messages in flight outlive a death and a recovery" {
   var cluster = saving_cluster()
-  in_flight = cluster.network.map(message => copy message)
+  in_flight = cluster.in_flight()
   cluster.add_spare("s")
   cluster.kill(each("a", "b", "c"))
-  expect cluster.network.map(message => copy message) == in_flight
+  expect cluster.in_flight() == in_flight
 
   _ = cluster.recover()
-  expect cluster.network.map(message => copy message).first_items(6) == in_flight
+  expect cluster.in_flight().first_items(6) == in_flight
 }
 
 test "a dead worker's messages still arrive, and those that are sent to it are lost" {
   var cluster = saving_cluster()
   cluster.kill("a")
-  expect cluster.network[0].to == 2 and cluster.network[4].to == 0
+  expect cluster.in_flight()[0].to == 2 and cluster.in_flight()[4].to == 0
 
   cluster.deliver(4)
   expect cluster.messages_in_flight() == 5
 
   cluster.deliver(0)
-  expect cluster.messages_in_flight() == 5 and cluster.network[4].to == 4
+  expect cluster.messages_in_flight() == 5 and cluster.in_flight()[4].to == 4
 }
 
 test "the groups are of the size that was asked for" {
@@ -210,8 +216,9 @@ test "a spare is rebuilt through the buffers that the caller chose" {
   cluster.kill("a")
   _ = cluster.recover()
   while cluster.messages_in_flight() > 0 {
-    most_parcels = max(most_parcels, cluster.network.count(message => message.body is :parcel(_)))
-    if cluster.network[0].body is :parcel(parcel) { largest = max(largest, parcel.sum.size) }
+    most_parcels =
+      max(most_parcels, cluster.in_flight().count(message => message.body is :parcel(_)))
+    if cluster.in_flight()[0].body is :parcel(parcel) { largest = max(largest, parcel.sum.size) }
     cluster.deliver()
   }
 

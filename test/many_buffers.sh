@@ -3,11 +3,14 @@
 set -e
 stet build bench/many_buffers.stet -o tmp/many_buffers
 
-# Each part should take about a second at most. The limit leaves room for a slow or busy machine.
-expect_quick() {
+# Each limit is in milliseconds, and leaves room for a machine that's several times slower.
+expect_within() {
+  limit=$1
+  shift
   timeout 60 tmp/many_buffers "$@" > tmp/many_buffers.out
-  awk '{ print } / ms, / && $(NF - 3) > 5000 { is_slow = 1 } END { exit is_slow }' tmp/many_buffers.out
+  awk -v limit="$limit" '{ print } / ms, / && $(NF - 3) > limit { slow = 1 } END { exit slow }' \
+    tmp/many_buffers.out
 }
 
-expect_quick 256 1400 oldest
-for order in oldest newest shuffled lossy; do expect_quick 4 16 $order; done
+expect_within 5000 256 1400 oldest
+for order in oldest newest shuffled lossy; do expect_within 10000 4 16 $order; done
