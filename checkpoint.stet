@@ -154,8 +154,14 @@ pub fn Checkpoint.bytes_lacking(self) -> Int? {
 // Notes the digests that a roll call has collected.
 pub fn Checkpoint.learn_digests(edit self, told: [Digest?]) {
   require told.size == @digests.size
+  claim @differs_only_in_digests(old self)
 
   add_unknown(edit @digests, told)
+}
+
+pub spec fn Checkpoint.differs_only_in_digests(self, before: Checkpoint) -> Bool {
+  identical(self, Checkpoint { ..before, digests: @digests })
+    and every stripes: Stripes { @agrees_with(stripes) == before.agrees_with(stripes) }
 }
 
 // Writes the sizes that this member knows into a list with an entry for each member.

@@ -11,6 +11,7 @@ const most_moved = 128
 
 pub type Network { pub readonly size: Size, shape: Shape }
   claim @size == @items().size
+  claim if @shape is :halves(halves) { halves.older.size > 0 and halves.newer.size > 0 }
 
 type Shape = queue(Deque<Message>) | halves(Halves)
 type Halves { older: Network, newer: Network }
@@ -24,6 +25,7 @@ fn Network.of(take messages: List<Message>) -> Network {
 }
 
 fn joined(take older: Network, take newer: Network) -> Network {
+  proved require older.size > 0 and newer.size > 0
   claim result.items() == (old older).items() + (old newer).items()
 
   Network { size: older.size + newer.size, shape: :halves(Halves { older, newer }) }
@@ -39,10 +41,12 @@ pub spec fn Network.items(self) -> [Message] {
 pub fn Network.push(edit self, take message: Message) {
   claim @items() == (old self).items() + [old message]
   claim terminates
+  decreases @size
 
   // The tree only gets deeper once its newer half has caught up, which keeps it shallow.
   if @shape is :halves(halves) and halves.newer.size >= halves.older.size {
-    self = joined(replace(edit self, Network.new()), Network.new())
+    self = joined(replace(edit self, Network.new()), Network.of([message]))
+    return
   }
 
   @size += 1
@@ -58,6 +62,7 @@ pub fn Network.remove(edit self, index: Size) -> Message {
   require index < @size
   claim result == (old self).items()[index] and @items() == (old self).items().without(index)
   claim terminates
+  decreases @size
 
   if edit @shape is :queue(messages) and most_moved < index < messages.size - most_moved {
     var older = replace(edit messages, Deque()).into_list()

@@ -39,7 +39,10 @@ pub type Job {
   // These are why the claims on the methods hold. proofs/ defines them, and shows that they last.
   claim are_seated(@layout, @workers)
   claim every worker in @workers { worker.job == @id }
-  claim if @plan is some(plan) { plan.job == @id }
+  claim if @plan is some(plan) {
+    plan.job == @id
+      and every id, worker in @workers { plan.first_epoch_of(id) == worker.first_epoch }
+  }
   claim @progress.epoch == @epoch and not is_newer(@promised, @progress.point)
   claim are_in_step(@workers, @plan, @progress)
   claim every message: Message {

@@ -148,8 +148,18 @@ pub fn Plan.new(layout: Layout, reports: [Report], job: JobId? = none) -> Plan f
 }
 
 fn first_epochs_in(reports: [Report]) -> Map<WorkerId, Epoch> {
+  proved require every j, report in reports {
+    every i in 0..j { reports[i].worker != report.worker }
+  }
+
+  claim every report in reports { (result.get(report.worker) else 0) == report.first_epoch }
+
   var first_epochs = Map<WorkerId, Epoch>()
-  for report in reports {
+  for at, report in reports {
+    invariant every i, other in reports {
+      (first_epochs.get(other.worker) else 0) == if i < at { other.first_epoch } else { 0 }
+    }
+
     if report.first_epoch > 0 { first_epochs[report.worker] = report.first_epoch }
   }
 

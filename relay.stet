@@ -91,6 +91,8 @@ fn Coverage.add(edit self, span: Span) -> Bool {
   }
 
   // Gaps never touch, so a span that has none of its bytes covered lies inside just one.
+  prove @has(@reached - 1) and every gap in @gaps.entries() { @has(gap.key) }
+  prove @has(span.start) or any gap in @gaps.entries() { gap.value <= span.start < gap.key }
   gap = @gaps.iter().at_least(span.end).first() else return false
   (start, end) = (gap.value, gap.key)
   if start > span.start { return false }

@@ -174,10 +174,19 @@ pub spec fn has_handled(before: Worker, message: Message, after: Worker) -> Bool
 pub spec fn may_become(before: Worker, message: Message, after: Worker) -> Bool {
   is_unchanged(before, after)
     or (is_listening(before, message) and match message.body {
-      :roll_call(_) | :parcel(_) => is_filled_further(before, message.body, after)
+      :roll_call(_) =>
+        is_filled_further(before, message.body, after) or has_noted_digests(before, after)
+      :parcel(_) => is_filled_further(before, message.body, after)
       :finished(id) => is_counted(before, id, after)
       :commit => is_committed(before, after)
     })
+}
+
+pub spec fn has_noted_digests(before: Worker, after: Worker) -> Bool {
+  is_unchanged(Worker { ..before, pending: after.pending }, after)
+    and before.pending is some(share)
+    and after.pending is some(noted)
+    and noted.differs_only_in_digests(share)
 }
 
 pub spec fn is_filled_further(before: Worker, body: Body, after: Worker) -> Bool {

@@ -91,6 +91,7 @@ spec fn has_shares_in_order(worker: Worker) -> Bool {
 spec fn is_halted_from(before: Worker, has_died: Bool, epoch: Int, after: Worker) -> Bool {
   after.id == before.id
     and after.job == before.job
+    and after.layout_digest == before.layout_digest
     and after.place == before.place
     and after.next_in_group == before.next_in_group
     and after.tally.worker_count == before.tally.worker_count
