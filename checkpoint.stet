@@ -155,6 +155,7 @@ pub fn Checkpoint.bytes_lacking(self) -> Int? {
 pub fn Checkpoint.learn_digests(edit self, told: [Digest?]) {
   require told.size == @digests.size
   claim @differs_only_in_digests(old self)
+  claim every at, digest in @digests { digest == ((old @digests)[at] else told[at]) }
 
   add_unknown(edit @digests, told)
 }

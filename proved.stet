@@ -38,7 +38,7 @@ pub type Job {
 }
   // These are why the claims on the methods hold. proofs/ defines them, and shows that they last.
   claim are_seated(@layout, @workers)
-  claim every worker in @workers { worker.job == @id }
+  claim every worker in @workers { worker.job == @id and worker.first_epoch <= @epoch }
   claim if @plan is some(plan) {
     plan.job == @id
       and every id, worker in @workers { plan.first_epoch_of(id) == worker.first_epoch }
@@ -141,9 +141,9 @@ pub fn Job.deliver(edit self, index: Size) {
   }
 }
 
-// A worker is given any message of another job, at any time.
+// A worker is given any message of another job, or from another layout, at any time.
 pub fn Job.deliver_stray(edit self, id: WorkerId, message: Message) {
-  require id < @workers.size, message.job != @id
+  require id < @workers.size, message.job != @id or message.layout_digest != @layout.digest
   claim identical(self, old self)
 
   @workers[id].receive(message) catch _ {}
@@ -157,9 +157,44 @@ pub fn Job.give_stray_plan(edit self, id: WorkerId, plan: Plan) {
   @workers[id].recover(plan) catch _ {}
 }
 
-// Any set of workers dies, and spares take their places. Everyone halts, and a plan is made.
-pub fn Job.lose(edit self, dead: [WorkerId], buffers: [Buffers]) {
-  require buffers.size == @workers.size
+// The same for any halt and plan of an earlier recovery.
+pub fn Job.give_late_orders(edit self, id: WorkerId, plan: Plan) {
+  require id < @workers.size, plan.epoch < @epoch
+  claim identical(self, old self)
+
+  give_late_orders(edit @workers[id], plan)
+}
+
+fn give_late_orders(edit worker: Worker, plan: Plan) {
+  proved require plan.epoch < worker.round.epoch
+  claim identical(worker, old worker)
+
+  _ = worker.halt(plan.epoch) catch _ {}
+  worker.recover(plan) catch _ {}
+}
+
+// The plan reaches a process that has been replaced, whatever that has done since.
+pub fn Job.give_plan_to_replaced(self, edit replaced: Worker) {
+  require replaced.id < @workers.size, replaced.first_epoch < @workers[replaced.id].first_epoch
+
+  // It refuses the plan, and so has nothing new to send.
+  claim identical(replaced, old replaced)
+
+  if @plan is some(plan) {
+    replaced.recover(plan) catch _ {}
+  }
+}
+
+// Any set of workers dies, and spares take their places. Those may be given any `late` orders of
+// earlier recoveries as they start. Then everyone halts, and a plan is made.
+pub fn Job.lose(edit self, dead: [WorkerId], buffers: [Buffers], late: [Plan] = []) {
+  require buffers.size == @workers.size, every plan in late { plan.epoch <= @epoch }
+
+  // Each of the dead counts as replaced from now on.
+  claim every id, worker in @workers {
+    was = (old @workers)[id].first_epoch
+    if dead.has(id) { worker.first_epoch > was } else { worker.first_epoch == was }
+  }
 
   // There's always a plan, unless a group has now lost two members.
   claim if loses_one_at_most(@layout, old @workers, dead) { @plan is not none }
@@ -172,13 +207,14 @@ pub fn Job.lose(edit self, dead: [WorkerId], buffers: [Buffers]) {
 
   proof everyone_holds_the_point(@workers, @plan, @progress)
   spec before = @scene()
-  (workers, reports) = @halted(dead, buffers)
+  (workers, reports) = @halted(dead, buffers, late)
   @workers = workers
   @epoch += 1
   @plan = some(Plan.new(@layout, reports, @id)) catch _ { none }
   @progress =
     proof_only(Progress { epoch: @epoch, decided: 0, point: @plan?.point else @progress.point })
   spec after = Scene { ..before, workers: @workers, progress: @progress }
+  proof halting_keeps_them_in_step(before.workers, dead, @workers, @plan, @progress)
   proof halting_keeps_it_right(before, @network, dead, after)
   proof if can_rebuild(@layout, reports) { a_plan_can_be_carried_out(after, reports) }
   proof if loses_one_at_most(@layout, before.workers, dead) {
@@ -188,8 +224,13 @@ pub fn Job.lose(edit self, dead: [WorkerId], buffers: [Buffers]) {
   proof if are_on_one_machine(@layout, dead) { a_machine_is_one_at_most(before, old @plan, dead) }
 }
 
-fn Job.halted(self, dead: [WorkerId], buffers: [Buffers]) -> (List<Worker>, List<Report>) {
-  require buffers.size == @workers.size
+fn Job.halted(
+  self,
+  dead: [WorkerId],
+  buffers: [Buffers],
+  late: [Plan],
+) -> (List<Worker>, List<Report>) {
+  require buffers.size == @workers.size, every plan in late { plan.epoch <= @epoch }
   claim result.0.size == @workers.size and result.1.size == @workers.size
   claim every id, worker in result.0 {
     is_halted_from(@workers[id], dead.has(id), @epoch + 1, worker)
@@ -204,17 +245,22 @@ fn Job.halted(self, dead: [WorkerId], buffers: [Buffers]) -> (List<Worker>, List
         and is_report_of(reports[done], worker)
     }
 
-    var worker = if dead.has(id) {
-      Worker.spare(@layout, id, @epoch + 1, buffers[id], @id)
-    } else {
-      copy before
-    }
+    var worker = if dead.has(id) { @started_spare(id, buffers[id], late) } else { copy before }
 
     reports.push(worker.halt(@epoch + 1) catch _ { panic("the epoch is new") })
     workers.push(worker)
   }
 
   (workers, reports)
+}
+
+fn Job.started_spare(self, id: WorkerId, buffers: Buffers, late: [Plan]) -> Worker {
+  proved require id < @workers.size, every plan in late { plan.epoch <= @epoch }
+  claim identical(result, Worker.spare(@layout, id, @epoch + 1, buffers, @id))
+
+  var spare = Worker.spare(@layout, id, @epoch + 1, buffers, @id)
+  for plan in late { give_late_orders(edit spare, plan) }
+  spare
 }
 
 // A machine is shared out, unless that fails. It's `lose` that starts the spare workers.

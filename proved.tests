@@ -107,3 +107,28 @@ test "what was rolled back is forgotten, and what's saved since is kept" {
   _ = job.resume(1)
   expect job.saved.get((0, 20)) == [2] and not job.saved.has((1, 20)) and job.saved.has((1, 10))
 }
+
+test "a job resumes despite late orders, another layout's messages and a worker that was replaced" {
+  var job = saved_job()
+  var replaced = copy job.workers[2]
+  job.lose([0, 1], tiny)
+  late = job.plan else panic("there's a plan")
+  for id in 0..6 { job.recover(id) }
+  job.settle()
+
+  job.lose([2, 3], tiny, [late])
+  _ = replaced.halt(job.epoch)
+  job.give_plan_to_replaced(edit replaced)
+  expect replaced.status == :halted
+
+  for id in 0..6 {
+    job.give_late_orders(id, late)
+    job.deliver_stray(id, Message { ..job.network[0], to: id, layout_digest: 0 })
+    job.recover(id)
+  }
+
+  job.settle()
+  for id in 0..6 {
+    expect job.resume(id) == Saved { step: 10, state: state_of(id, 10) }
+  }
+}

@@ -257,6 +257,7 @@ pub fn Worker.halt(edit self, epoch: Epoch) -> Report fails WorkerError {
   claim identical(@completed, old @completed) and identical(@pending, old @pending)
   claim succeeds
     == (epoch > old @round.epoch or (epoch == old @round.epoch and old @status == :halted))
+  claim if fails { identical(self, old self) }
   claim if succeeds { @status == :halted and is_report_of(result, self) }
 
   if epoch < @round.epoch or (epoch == @round.epoch and @status != :halted) { fail :wrong_epoch }

@@ -101,12 +101,34 @@ spec fn is_halted_from(before: Worker, has_died: Bool, epoch: Int, after: Worker
     and after.outbox.is_empty()
     and after.early.is_empty()
     and if has_died {
-      after.is_spare and after.completed is none and after.pending is none
+      after.first_epoch == epoch
+        and after.is_spare
+        and after.completed is none
+        and after.pending is none
     } else {
-      after.is_spare == before.is_spare
+      after.first_epoch == before.first_epoch
+        and after.is_spare == before.is_spare
         and identical(after.completed, before.completed)
         and identical(after.pending, before.pending)
     }
+}
+
+// A halted worker is in step with any point that it holds.
+proof fn halting_keeps_them_in_step(
+  before: [Worker],
+  dead: [WorkerId],
+  after: [Worker],
+  plan: Plan?,
+  progress: Progress,
+) {
+  require after.size == before.size and progress.is_rebuilding()
+  require every id, worker in after {
+    has_shares_in_order(before[id])
+      and is_halted_from(before[id], dead.has(id), progress.epoch, worker)
+      and (is_lost(worker) or holds(worker, progress.point))
+  }
+
+  claim every worker in after { is_in_step(worker, plan, progress) }
 }
 
 proof fn everyone_holds_the_point(workers: [Worker], plan: Plan?, progress: Progress) {
@@ -114,6 +136,8 @@ proof fn everyone_holds_the_point(workers: [Worker], plan: Plan?, progress: Prog
   claim every worker in workers {
     holds(worker, progress.point) or (is_lost(worker) and progress.is_rebuilding())
   }
+
+  claim every worker in workers { has_shares_in_order(worker) }
 }
 
 spec fn is_in_flight(network: [Message], workers: [Worker], message: Message) -> Bool {
