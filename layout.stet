@@ -272,6 +272,7 @@ pub fn Layout.share_out(edit self, dead: Str, among: [Text]) -> ignorable List<W
       }
     }
 
+    // The movers so far are just the dead machine's workers that have had their turn.
     invariant every other: WorkerId {
       movers.has(other) == (other < id and @machine_of(other) == dead)
     }
