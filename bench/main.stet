@@ -15,13 +15,16 @@ fn main() -> u8 {
   mean_size = mean_kib * 1024
   var cluster = Cluster.new(machines)
   for step in 1..=3 {
-    var total = 0
+    var total = 0, saving = 0s
     for id in 0..machines.size {
       state = state_of(id, step, mean_size)
       total += state.size
+      start = Clock.monotonic()
       cluster.save(id, step, state)
+      saving += Clock.monotonic() - start
     }
 
+    print_time("saving {step}", total, saving)
     start = Clock.monotonic()
     cluster.run()
     print_time("checkpoint {step}", total, Clock.monotonic() - start)
