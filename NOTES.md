@@ -1,7 +1,7 @@
 # Notes
 
 ## Open questions
-- Should sharing out ever be allowed to put two workers of one group on a machine? For now it isn't, since SPEC.md forbids it, and that machine's death would lose the checkpoint. So a worker whose group already has a member on every running machine can't be moved, however much memory they have. With the default group size of 8, that's every worker of a job on 8 equally loaded machines or fewer. Such a job needs a spare, or a smaller `group_size` from its start.
+None.
 
 ## Rules that must always hold
 1. No group ever contains two workers from the same machine, even after spares have taken over or workers have been shared out.
@@ -11,7 +11,7 @@
 5. Once any worker has been told that a checkpoint is complete, nobody resumes from an older one.
 6. If more is lost than parity can rebuild, I'm told so, and never given wrong bytes.
 7. Parity travels in a few small buffers, however large the states are. The network's repeats are never multiplied, and nor are repeats of a try.
-8. A damaged message, report or plan, or one from another job, is refused when it arrives, and never changes what a worker holds, sends or resumes with.
+8. A damaged message, report or plan, or one from another job, is refused when it arrives (another job's report, when a plan is made from it), and never changes what a worker holds, sends or resumes with.
 9. So long as every message also arrives intact, checkpoints and recoveries finish just as they would without the bad ones.
 10. If no machine dies, and everyone has saved the same step or taken the plan, then whatever was lost, one try by each waiting worker finishes the checkpoint or recovery, so long as nothing more is lost.
 11. No loss or try, at any moment, gives anyone wrong bytes, or lets a checkpoint go before its replacement is complete.
@@ -20,6 +20,7 @@
 14. Sharing out that fails moves nobody, and uses up no spare.
 15. One death never loses a completed checkpoint, even if the machine was only thought dead, and an earlier recovery's orders never change a later one's outcome.
 16. Nobody resumes until every spare is rebuilt.
+17. Time grows about in proportion to the bytes, whatever the count of buffers or the order of arrival.
 
 ## Other rules
 - If a machine dies before any checkpoint was completed, every worker is told to start from the beginning.
@@ -34,6 +35,8 @@
 - If workers save different steps for one checkpoint, it never completes, however often they try, and `receive` fails with `:steps_differ`. A recovery with no dead machine goes back to the last good one.
 - If a group loses a second member before the first is rebuilt, planning fails with `:lost` and the workers stay halted, unless a survivor never finished the first checkpoint, in which case everyone starts from the beginning. Several deaths that cost each group at most one member are survived.
 - Two layouts are the same if each group has the same workers in the same order, whichever group comes first. If a worker's isn't the planner's, planning fails with `:wrong_layout` and names that worker. Nothing is lost: start it again as a spare with the right layout, and halt everyone with a higher epoch.
+- If a process restarts with other bytes after its first share was complete, the others may still complete that checkpoint. It then has the bytes that the first process saved.
+- A spare's epoch has to be at least 1, and `Worker.spare` panics on 0.
 - Of two copies of a message, the one that reaches a worker first counts. If a try's copy overtakes an older one and is then lost, it takes another try.
 - Worker 0 has heard from a worker once it has counted that worker's word that it finished. A word that came before worker 0 saved, or took the plan, is counted when worker 0 has sent it on to itself.
 - A job's id may be any Int. A job that's given none is a different job from every one that has an id, even 0. A cluster has none, since nothing else can reach its network.

@@ -61,36 +61,23 @@ give each process a `Worker`, which does no input or output of its own.
    `try_again()`, send its messages as in 3, and start that wait over. The clock is yours. To tell
    a lost message from a worker that hasn't saved, see "When a worker keeps waiting".
 5. When a machine dies, call `layout.replace(dead, spare)`, or else `layout.share_out(dead, among)`,
-   where `among` lists running machines. Make the same call wherever messages are routed. **Raise
-   `epoch`,** which begins at 0. For each worker that moved, start a
-   `Worker.spare(layout, id, epoch, job: job_id)` on `layout.machine_of(id)`. It then refuses any
-   earlier recovery's orders, with `:wrong_epoch`.
+   where `among` lists running machines and no dead one. Make the same call wherever messages are
+   routed. **Raise `epoch`,** which begins at 0. For each worker that moved, start a
+   `Worker.spare(layout, id, epoch, job: job_id)` on `layout.machine_of(id)`.
 
    **A process that starts later** makes its layout from the machines and group size that the job
    *began* with, since the groups depend on the names. It then repeats every `replace` and
-   `share_out` that has succeeded, in the same order and with the same lists, so have your launcher
-   keep those. A plan doesn't compare machines, so nothing tells you if a process left one out.
+   `share_out` that has succeeded, in the same order and with the same lists. A plan doesn't compare
+   machines, so nothing tells you if a process left one out.
 6. Call `halt(epoch)` on every worker, spares included. Each recovery needs a higher epoch than the
    last, even if it starts no spare. Make `Plan.new(layout, reports, job: job_id)` from what they
    return, and pass it to each one's `recover`. Then 3 and 4 apply, as they do to a checkpoint.
 7. When a worker's `status` is `:resumable`, `resume()` returns the step and state to go on from.
 
 If another machine dies meanwhile, go back to 5. Noticing a death is your launcher's job, and so is
-sending a report or a plan again. tests/own_network.tests and tests/lossy_network.tests go through
-all of this.
-
-`receive` and `recover` fail with `:wrong_job` for another job's message or plan, and change
-nothing, so drop it and go on. Such a message's `to` may be a worker that this job doesn't have.
-`Plan.new` fails with `:wrong_job(worker)` for another job's report. Nothing is lost: start that
-spare again with the right id, and go back to 6. Programs that give no id all count as one job, so
-nothing keeps their messages apart. `halt` takes no id, so your own order to halt has to say which
-job it's for.
-
-`receive` fails with `:layouts_differ` if the sender's layout has other groups, or has a group's
-members in another order, and then no checkpoint completes. What a layout calls the machines only
-matters if it changes those. This message's `to` may be out of range too. Go to 6, where `Plan.new`
-fails with `:wrong_layout(worker)`. If the launcher's own layout is right, start that worker again
-as a spare with it.
+sending a report or a plan again. **The launcher has to keep the last epoch and every move,** even
+if it's restarted itself, since nothing here does. tests/own_network.tests and
+tests/lossy_network.tests go through all of this.
 
 `bytes.encode` and `bytes.try_decode` carry messages, reports and plans, each with a CRC-32C.
 `try_decode` returns none for one that was damaged, so drop it. Messages between live workers may be
@@ -98,9 +85,52 @@ reordered, repeated, damaged or lost, and a try makes up for any that don't arri
 
 One flipped bit, or a missing end, is always caught. Other accidental damage slips by about once in
 4 billion times. Workers still trust each other, so this is no defense against someone who forges a
-message, or against damage in a worker's own memory. Builds from before the checksum can't share a
-job with this one, since each refuses the other's bytes. Nor can builds from before `try_again`:
-their reports and plans are read, but each build refuses the other's messages.
+message, or against damage in a worker's own memory. Builds whose `Worker.spare` takes no epoch
+can't share a job with this one, which refuses their messages, reports and plans.
+
+## When something doesn't belong
+**Late orders.** Once a worker is in a later recovery, an earlier one's halt or plan changes nothing, and fails with `:wrong_epoch` or `:not_now`, so drop it. A new spare only knows that by the epoch that you gave it.
+So **raise the epoch each time that you start a worker as a spare,** even if the last spare never
+halted. Spares for different workers may share one. Two processes of one worker that were given the
+same epoch can't be told apart.
+
+**A machine that was only thought dead.** Its old workers may still get the halt, but they refuse
+that plan and every later one with `:bad_plan`, and can be stopped. Send a worker's messages to its
+newest process, and **plan with that one's report.** A report's `first_epoch` is the epoch that its
+spare was started with, or 0 for a worker that began with the job. `Plan.new` fails with
+`:bad_reports` if it's given both reports, but can't tell if it's given just the old one. Then it's
+the spare that refuses the plan, and the others may resume without it, so go back to 6 at once.
+
+**A process that starts again should start as a spare,** by 5 and 6. A machine that has rebooted can
+do that under its own name, with no move, though it still needs a new epoch. A `Cluster` has no
+such call. If a process starts again by `Worker.new` instead, nobody gets wrong bytes, but its share
+is gone and planning doesn't know that.
+- If it saves other bytes for a checkpoint that's under way, `receive` fails with `:states_differ`.
+  No try helps, so start it as a spare.
+- A plan that's made with its report may fail with `:lost`. Start it as a spare, and plan again.
+  If no other survivor has heard that the first checkpoint is complete, that plan may instead
+  have everyone start from the beginning.
+- After several such restarts in one group, a checkpoint can complete whose shares disagree. Its
+  rebuild then fails with `:states_differ`, and the job has to be started again.
+
+**Another layout.** `receive` fails with `:layouts_differ` if the sender's layout has other groups,
+or has a group's members in another order, and then no checkpoint completes. What a layout calls the
+machines only matters if it changes those. Go to 6, where `Plan.new` fails with
+`:wrong_layout(worker)`. If the launcher's own layout is right, start that worker as a spare with
+it.
+
+Layouts and states are compared by 64-bit hashes, so a difference slips by about once in 2^64 times.
+
+**Another job.** `receive` and `recover` fail with `:wrong_job` for another job's message or plan,
+and change nothing, so drop it and go on. A message from another job, or another layout, may have a
+`to` that this job doesn't have. A job's id is optional, but programs that give none all count as
+one job, so nothing keeps their messages apart. `halt` takes no id, so your own order to halt has to
+say which job it's for.
+
+`Plan.new` fails with `:wrong_job(worker)` for another job's report. Drop that report and plan
+again. If you have two for that worker, drop both, since halting it again with the same epoch gives
+its own once more. **Never restart a survivor for a stray report,** which would throw away its
+share. Only a spare that you gave the wrong id has to be started again.
 
 ## Sharing out a dead machine
 `layout.share_out(dead, among)` moves a dead machine's workers to the listed machines, and returns
@@ -110,9 +140,9 @@ order and repeats don't matter. Nobody else moves, and the groups stay as they w
 doesn't know which machines have died, so if several have, leave them all out of the list.
 
 **A worker never moves to a machine that has a member of its group,** since that machine's death
-would then lose the checkpoint. So sharing out takes more machines than a group has members. With
-the default `group_size`, a job on 8 equally loaded machines or fewer has every group on every
-machine, and can't be shared out among them. Start such a job with a smaller `group_size`, which
+would then lose the checkpoint. So a job whose groups span every machine needs a spare. With the
+default `group_size`, that's any job on 8 equally loaded machines or fewer, and it can be 15
+machines with one worker each. To share out such a job, start it with a smaller `group_size`, which
 costs more parity.
 
 | It fails with | When |
@@ -144,8 +174,8 @@ finished, itself included, in rising order. Ask each of those what it awaits, an
   already ended the checkpoint or recovery that another still waits for. That one missed the word,
   and its own try mends that.
 - **If they're all waiting and no answer changes, a message was lost,** so have them try again.
-- **No try helps if a machine has died,** or if `receive` is failing with `:steps_differ`. Both take
-  a recovery.
+- **No try helps if a machine has died,** or if `receive` is failing with `:steps_differ`,
+  `:states_differ` or `:layouts_differ`. They all take a recovery.
 
 ## Memory and speed
 In a group of n, a worker's parity is 1/(n - 1) of the largest state among its neighbors. Groups
@@ -154,20 +184,24 @@ being made, a worker holds the old one too. Its parity travels in the `Buffers` 
 default two of 64 KiB. Each worker and each spare may have its own size and count, and it passes on
 its neighbors' parcels whatever their size.
 
-bench/main.stet times a cluster on one core, with no real network. With 1,600 workers and 1.6 GiB
-of state, a checkpoint took 170 ms, and rebuilding a machine's 16 workers took 6 ms. With 64 workers
-and 4 GiB, a checkpoint took 0.3 to 0.8 s.
+`save` hashes the state before it returns, which takes about 55 ms for each GiB. The hashes add
+about 22 bytes to a parcel, and a plan grows by a few bytes for each worker that's on a spare.
 
-The checksum is only worked out when something is encoded or decoded, so it costs nothing if
-messages don't travel as bytes, as in a `Cluster`. If they do, it adds about 50 ms for each GiB
-that's sent, in all. bench/as_bytes.stet times that, again on one core with no real network.
+bench/main.stet times a cluster on one core, with no real network, and bench/as_bytes.stet does the
+same with every message encoded and decoded. The checksum is only worked out then, and adds about
+50 ms for each GiB that's sent, in all.
 
-| Milliseconds, without and with the checksum | Not as bytes | As bytes |
-|-|-|-|
-| A checkpoint of 1,600 workers and 1.6 GiB | 170 and 170 | 340 and 380 |
-| Rebuilding 16 of those workers | 7 and 7 | 13 and 19 |
-| A checkpoint of 64 workers and 4 GiB | 270 and 270 | 530 and 720 |
-| A checkpoint of 16,000 workers and 62 MiB | 60 and 60 | 130 and 150 |
+| Milliseconds | All the saves | Then the messages | Or those as bytes |
+|-|-|-|-|
+| A checkpoint of 1,600 workers and 1.6 GiB | 90 | 190 | 400 |
+| Rebuilding 16 of those workers | | 7 | 19 |
+| A checkpoint of 64 workers and 4 GiB | 200 | 250 to 600 | 620 to 1,100 |
+| A checkpoint of 16,000 workers and 62 MiB | 10 | 80 | 170 |
+
+No message costs a search through all the buffers, so their count may be as large as you like.
+bench/many_buffers.stet gives two workers a million buffers of 1,400 bytes each. With states of
+256 MiB, a checkpoint took 0.3 s and a rebuild 0.5 s, and twice the bytes took twice as long. In a
+shuffled order they took 1.5 and 1.9 s, and eight times the bytes took about 11 times as long.
 
 bench/lossy.stet loses one message in a thousand, and has every worker try again whenever the
 network goes quiet. With 64 workers and 4 GiB, a checkpoint lost about 100 messages, and took two or
@@ -190,14 +224,16 @@ machine may be shared out at any point too. These hold, within the limits that f
 - If one machine dies while no recovery is under way, a plan is made, and no worker refuses it. The
   same goes for any deaths that leave no group with two members to rebuild.
 - A message or a plan with another job's id may reach any worker at any point, and changes nothing.
+  The same goes for a message with another layout's hash.
+- An earlier recovery's halt and plan may reach any worker at any point, even a spare that has just
+  started, and change nothing.
+- A process that has been replaced refuses the plan, whatever it has done since, and is unchanged.
 
 That proof doesn't show that a checkpoint or a recovery ever finishes, and it doesn't run a
-`Cluster`. It also assumes four things. **If either of the first two is false, a worker can resume
-with wrong bytes and no error,** as REVIEWS.md shows.
-- Every worker has the same layout. A plan checks the survivors and the spares, but not the layout
-  that a dead worker had.
-- No order to halt, and no plan, arrives late from an earlier recovery. A survivor refuses those,
-  but a spare that has just started doesn't.
+`Cluster`. It also assumes four things.
+- Every worker has the same layout, and a process only starts again as a spare. That nobody gets
+  wrong bytes otherwise is only tested.
+- The launcher gives each spare a new epoch, and plans with the newest processes' reports.
 - Everyone halts at one moment, though each takes the plan and resumes in its own time.
 - Messages, reports and plans arrive as they were sent, or not at all, which is the checksum's job.
 
@@ -211,12 +247,14 @@ with wrong bytes and no error,** as REVIEWS.md shows.
   are only tested.
 - A plan picks the newest checkpoint that every survivor reports holding. No checkpoint is picked if
   a group has lost two members. No plan is made if a worker reports a place in its group, a next
-  neighbor or a number of workers that differs from the planner's layout.
+  neighbor, a number of workers or a layout's hash that differs from the planner's.
 - The checksum accepts bytes that it has guarded, and gives them back as they were. It refuses them
   if any one byte has changed. That messages, reports and plans go through it is only tested.
 - A worker fails with `:wrong_job` exactly when a message or a plan has another id than it was
   started with, and all its own messages and reports have its id. Planning fails with `:wrong_job`
   exactly when a report has another id than the planner's, and names such a report's worker.
+- `receive` fails with `:layouts_differ` exactly when a message of its job has another layout's
+  hash than the worker's. No move changes that hash.
 - A worker never awaits more slices than it has buffers, or a slice that's larger than a buffer.
 - A try changes no share, and nothing at all on a worker that isn't waiting. It sends at most one
   message for each buffer, and asks for no slice but those that the worker awaits.
@@ -249,7 +287,12 @@ with wrong bytes and no error,** as REVIEWS.md shows.
   reports and plans travel as bytes.
 - That a damaged message, report or plan is refused, and the job goes on as it would without it.
   Tests flip every bit and cut at every length in a small job, and draw other kinds of damage.
-- That nobody gets wrong bytes when the spares or the launcher have a different layout.
+- That nobody gets wrong bytes when some workers, the spares or the launcher have another layout,
+  and that a checkpoint completes exactly when the workers' groups are the same.
+- That nobody gets wrong bytes when processes start again by `Worker.new`. Tests restart up to four
+  at any points, while messages are lost, repeated and reordered.
+- That recoveries finish just as they would have, when orders come late or replaced workers run on.
+- That time doesn't grow with the square of the buffers' count, in four orders of arrival.
 - That a `Cluster` passes the right messages and reports between its workers, and which spare takes
   over which machine.
 - That a `Cluster` that's short of spares shares out whenever it can, in the order that the machines

@@ -17,3 +17,10 @@ test "in a group of 5, the parity is a quarter of the largest neighbor's state" 
   expect cluster.worker(1).bytes_held() == 400 + 1000
   expect cluster.worker(4).bytes_held() == 1000
 }
+
+test "15 machines with one worker each can't be shared out among themselves, and 16 can" {
+  count = each(15, 16)
+  var layout = Layout.new(machines(count))
+  movers = layout.share_out("m0", machines(count)[1..]) catch :no_place(_) { [] }
+  expect movers.size == if count == 16 { 1 } else { 0 }
+}

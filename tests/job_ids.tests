@@ -123,3 +123,12 @@ test "the errors say that it's another job" {
   expect "{WorkerError.wrong_job}" == "that message or plan is from another job"
   expect "{PlanError.wrong_job(1)}" == "worker 1 was started for another job"
 }
+
+test "a stray report is dropped along with its worker's own, which is asked for again" {
+  var first = job_without_birch(1, first_states), second = job_without_birch(2, second_states)
+  reports = second.halt(1)
+  expect second.plan([first.halt(1)[2]] + reports) fails PlanError.wrong_job(2)
+
+  second.recover(second.plan(reports[..2] + [bytes.encode(second.workers[2].halt(1))]))
+  second.expect_to_resume(100, second_states)
+}
