@@ -89,10 +89,11 @@ message, or against damage in a worker's own memory. Builds whose `Worker.spare`
 can't share a job with this one, which refuses their messages, reports and plans.
 
 ## When something doesn't belong
-**Late orders.** Once a worker is in a later recovery, an earlier one's halt or plan changes nothing, and fails with `:wrong_epoch` or `:not_now`, so drop it. A new spare only knows that by the epoch that you gave it.
-So **raise the epoch each time that you start a worker as a spare,** even if the last spare never
-halted. Spares for different workers may share one. Two processes of one worker that were given the
-same epoch can't be told apart.
+**Late orders.** Once a worker is in a later recovery, an earlier one's halt or plan changes
+nothing, and fails with `:wrong_epoch` or `:not_now`, so drop it. A new spare only knows that by the
+epoch that you gave it. So **raise the epoch each time that you start a worker as a spare,** even if
+the last spare never halted. Spares for different workers may share one. Two processes of one worker
+that were given the same epoch can't be told apart.
 
 **A machine that was only thought dead.** Its old workers may still get the halt, but they refuse
 that plan and every later one with `:bad_plan`, and can be stopped. Send a worker's messages to its
