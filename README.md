@@ -108,9 +108,9 @@ such call. If a process starts again by `Worker.new` instead, nobody gets wrong 
 is gone and planning doesn't know that.
 - If it saves other bytes for a checkpoint that's under way, `receive` fails with `:states_differ`.
   No try helps, so start it as a spare.
-- A plan that's made with its report may fail with `:lost`. Start it as a spare, and plan again.
-  If no other survivor has heard that the first checkpoint is complete, that plan may instead
-  have everyone start from the beginning.
+- A plan that's made with its report may have everyone start from the beginning, if no other
+  survivor has heard that the first checkpoint is complete. Otherwise it may fail with `:lost`, and
+  then you can start that process as a spare, and plan again.
 - After several such restarts in one group, a checkpoint can complete whose shares disagree. Its
   rebuild then fails with `:states_differ`, and the job has to be started again.
 
