@@ -62,6 +62,22 @@ test "losing two members of a group is reported" {
   expect cluster.resume(0) fails WorkerError.not_now(:halted)
 }
 
+test "a recovery that fails with :lost has already moved the workers, and halted them" {
+  var cluster = Cluster.new(["ash", "birch", "cedar"])
+  for id, state in ["AAAA", "BBBB", "CCCC"] { cluster.save(id, 100, copy state.bytes) }
+  cluster.run()
+  for spare in ["dogwood", "elm", "fir"] { cluster.add_spare(spare) }
+  cluster.kill("cedar")
+  cluster.kill("ash")
+
+  expect cluster.recover() fails PlanError.lost
+  for id, machine in ["elm", "birch", "dogwood"] {
+    expect cluster.layout.machine_of(id) == machine and cluster.worker(id).status == :halted
+  }
+
+  expect cluster.spares == ["fir"]
+}
+
 test "a recovery with no dead machine abandons a checkpoint that's stuck" {
   var cluster = saved_cluster()
   for id in 0..states.size { cluster.save(id, 20 + id, []) }

@@ -107,6 +107,16 @@ test "another job's report is named even if it's one too many, and from another 
   expect second.plan(reports) fails PlanError.wrong_job(2)
 }
 
+test "of several reports from another job, the first is named" {
+  var job = Job.new(id: 7), other = Job.new(id: 6)
+  job.complete(100, first_states)
+  other.complete(100, first_states)
+  own = job.halt(1)
+  strays = other.halt(1)
+  expect job.plan([own[0], strays[2], strays[1]]) fails PlanError.wrong_job(2)
+  expect job.plan([own[0], strays[1], strays[2]]) fails PlanError.wrong_job(1)
+}
+
 test "a halted worker refuses another job's plan, and then takes its own" {
   var first = job_without_birch(1, first_states), second = job_without_birch(2, second_states)
   first_reports = first.halt(1)

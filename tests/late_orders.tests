@@ -69,6 +69,18 @@ test "a report says which process made it, and a spare refuses a plan that's for
   expect job.workers[1].recover(Plan.new(job.layout, reports, job: 7)) fails :bad_plan
 }
 
+test "epochs may be skipped, and a spare's report keeps the one that it was started with" {
+  var job = Job.new(id: 7)
+  job.complete(100, first_states)
+  job.layout.replace("birch", "dogwood")
+  job.workers[1] = Worker.spare(job.layout, 1, epoch: 3, job: 7)
+  expect job.workers[1].halt(2) fails :wrong_epoch
+
+  expect List.filled_by(3, id => Int(job.workers[id].halt(5).first_epoch)) == [0, 3, 0]
+  job.begin_recovery(5)
+  job.expect_to_resume(100, first_states)
+}
+
 test "a machine that has rebooted is its own spare, with no move" {
   var job = Job.new(id: 7)
   job.complete(100, first_states)

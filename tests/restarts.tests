@@ -129,6 +129,21 @@ test "a process that restarts with other bytes is refused, and everyone can star
   job.complete(100, first_states)
 }
 
+test "a process that restarts with the same bytes is refused nothing" {
+  var job = Job.new(id: 7)
+  job.save(100, first_states)
+  for _ in 0..3 { job.deliver() }
+  job.restart(1, 100, "BBBB")
+  job.run()
+  job.try_again()
+  job.run()
+  job.expect_completed(100)
+
+  job.replace(each("ash", "birch", "cedar"), "dogwood")
+  job.begin_recovery()
+  job.expect_to_resume(100, first_states)
+}
+
 test "a process that restarts after a checkpoint leaves no plan, until it starts as a spare" {
   var job = Job.new(id: 7)
   job.complete(100, first_states)

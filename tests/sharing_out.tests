@@ -42,6 +42,13 @@ test "a worker passes over a machine that has a member of its group, even the em
   expect birch_among(machines, ["dogwood", "elm"]) == ["elm", "dogwood"]
 }
 
+test "on a tie, names sort by their bytes" {
+  (among, first) = each((["node2", "node10"], "node10"), (["a", "Z"], "Z"))
+  var layout = Layout.new(["ash", "birch", "cedar"])
+  expect layout.share_out("birch", among.map(name => "{name}")) == [1]
+  expect layout.machine_of(1) == first
+}
+
 test "sharing out that fails says why, and moves nobody" {
   before = Layout.new(pairs, 2)
   var layout = copy before
