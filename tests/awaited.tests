@@ -5,7 +5,7 @@ import ./job { Job, first_states }
 test "a spare lacks its state and its parity, once it has learned the sizes" {
   var job = Job.new()
   job.complete(100, first_states)
-  job.lose_birch()
+  job.replace_birch()
   job.begin_recovery()
   expect job.awaited() == [:everyone_else, :group(none), :everyone_else]
   expect job.workers[0].unheard_from() == [0, 1, 2]
@@ -23,7 +23,7 @@ test "a worker that's idle, halted or resumable awaits nothing, and lists nobody
   expect_nothing_awaited(job)
 
   job.save(200, first_states)
-  job.lose_birch()
+  job.replace_birch()
   reports = job.halt(1)
   expect_nothing_awaited(job)
 
@@ -52,11 +52,11 @@ fn Job.watch(edit self, id: Int) -> List<Int> {
 }
 
 test "the bytes that are lacking fall with each slice that arrives" {
-  var job = Job.new([Buffers { size: 4 }; 3])
+  var job = Job.new(buffers: [Buffers { size: 4 }])
   job.save(100, ["a".repeat(20), "b".repeat(6), ""])
   expect job.watch(1) == [10, 6, 2]
 
-  job.lose_birch(Buffers { size: 100, count: 1 })
+  job.replace_birch(Buffers { size: 100, count: 1 })
   job.begin_recovery()
   expect job.watch(1) == [16, 13, 3]
 }

@@ -1,13 +1,16 @@
 // The network may damage a message, a report or a plan.
 import bytes { Bytes }
-import neighbors { Buffers, Message, Plan, Report }
-import ./job { Job, first_states }
+import neighbors { Buffers, Message }
+import ./job { Job, first_states, second_states }
 
 fn with_bit_flipped(sent: [u8], bit: Int) -> List<u8> {
   var damaged = copy sent
   damaged[bit / 8] ^= u8(1) << (bit % 8)
   damaged
 }
+
+// Returns the oldest message as it travels.
+fn Job.oldest_bytes(self) -> List<u8> { bytes.encode(@network[0]) }
 
 // Gives other bytes to the worker that the oldest message is for, and returns whether it took them.
 fn Job.is_taken(edit self, damaged: [u8]) -> Bool {
@@ -25,7 +28,7 @@ fn Job.deliver_up_to_parcel(edit self, states: [Text]) -> Size {
   loop {
     for state in states {
       piece = concat([[piece_header], state.first_bytes(2)])
-      if @network[0].bytes.find_bytes(piece) is some(at) { return at + 1 }
+      if @oldest_bytes().find_bytes(piece) is some(at) { return at + 1 }
     }
 
     @deliver()
@@ -36,12 +39,10 @@ test "a parcel with a flipped bit doesn't spoil what a spare resumes with" {
   var job = Job.new()
   job.save(100, first_states)
   at = job.deliver_up_to_parcel(["BBBB"])
-  _ = job.is_taken(with_bit_flipped(job.network[0].bytes, 8 * at))
+  _ = job.is_taken(with_bit_flipped(job.oldest_bytes(), 8 * at))
   job.run()
 
-  job.lose_birch()
-  job.begin_recovery()
-  job.expect_to_resume(100, first_states)
+  job.expect_to_outlive_birch(100, first_states)
 }
 
 // Returns the bytes with each bit flipped in turn, and cut short at each length.
@@ -53,10 +54,9 @@ fn flips_and_cuts(sent: [u8]) -> List<List<u8>> {
 // A damaged copy of the oldest message has to be refused and change nothing, unless it means the
 // same.
 fn Job.expect_no_harm(edit self, damaged: [u8]) {
-  intact = bytes.try_decode<Message>(@network[0].bytes)
   before = copy @workers
   if @is_taken(damaged) {
-    expect bytes.try_decode<Message>(damaged) == intact
+    expect bytes.try_decode<Message>(damaged) == @network[0]
   } else {
     expect @workers == before
   }
@@ -65,7 +65,7 @@ fn Job.expect_no_harm(edit self, damaged: [u8]) {
 // Tries each flip and cut of each message, ahead of the intact one, and has `finish` go on from it.
 fn Job.try_each_damage(edit self, finish: fn(edit Job)) {
   while not @network.is_empty() {
-    for damaged in flips_and_cuts(@network[0].bytes) {
+    for damaged in flips_and_cuts(@oldest_bytes()) {
       var job = copy self
       job.expect_no_harm(damaged)
       finish(edit job)
@@ -83,9 +83,7 @@ test "any message of a checkpoint may arrive flipped or cut, and then intact" {
     job.run()
     expect job.workers.all(worker => worker.completed_step() == 100)
 
-    job.lose_birch()
-    job.begin_recovery()
-    job.expect_to_resume(100, first_states)
+    job.expect_to_outlive_birch(100, first_states)
   })
 }
 
@@ -93,7 +91,7 @@ test "any message of a rebuild may arrive flipped or cut, and then intact" {
   set_time_limit(120s)
   var running = Job.new()
   running.complete(100, first_states)
-  running.lose_birch()
+  running.replace_birch()
   running.begin_recovery()
   running.try_each_damage((edit job) => job.expect_to_resume(100, first_states))
 }
@@ -103,28 +101,25 @@ test "a try makes up for a message that only arrives damaged, and may be damaged
   var running = Job.new()
   running.save(100, first_states)
   at = running.deliver_up_to_parcel(["BBBB"])
-  expect not running.is_taken(with_bit_flipped(running.network[0].bytes, 8 * at))
+  expect not running.is_taken(with_bit_flipped(running.oldest_bytes(), 8 * at))
   running.lose()
   running.run()
 
   running.try_again()
   running.try_each_damage((edit job) => {
     job.run()
-    job.lose_birch()
-    job.begin_recovery()
-    job.expect_to_resume(100, first_states)
+    job.expect_to_outlive_birch(100, first_states)
   })
 }
 
 test "a checkpoint whose parcel only arrives damaged never replaces the last one" {
   var job = Job.new()
   job.complete(100, first_states)
-  states: List<Text> = ["DDDD", "EEEE", "FFFF"]
-  job.save(200, states)
-  at = job.deliver_up_to_parcel(states)
-  expect not job.is_taken(with_bit_flipped(job.network[0].bytes, 8 * at + each(0..16)))
+  job.save(200, second_states)
+  at = job.deliver_up_to_parcel(second_states)
+  expect not job.is_taken(with_bit_flipped(job.oldest_bytes(), 8 * at + each(0..16)))
 
-  _ = job.network.pop_front()
+  job.lose()
   job.run()
   expect job.workers.all(worker => worker.completed_step() == 100)
 
@@ -135,31 +130,33 @@ test "a checkpoint whose parcel only arrives damaged never replaces the last one
 test "a report or a plan that's flipped or cut is refused, unless it means the same" {
   var job = Job.new()
   job.complete(100, first_states)
-  job.lose_birch()
+  job.replace_birch()
 
   reports = job.halt(1)
   for intact in reports {
-    for damaged in flips_and_cuts(intact) { expect is_refused_or_same<Report>(damaged, intact) }
+    for damaged in flips_and_cuts(bytes.encode(intact)) {
+      expect is_refused_or_same(damaged, intact)
+    }
   }
 
   plan = job.plan(reports)
-  for damaged in flips_and_cuts(plan) { expect is_refused_or_same<Plan>(damaged, plan) }
+  for damaged in flips_and_cuts(bytes.encode(plan)) { expect is_refused_or_same(damaged, plan) }
 
   job.recover(plan)
   job.expect_to_resume(100, first_states)
 }
 
-fn is_refused_or_same<T: Bytes<bytes.Anywhere> + Equal>(damaged: [u8], intact: [u8]) -> Bool {
+fn is_refused_or_same<T: Bytes<bytes.Anywhere> + Equal + Owned>(damaged: [u8], intact: T) -> Bool {
   decoded = bytes.try_decode<T>(damaged)
-  decoded is none or decoded == bytes.try_decode<T>(intact)
+  decoded is none or decoded == intact
 }
 
 test "a flip is caught all along a parcel that fills the default buffer" {
   var job = Job.new()
   job.save(100, List.filled(3, "A".repeat(2 * Buffers {}.size)))
-  while job.network[0].bytes.size < Buffers {}.size { job.deliver() }
+  while job.oldest_bytes().size < Buffers {}.size { job.deliver() }
 
-  intact = copy job.network[0].bytes
+  intact = job.oldest_bytes()
   bits = 8 * intact.size
   for bit in 0..bits {
     if bit < 800 or bit >= bits - 800 or bit % 997 == 0 {
@@ -197,7 +194,7 @@ fn with_damage(sent: [u8], damage: Damage) -> List<u8> {
 
 fn Job.run_with(edit self, damage: Damage) {
   while not @network.is_empty() {
-    @expect_no_harm(with_damage(@network[0].bytes, damage))
+    @expect_no_harm(with_damage(@oldest_bytes(), damage))
     @deliver()
   }
 }
@@ -207,23 +204,23 @@ test "whatever the damage, a job that also gets everything intact ends as an und
   buffers: [Buffers; 3],
   damage: Damage,
 ) {
-  var job = Job.new(buffers), undisturbed = Job.new(buffers)
+  var job = Job.new(buffers: buffers), undisturbed = Job.new(buffers: buffers)
   job.save(100, states)
   job.run_with(damage)
 
-  job.lose_birch()
+  job.replace_birch()
   reports = job.halt(1)
   plan = job.plan(reports)
-  expect reports.all(intact => is_refused_or_same<Report>(with_damage(intact, damage), intact))
-  expect is_refused_or_same<Plan>(with_damage(plan, damage), plan)
+  expect reports.all(
+    intact => is_refused_or_same(with_damage(bytes.encode(intact), damage), intact)
+  )
+  expect is_refused_or_same(with_damage(bytes.encode(plan), damage), plan)
 
   job.recover(plan)
   job.run_with(damage)
   job.expect_to_resume(100, states)
 
   undisturbed.complete(100, states)
-  undisturbed.lose_birch()
-  undisturbed.begin_recovery()
-  undisturbed.expect_to_resume(100, states)
+  undisturbed.expect_to_outlive_birch(100, states)
   expect job == undisturbed
 }

@@ -1,69 +1,76 @@
-// A helper for tests. It runs workers 0, 1 and 2 on ash, birch and cedar, unless it's given other
-// machines, and everything travels between them as bytes.
-import bytes
+// The helper that all tests of Workers share. It stands in for a program's launcher and network.
+//
+// Unless a test says otherwise, workers 0, 1 and 2 are on ash, birch and cedar, and the oldest
+// message arrives next. Every message, report and plan is encoded and decoded on its way.
+import bytes { Anywhere, Bytes }
 import neighbors {
   Awaited, Buffers, Epoch, GroupSize, JobId, Layout, Message, Plan, Report, Saved, Step, Worker,
   WorkerError, WorkerId,
 }
 
 pub const first_states: List<Text> = ["AAAA", "BBBB", "CCCC"]
+pub const second_states: List<Text> = ["DDDD", "EEEE", "FFFF"]
 
-pub data Packet { to: WorkerId, bytes: List<u8> }
+// Returns what arrives when a value is sent as bytes.
+pub fn via_bytes<T: Bytes<Anywhere> + Owned>(value: T) -> T {
+  bytes.try_decode<T>(bytes.encode(value)) else panic("what was encoded can be decoded")
+}
 
 pub data Job {
   id: JobId?,
   layout: Layout,
   workers: List<Worker>,
-  network: Deque<Packet> = Deque(),
+  network: Deque<Message> = Deque(),
   last_epoch: Epoch = 0,
 }
 
-pub fn Job.new(buffers: [Buffers] = [Buffers {}; 3], id: JobId? = none) -> Job {
-  Job.on(["ash", "birch", "cedar"], buffers, id)
+pub fn Job.new(id: JobId? = none, buffers: [Buffers] = [Buffers {}]) -> Job {
+  Job.on(["ash", "birch", "cedar"], id, buffers: buffers)
 }
 
+// `buffers` has an entry for each worker, or just one for them all.
 pub fn Job.on(
   machines: [Text],
-  buffers: [Buffers],
   id: JobId? = none,
   group_size: GroupSize = 8,
+  buffers: [Buffers] = [Buffers {}],
 ) -> Job {
+  require buffers.size == 1 or buffers.size == machines.size
+
   layout = Layout.new(machines, group_size)
-  workers = List.filled_by(machines.size, n => Worker.new(layout, n, buffers[n], job: id))
+  workers = List.filled_by(machines.size, n => Worker.new(layout, n, buffers[n % buffers.size], id))
   Job { id, layout, workers }
 }
 
 pub fn Job.save(edit self, step: Step, states: [Text]) {
-  for id, state in states { @workers[id].save(step, copy state.bytes) }
-  @send_all()
+  for id, state in states { @save_one(id, step, state) }
 }
 
-pub fn Job.save_one(edit self, id: WorkerId, step: Step, state: Str) {
-  @workers[id].save(step, copy state.bytes)
-  @send_all()
+pub fn Job.save_one(edit self, id: WorkerId, step: Step, state: [u8]) {
+  @workers[id].save(step, copy state)
+  @send(id)
 }
 
-fn Job.send_all(edit self) {
-  for edit worker in @workers { send_from(edit worker, edit @network) }
+// Puts all of a worker's messages on the network.
+fn Job.send(edit self, id: WorkerId) { send_from(edit @workers[id], edit @network) }
+
+// The same, for a process that needn't be one of the job's.
+pub fn send_from(edit worker: Worker, edit network: Deque<Message>) {
+  while worker.next_message() is some(message) { network.push_back(via_bytes(message)) }
 }
 
-pub fn send_from(edit worker: Worker, edit network: Deque<Packet>) {
-  while worker.next_message() is some(message) {
-    network.push_back(Packet { to: message.to, bytes: bytes.encode(message) })
-  }
+// Gives a message to its worker, whether or not it's in flight, and sends the replies.
+pub fn Job.receive(edit self, take message: Message) {
+  to = message.to
+  @workers[to].receive(message)
+  @send(to)
 }
 
-// Delivers the oldest message.
-pub fn Job.deliver(edit self) {
-  packet = @network.pop_front() else panic("a message is in flight")
-  message = bytes.try_decode<Message>(packet.bytes) else panic("a message can be decoded")
-  @workers[packet.to].receive(message)
-  @send_all()
-}
+// Delivers one of the messages in flight, which are numbered from the oldest.
+pub fn Job.deliver(edit self, index: Size = 0) { @receive(@network.remove(index)) }
 
-pub fn Job.lose(edit self) {
-  _ = @network.pop_front() else panic("a message is in flight")
-}
+// Loses one, which is numbered in the same way.
+pub fn Job.lose(edit self, index: Size = 0) { _ = @network.remove(index) }
 
 // Delivers messages until there are none left, and returns how many that took.
 pub fn Job.run(edit self) -> ignorable Int {
@@ -90,10 +97,13 @@ pub fn Job.run_past_refusals(edit self) -> ignorable Set<WorkerError> {
   errors
 }
 
-// Has each of these workers try again.
-pub fn Job.try_again(edit self, ids: [WorkerId] = [0, 1, 2]) {
-  for id in ids { @workers[id].try_again() }
-  @send_all()
+pub fn Job.try_again(edit self) {
+  for id in 0..@workers.size { @try_one(id) }
+}
+
+pub fn Job.try_one(edit self, id: WorkerId) {
+  @workers[id].try_again()
+  @send(id)
 }
 
 pub fn Job.awaited(self) -> List<Awaited> { @workers.map(worker => worker.awaited()) }
@@ -101,14 +111,14 @@ pub fn Job.awaited(self) -> List<Awaited> { @workers.map(worker => worker.awaite
 pub fn Job.complete(edit self, step: Step, states: [Text]) {
   @save(step, states)
   @run()
-  expect @workers.all(worker => worker.completed_step() == step)
+  @expect_completed(step)
 }
 
 pub fn Job.expect_completed(self, step: Step) {
   expect @workers.all(worker => worker.status == :idle and worker.completed_step() == step)
 }
 
-pub fn Job.lose_birch(edit self, buffers: Buffers = Buffers {}) {
+pub fn Job.replace_birch(edit self, buffers: Buffers = Buffers {}) {
   @replace("birch", "dogwood", buffers)
 }
 
@@ -117,51 +127,40 @@ pub fn Job.replace(edit self, dead: Str, spare: Str, buffers: Buffers = Buffers 
   @start_spares_on(spare, buffers)
 }
 
-// Starts each of a machine's workers as a spare.
 pub fn Job.start_spares_on(edit self, machine: Str, buffers: Buffers = Buffers {}) {
-  for id, edit worker in @workers {
-    if @layout.machine_of(id) == machine {
-      worker = Worker.spare(@layout, id, @last_epoch + 1, buffers, job: @id)
-    }
+  for id in 0..@workers.size {
+    if @layout.machine_of(id) == machine { @start_spare(id, buffers) }
   }
 }
 
+// Kills a worker, and starts a spare in its place for the next recovery.
+pub fn Job.start_spare(edit self, id: WorkerId, buffers: Buffers = Buffers {}) {
+  @workers[id] = Worker.spare(@layout, id, @last_epoch + 1, buffers, @id)
+}
+
 // Halts everyone, and returns their reports.
-pub fn Job.halt(edit self, epoch: Epoch) -> List<List<u8>> {
+pub fn Job.halt(edit self, epoch: Epoch) -> List<Report> {
   @last_epoch = epoch
-  List.filled_by(@workers.size, id => bytes.encode(@workers[id].halt(epoch)))
+  List.filled_by(@workers.size, id => via_bytes(@workers[id].halt(epoch)))
 }
 
-pub fn Job.plan(self, reports: [List<u8>]) -> List<u8> {
-  decoded =
-    reports.map(sent => bytes.try_decode<Report>(sent) else panic("a report can be decoded"))
-  bytes.encode(Plan.new(@layout, decoded, job: @id))
+pub fn Job.plan(self, reports: [Report]) -> Plan { via_bytes(Plan.new(@layout, reports, @id)) }
+
+pub fn Job.recover(edit self, plan: Plan) {
+  for id in 0..@workers.size { @recover_one(id, plan) }
 }
 
-pub fn Job.recover(edit self, plan: [u8]) {
-  decoded = bytes.try_decode<Plan>(plan) else panic("a plan can be decoded")
-  for edit worker in @workers { worker.recover(decoded) }
-  @send_all()
+pub fn Job.recover_one(edit self, id: WorkerId, plan: Plan) {
+  @workers[id].recover(plan)
+  @send(id)
 }
 
 // Halts everyone, gives them the plan, and returns it.
-pub fn Job.begin_recovery(edit self, epoch: Epoch = 1) -> ignorable List<u8> {
+pub fn Job.begin_recovery(edit self, epoch: Epoch = 1) -> ignorable Plan {
   reports = @halt(epoch)
   plan = @plan(reports)
   @recover(plan)
   plan
-}
-
-// Gives one worker a recovery's halt and plan, and drops whichever it refuses.
-pub fn Job.repeat_orders(edit self, id: WorkerId, epoch: Epoch, plan: [u8]) {
-  give_orders(edit @workers[id], epoch, plan)
-  @send_all()
-}
-
-pub fn give_orders(edit worker: Worker, epoch: Epoch, plan: [u8]) {
-  decoded = bytes.try_decode<Plan>(plan) else panic("a plan can be decoded")
-  _ = worker.halt(epoch) catch _ {}
-  worker.recover(decoded) catch _ {}
 }
 
 // Finishes the recovery, and checks what each worker resumes with.
@@ -175,4 +174,11 @@ pub fn Job.expect_to_resume(edit self, step: Step, states: [Text]) {
 pub fn Job.expect_to_start_over(edit self) {
   @run_past_refusals()
   for edit worker in @workers { expect worker.resume() is none }
+}
+
+// Goes through a job's first recovery, with dogwood in place of birch.
+pub fn Job.expect_to_outlive_birch(edit self, step: Step, states: [Text]) {
+  @replace_birch()
+  @begin_recovery()
+  @expect_to_resume(step, states)
 }

@@ -1,24 +1,19 @@
 // A job is started again on the same machines and ports, so an earlier job's messages can reach it.
-import bytes
-import neighbors { JobId, Message, Plan, PlanError, Worker, WorkerError }
-import ./job { Job, first_states }
+import neighbors { JobId, Message, PlanError, Worker, WorkerError }
+import ./job { Job, first_states, second_states, via_bytes }
 
 test "a job runs with any id, or with none" (id: JobId?) {
   var job = Job.new(id: id)
   job.complete(100, first_states)
-  job.lose_birch()
-  job.begin_recovery()
-  job.expect_to_resume(100, first_states)
+  job.expect_to_outlive_birch(100, first_states)
 }
-
-const second_states: List<Text> = ["xxxx", "yyyy", "zzzz"]
 
 // Returns every message of job 1's checkpoint.
 fn first_jobs_messages() -> List<Message> {
   var job = Job.new(id: 1), kept = List<Message>()
   job.save(100, first_states)
-  while job.network.first() is some(packet) {
-    kept.push(bytes.try_decode<Message>(packet.bytes) else panic("a message can be decoded"))
+  while job.network.first() is some(message) {
+    kept.push(message)
     job.deliver()
   }
 
@@ -34,9 +29,7 @@ test "an earlier job's messages don't spoil what a spare resumes with" {
 
   job.run()
 
-  job.lose_birch()
-  job.begin_recovery()
-  job.expect_to_resume(100, second_states)
+  job.expect_to_outlive_birch(100, second_states)
 }
 
 fn Job.expect_to_refuse(edit self, messages: [Message]) {
@@ -60,7 +53,7 @@ test "an earlier job's messages are refused before a save, during one and while 
   job.run()
   expect job.workers.all(worker => worker.completed_step() == 100)
 
-  job.lose_birch()
+  job.replace_birch()
   reports = job.halt(1)
   if arrival == :while_halted { job.expect_to_refuse(strays) }
   job.recover(job.plan(reports))
@@ -73,9 +66,7 @@ test "an earlier job's tries are refused, whatever they ask for" {
   for _ in 0..each(0..24) { earlier.deliver() }
   earlier.network.clear()
   earlier.try_again()
-  strays = earlier.network.map(packet => {
-    bytes.try_decode<Message>(packet.bytes) else panic("a message can be decoded")
-  })
+  strays = earlier.network.into_list()
 
   job.save(100, second_states)
   job.expect_to_refuse(strays)
@@ -87,7 +78,7 @@ test "an earlier job's tries are refused, whatever they ask for" {
 fn job_without_birch(id: JobId, states: [Text]) -> Job {
   var job = Job.new(id: id)
   job.complete(100, states)
-  job.lose_birch()
+  job.replace_birch()
   job
 }
 
@@ -121,7 +112,7 @@ test "a halted worker refuses another job's plan, and then takes its own" {
   var first = job_without_birch(1, first_states), second = job_without_birch(2, second_states)
   first_reports = first.halt(1)
   reports = second.halt(1)
-  stray = bytes.try_decode<Plan>(first.plan(first_reports)) else panic("a plan can be decoded")
+  stray = first.plan(first_reports)
   expect second.workers[0].recover(stray) fails :wrong_job
   expect second.workers[0].status == :halted
 
@@ -139,6 +130,6 @@ test "a stray report is dropped along with its worker's own, which is asked for 
   reports = second.halt(1)
   expect second.plan([first.halt(1)[2]] + reports) fails PlanError.wrong_job(2)
 
-  second.recover(second.plan(reports[..2] + [bytes.encode(second.workers[2].halt(1))]))
+  second.recover(second.plan(reports[..2] + [via_bytes(second.workers[2].halt(1))]))
   second.expect_to_resume(100, second_states)
 }

@@ -1,13 +1,23 @@
 // A launcher's halt and plan may arrive again, long after their recovery, and at another process.
 // They may also reach a worker whose machine was only thought dead.
-import bytes
-import neighbors { Buffers, Epoch, Plan, PlanError, Status, Step, Worker }
-import ./job { Job, first_states, give_orders, send_from }
+import neighbors { Epoch, Plan, PlanError, Status, Step, Worker }
+import ./job { Job, first_states, send_from }
+
+// Gives a process a recovery's halt and plan, and drops whichever it refuses.
+fn give_orders(edit worker: Worker, epoch: Epoch, plan: Plan) {
+  _ = worker.halt(epoch) catch _ {}
+  worker.recover(plan) catch _ {}
+}
+
+fn Job.repeat_orders(edit self, id: Int, epoch: Epoch, plan: Plan) {
+  give_orders(edit @workers[id], epoch, plan)
+  send_from(edit @workers[id], edit @network)
+}
 
 test "late orders to a new spare don't hide that too much was lost" {
   var job = Job.new(id: 7)
   job.complete(100, first_states)
-  job.lose_birch()
+  job.replace_birch()
   plan = job.begin_recovery(1)
 
   job.replace("cedar", "elm")
@@ -18,7 +28,7 @@ test "late orders to a new spare don't hide that too much was lost" {
 
 test "late orders to start from the beginning don't make one death lose a checkpoint" {
   var job = Job.new(id: 7)
-  job.lose_birch()
+  job.replace_birch()
   plan = job.begin_recovery(1)
   job.expect_to_start_over()
   job.complete(100, first_states)
@@ -36,8 +46,7 @@ fn Job.expect_recovery_despite(edit self, edit replaced: Worker, epoch: Epoch) {
   _ = replaced.halt(epoch)
   reports = @halt(epoch)
   plan = @plan(reports)
-  decoded = bytes.try_decode<Plan>(plan) else panic("a plan can be decoded")
-  expect replaced.recover(decoded) fails :bad_plan
+  expect replaced.recover(plan) fails :bad_plan
   send_from(edit replaced, edit @network)
   @run()
 
@@ -49,7 +58,7 @@ test "a worker that was only thought dead refuses the plan, and the next one" {
   var job = Job.new(id: 7)
   job.complete(100, first_states)
   var replaced = copy job.workers[1]
-  job.lose_birch()
+  job.replace_birch()
   job.expect_recovery_despite(edit replaced, 1)
 
   job.replace("cedar", "elm")
@@ -60,8 +69,8 @@ test "a report says which process made it, and a spare refuses a plan that's for
   var job = Job.new(id: 7)
   job.complete(100, first_states)
   stale = job.workers[1].halt(1)
-  job.lose_birch()
-  var reports = List.filled_by(3, id => job.workers[id].halt(1))
+  job.replace_birch()
+  var reports = job.halt(1)
   expect stale.first_epoch == 0 and reports[1].first_epoch == 1
   expect Plan.new(job.layout, reports + [stale], job: 7) fails :bad_reports
 
@@ -76,7 +85,7 @@ test "epochs may be skipped, and a spare's report keeps the one that it was star
   job.workers[1] = Worker.spare(job.layout, 1, epoch: 3, job: 7)
   expect job.workers[1].halt(2) fails :wrong_epoch
 
-  expect List.filled_by(3, id => Int(job.workers[id].halt(5).first_epoch)) == [0, 3, 0]
+  expect job.halt(5).map(report => Int(report.first_epoch)) == [0, 3, 0]
   job.begin_recovery(5)
   job.expect_to_resume(100, first_states)
 }
@@ -106,7 +115,7 @@ type Nuisance = quiet | late_orders | replaced_workers
 type Launcher {
   job: Job,
   nuisance: Nuisance,
-  plans: List<(Epoch, List<u8>)> = [],
+  plans: List<(Epoch, Plan)> = [],
   replaced: List<Worker> = [],
   saved: Map<(Int, Step), Text> = Map(),
   outcomes: List<Outcome> = [],
@@ -142,7 +151,7 @@ fn Launcher.disturb(edit self) {
   }
 }
 
-fn Launcher.order_the_replaced(edit self, epoch: Epoch, plan: [u8]) {
+fn Launcher.order_the_replaced(edit self, epoch: Epoch, plan: Plan) {
   if @nuisance != :replaced_workers { return }
   for edit worker in @replaced {
     give_orders(edit worker, epoch, plan)
@@ -167,14 +176,14 @@ fn Launcher.go_through(edit self, failure: Failure, epoch: Epoch) {
   }
 
   @plans.push((epoch, plan))
-  @outcomes.push(:planned(bytes.try_decode<Plan>(plan)?.step()))
+  @outcomes.push(:planned(plan.step()))
   @order_the_replaced(epoch, plan)
   @job.recover(plan)
   @disturb()
 }
 
 fn outcomes_of(failures: Failures, nuisance: Nuisance) -> List<Outcome> {
-  var launcher = Launcher { job: Job.on(machines, [Buffers {}; 5], id: 7, group_size: 2), nuisance }
+  var launcher = Launcher { job: Job.on(machines, id: 7, group_size: 2), nuisance }
   for at, failure in failures { launcher.go_through(failure, at + 1) }
   launcher.take_turns(100)
   launcher.outcomes

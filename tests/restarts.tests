@@ -1,7 +1,7 @@
 // A worker's process may be started again by `Worker.new`, with no recovery, and save other bytes.
-import neighbors { Buffers, PlanError, Step, Worker, WorkerError }
+import neighbors { Buffers, Message, PlanError, Step, Worker, WorkerError }
 import random
-import ./job { Job, Packet, first_states }
+import ./job { Job, first_states }
 
 fn Job.restart(edit self, id: Int, step: Int, state: Str) {
   @workers[id] = Worker.new(@layout, id, job: @id)
@@ -35,7 +35,7 @@ type Run {
   job: Job,
   rng: random.Rng,
   // Any of these may arrive again, even at a later process.
-  delivered: List<Packet> = [],
+  delivered: List<Message> = [],
   // All that any of a worker's processes has saved.
   saved: Set<(Int, Step, Text)> = Set(),
 }
@@ -55,14 +55,13 @@ fn Run.act(edit self) {
   id = @rng.below(@job.workers.size)
   match @rng.below(20) {
     0 | 1 => @save(id)
-    2 => @job.try_again([id])
+    2 => @job.try_one(id)
     3 => if not @job.network.is_empty() { @job.lose() }
     4 | 5 => if @rng.choice(@delivered) is some(repeat) { @job.network.push_back(copy repeat) }
     else => if not @job.network.is_empty() {
-      packet = @job.network.remove(@rng.below(@job.network.size))
-      @delivered.push(packet)
-      @job.network.push_front(packet)
-      @job.deliver() catch _ {}
+      index = @rng.below(@job.network.size)
+      @delivered.push(@job.network[index])
+      @job.deliver(index) catch _ {}
     }
   }
 }
@@ -94,7 +93,7 @@ test "whoever restarts, and whenever, nobody resumes with bytes that it didn't s
   seed: u64,
 ) {
   buffers = Buffers { size: 2 }
-  job = Job.on(List.filled_by(members, id => "m{id}"), List.filled(members, buffers), id: 7)
+  job = Job.on(List.filled_by(members, id => "m{id}"), id: 7, buffers: [buffers])
   var run = Run { job, rng: random.new(seed) }
   for _ in 0..restarts {
     for _ in 0..run.rng.below(12 * members * members) { run.act() }
@@ -166,7 +165,7 @@ test "a worker that needs no parcel doesn't complete a checkpoint with what it h
   held_up = job.network.pop_front() else panic("the roll call is in flight")
 
   job.restart(1, 100, "bbbb")
-  job.try_again([2])
+  job.try_one(2)
   job.run_past_refusals()
   job.network.push_back(held_up)
   job.run_past_refusals()

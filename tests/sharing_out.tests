@@ -1,7 +1,5 @@
 // Shares out a dead machine's workers among other machines, through the public calls.
-import neighbors {
-  Buffers, Cluster, ClusterError, Layout, LayoutError, PlanError, Saved, Step, Worker,
-}
+import neighbors { Cluster, ClusterError, Layout, LayoutError, PlanError, Saved, Step, Worker }
 import ./job { Job }
 
 // In groups of 2, ash's workers are paired with cedar's, and birch's with dogwood's.
@@ -245,7 +243,7 @@ test "a machine that was shared out is gone, and can come back as a spare" {
 }
 
 test "on a program's own network, moved workers are rebuilt though a message is lost" {
-  var job = Job.on(pairs, [Buffers {}; 8], id: 7, group_size: 2)
+  var job = Job.on(pairs, id: 7, group_size: 2)
   states = List.filled_by(8, id => state_of(id, 100))
   job.complete(100, states)
   for id in 0..7 { job.save_one(id, 200, state_of(id, 200)) }
@@ -261,10 +259,10 @@ test "on a program's own network, moved workers are rebuilt though a message is 
 
   // Each worker sends one message on taking the plan, and any of them could be the first.
   job.begin_recovery()
-  _ = job.network.remove(each(0..8))
+  job.lose(each(0..8))
   job.run()
   expect job.workers.all(worker => worker.status == :recovering)
 
-  job.try_again(List.filled_by(8, id => id))
+  job.try_again()
   job.expect_to_resume(100, states)
 }

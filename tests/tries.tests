@@ -1,12 +1,6 @@
 // A worker that's told to try again asks for what it still awaits.
-import neighbors { Buffers, Saved, Worker }
-import ./job { Job, Packet, first_states }
-
-fn Job.expect_to_outlive_birch(edit self, step: Int, states: [Text]) {
-  @lose_birch()
-  @begin_recovery()
-  @expect_to_resume(step, states)
-}
+import neighbors { Buffers, Message, Saved }
+import ./job { Job, first_states, second_states }
 
 // Delivers messages until the oldest is one that would bring this worker some of what it lacks.
 fn Job.deliver_up_to_parity_of(edit self, id: Int) {
@@ -32,7 +26,7 @@ test "one lost parcel of a large state is all that's asked for again" {
   expect job.awaited() == [:everyone_else, :group(65_536), :everyone_else]
   expect job.workers[0].unheard_from() == [1]
 
-  job.try_again([1])
+  job.try_one(1)
   expect job.run() == 3 + 1 + 3  // The trip around the group, the word to worker 0, and its own.
   job.expect_completed(100)
   job.expect_to_outlive_birch(100, states)
@@ -43,19 +37,17 @@ test "whichever copy comes first counts, and the other changes nothing" {
   job.save(100, first_states)
   job.deliver_up_to_parity_of(1)
   first = job.network.pop_front() else panic("a parcel is in flight")
-  job.try_again([1])
+  job.try_one(1)
   while job.network.size > 1 { job.deliver() }
   job.deliver_up_to_parity_of(1)
   second = job.network.pop_front() else panic("a parcel is in flight")
 
   (sooner, later) = each((first, second), (second, first))
-  job.network.push_front(sooner)
-  job.deliver()
+  job.receive(sooner)
   expect job.workers[1].awaited() == :everyone_else
 
   before = copy job
-  job.network.push_front(later)
-  job.deliver()
+  job.receive(later)
   expect job == before
 
   job.run()
@@ -68,8 +60,7 @@ fn Job.pester(edit self) {
     if @awaited().all(awaited => awaited == :nothing) { return }
     @try_again()
     for _ in 0..@network.size {
-      @network.push_front(copy @network[0])
-      @deliver()
+      @receive(copy @network[0])
       sent = @network.size - 1
       @deliver()
       expect @network.size == sent
@@ -82,12 +73,12 @@ fn Job.pester(edit self) {
 test "tries that come faster than their answers, all delivered twice, don't hold anything up" {
   states = List.filled_by(3, id => List.filled_by(50, n => "{id}{n.zero_pad(2)} ").join(""))
   buffers = Buffers { size: 7, count: 2 }
-  var job = Job.new([buffers; 3])
+  var job = Job.new(buffers: [buffers])
   job.save(100, states)
   job.pester()
   job.expect_completed(100)
 
-  job.lose_birch(buffers)
+  job.replace_birch(buffers)
   job.begin_recovery()
   job.pester()
   job.expect_to_resume(100, states)
@@ -107,7 +98,7 @@ test "a try by a worker that's idle, halted or resumable sends nothing and chang
   job.expect_tries_to_do_nothing()
 
   job.save(200, first_states)
-  job.lose_birch()
+  job.replace_birch()
   reports = job.halt(1)
   job.expect_tries_to_do_nothing()
 
@@ -142,7 +133,7 @@ test "one try each makes up for any message of a checkpoint, or for it and all a
 test "one try each makes up for any message of a rebuild, or for it and all after it" {
   var job = Job.new()
   job.complete(100, first_states)
-  job.lose_birch()
+  job.replace_birch()
   job.begin_recovery()
   var undisturbed = copy job
   expect undisturbed.run() == 18
@@ -161,8 +152,6 @@ fn Job.run_without_telling(edit self, id: Int) {
   }
 }
 
-const second_states: List<Text> = ["DDDD", "EEEE", "FFFF"]
-
 test "a worker that missed the end of a checkpoint catches up, though the rest have begun the next" {
   late = each(0, 1, 2)
   var job = Job.new()
@@ -176,7 +165,7 @@ test "a worker that missed the end of a checkpoint catches up, though the rest h
   expect job.workers[late].awaited() == :everyone_else
   expect late != 0 or job.workers[0].unheard_from().is_empty()
 
-  job.try_again([late])
+  job.try_one(late)
   expect job.run() == 2
   expect job.workers[late].status == :idle and job.workers[late].completed_step() == 100
 
@@ -192,7 +181,7 @@ test "a spare that missed the end of a recovery catches up, though the rest have
 
   // The leader hears more tries from the worker that dies than its spare will make.
   job.pester()
-  job.lose_birch()
+  job.replace_birch()
   job.begin_recovery()
   job.run_without_telling(1)
   for id in [0, 2] {
@@ -201,16 +190,16 @@ test "a spare that missed the end of a recovery catches up, though the rest have
   }
 
   job.run()
-  job.try_again([1])
+  job.try_one(1)
   job.run()
   expect job.workers[1].resume() == Saved { step: 100, state: copy "BBBB".bytes }
 }
 
 // Settles, and returns every message that was sent. Worker 0's parity is lost on its way back.
-fn Job.run_without_leaders_parity(edit self) -> List<Packet> {
-  var kept = List<Packet>()
-  while @network.first() is some(packet) {
-    kept.push(packet)
+fn Job.run_without_leaders_parity(edit self) -> List<Message> {
+  var kept = List<Message>()
+  while @network.first() is some(message) {
+    kept.push(message)
     var next = copy self
     next.deliver()
     is_parity =
@@ -234,11 +223,7 @@ test "tries from before a halt change nothing, even when the same step is saved 
   states: List<Text> = ["xxxx", "yyyy", "zzzz"]
   job.save(200, states)
   before = copy job
-  for packet in kept {
-    job.network.push_front(packet)
-    job.deliver()
-  }
-
+  for message in kept { job.receive(message) }
   expect job == before
   job.run()
   job.expect_completed(200)
@@ -249,7 +234,7 @@ test "tries from before a halt change nothing, even when the same step is saved 
 }
 
 test "tries while one worker hasn't saved change no answer, and add nothing to what's left to do" {
-  var job = Job.on(["ash", "ash", "birch", "birch", "cedar", "cedar"], [Buffers {}; 6])
+  var job = Job.on(["ash", "ash", "birch", "birch", "cedar", "cedar"])
   for id in [0, 1, 2, 4, 5] { job.save_one(id, 100, "state {id}") }
   job.run()
 
@@ -266,7 +251,7 @@ test "tries while one worker hasn't saved change no answer, and add nothing to w
       finished.expect_completed(100)
     }
 
-    job.try_again([0, 1, 2, 3, 4, 5])
+    job.try_again()
     job.run()
   }
 
@@ -275,16 +260,16 @@ test "tries while one worker hasn't saved change no answer, and add nothing to w
 
 test "repeats of the tries that a slow worker has already had add nothing, even once it saves" {
   slow = each(0, 3)
-  var job = Job.on(["ash", "ash", "birch", "birch", "cedar", "cedar"], [Buffers {}; 6])
+  var job = Job.on(["ash", "ash", "birch", "birch", "cedar", "cedar"])
   for id in 0..6 {
     if id != slow { job.save_one(id, 100, "state {id}") }
   }
 
-  var repeats = List<Packet>()
+  var repeats = List<Message>()
   for _ in 0..10 {
-    job.try_again([0, 1, 2, 3, 4, 5])
-    while job.network.first() is some(packet) {
-      if packet.to == slow { repeats.push(packet) }
+    job.try_again()
+    while job.network.first() is some(message) {
+      if message.to == slow { repeats.push(message) }
       job.deliver()
     }
   }

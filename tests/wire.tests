@@ -1,7 +1,7 @@
 // Pins the bytes that travel, which have to stay the same for two builds to share a job.
 import bytes
 import codec
-import neighbors { Message, Plan, Report, Worker }
+import neighbors { Plan }
 import ./job { Job, first_states }
 
 const first_message = "584686610a1a548d64dfa230ad08f2011fda8fb913555769d400c13e9d83d802c8a11ae6631f"
@@ -27,7 +27,7 @@ test "a message travels as these bytes, and decodes to what was sent" {
 test "so do a report and a plan" {
   var job = Job.new(id: 7)
   job.complete(100, first_states)
-  job.lose_birch()
+  job.replace_birch()
   reports = List.filled_by(3, id => job.workers[id].halt(1))
   expect_to_travel_as(reports[1], spares_report)
   expect_to_travel_as(Plan.new(job.layout, reports, job: 7), first_plan)

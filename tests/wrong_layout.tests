@@ -1,6 +1,6 @@
 // Each worker's process makes its own Layout, and so do a spare's and a launcher's. These tests
 // give them one that isn't the job's.
-import neighbors { Buffers, Layout, Plan, PlanError, Worker }
+import neighbors { Layout, Plan, PlanError, Worker }
 import ./job { Job }
 
 // The states are all of one size, so that a mix-up can't be caught by its size.
@@ -112,7 +112,7 @@ test "whatever layout the spares or the launcher have, a plan restores every byt
 
 // Starts a job, in which the workers on ash know their machine by another name.
 fn job_with_ash_as(name: Str, machines: [Text], group_size: Int) -> Job {
-  var job = Job.on(machines, List.filled(machines.size, Buffers {}), id: 7, group_size: group_size)
+  var job = Job.on(machines, id: 7, group_size: group_size)
   own = Layout.new(
     machines.map(machine => if machine == "ash" { name } else { machine }),
     group_size,
@@ -131,7 +131,7 @@ fn Job.expect_layouts_to_differ(edit self, states: [Text]) {
     errors = @run_past_refusals()
     expect errors.size == 1 and errors.all(error => "{error}".contains("layouts differ"))
     expect @workers.all(worker => worker.completed_step() is none)
-    @try_again(List.filled_by(states.size, id => id))
+    @try_again()
   }
 }
 
@@ -169,10 +169,11 @@ test "whatever layout some workers have, all resume with their bytes or none com
   mistake: Mistake,
   misled: (Index, Index),
   victim: Index,
+  tries_at_once: Bool,
 ) {
   machines = machines_with(loads)
   other = mistaken_layout(machines, group_size, mistake)
-  var job = Job.on(machines, List.filled(machines.size, Buffers {}), id: 7, group_size: group_size)
+  var job = Job.on(machines, id: 7, group_size: group_size)
   for id in 0..min(machines.size, other.worker_count()) {
     if [misled.0 % min(machines.size, other.worker_count()), misled.1].any(
       at => machines.get(at) == machines[id]
@@ -181,8 +182,8 @@ test "whatever layout some workers have, all resume with their bytes or none com
     }
   }
 
-  for id, edit worker in job.workers { worker.save(10, state_of(id)) }
-  job.try_again(List.filled_by(machines.size, id => id))
+  for id in 0..machines.size { job.save_one(id, 10, state_of(id)) }
+  if tries_at_once { job.try_again() }
   errors = job.run_past_refusals()
   is_same = workers_by_group(other).sorted() == workers_by_group(job.layout).sorted()
   expect job.workers.all(worker => (worker.completed_step() == 10) == is_same)
