@@ -66,17 +66,20 @@ pub fn Job.receive(edit self, take message: Message) {
   @send(to)
 }
 
-// Delivers one of the messages in flight, which are numbered from the oldest.
-pub fn Job.deliver(edit self, index: Size = 0) { @receive(@network.remove(index)) }
+// Delivers one of the messages in flight, which are numbered from the oldest, `copies` times.
+pub fn Job.deliver(edit self, index: Size = 0, copies: Size = 1) {
+  message = @network.remove(index)
+  for _ in 0..copies { @receive(message) }
+}
 
 // Loses one, which is numbered in the same way.
 pub fn Job.lose(edit self, index: Size = 0) { _ = @network.remove(index) }
 
 // Delivers messages until there are none left, and returns how many that took.
-pub fn Job.run(edit self) -> ignorable Int {
+pub fn Job.run(edit self, copies: Size = 1) -> ignorable Int {
   var count = 0
   while not @network.is_empty() {
-    @deliver()
+    @deliver(copies: copies)
     count += 1
   }
 

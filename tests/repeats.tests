@@ -1,55 +1,51 @@
 // A network may repeat any message. Each of a group's members handles every parcel, so if they
 // passed the repeats on, the traffic would double at each one.
-import neighbors { Buffers, Layout, Message, Plan, Worker }
+import neighbors { Buffers }
 import random
-
-fn machines(count: Int) -> List<Text> { List.filled_by(count, n => "m{n}") }
+import ./job { Job }
+import ./machines { one_each }
 
 test "if every message arrives twice, a worker still has only its two buffers going around" {
-  layout = Layout.new(machines(8))
-  var workers = List.filled_by(8, id => Worker.new(layout, id, Buffers { size: 4, count: 2 }))
-  for edit worker in workers { worker.save(10, List.filled(100, u8(7))) }
-
-  var network = Deque<Message>(), most_in_flight = 0
-  loop {
-    for edit worker in workers {
-      while worker.next_message() is some(message) { network.push_back(message) }
-    }
-
-    most_in_flight = max(most_in_flight, network.size)
-    message = network.pop_front() else break
-    for _ in 0..2 { workers[message.to].receive(message) }
+  var job = Job.on(one_each(8), buffers: [Buffers { size: 4, count: 2 }]), most_in_flight = 0
+  job.save(10, List.filled(8, "7".repeat(100)))
+  while not job.network.is_empty() {
+    most_in_flight = max(most_in_flight, job.network.size)
+    job.deliver(copies: 2)
   }
 
-  expect workers.all(worker => worker.completed_step() == 10)
+  job.expect_completed(10)
   expect most_in_flight == 8 * 2
 }
 
-// One group, on a network that delivers its messages in any order.
-type Job {
-  workers: List<Worker>,
+// One group, whose messages arrive in any order and are counted. None is lost, and nobody tries.
+type CountedRun {
+  job: Job,
   rng: random.Rng,
   repeats: Bool,
-  network: List<Message> = [],
   // How many messages each worker has sent to the others.
   sent: List<Int>,
 }
 
-// Delivers every message. A repeat goes back on the network, so it may arrive much later.
-fn Job.settle(edit self) {
-  loop {
-    for id, edit worker in @workers {
-      while worker.next_message() is some(message) {
-        @sent[id] += Int(message.to != id)
-        @network.push(message)
-      }
-    }
+// Has a worker do something, and counts what it sends.
+fn CountedRun.count(edit self, id: Int, act: fn(edit Job)) {
+  before = @job.network.size
+  act(edit @job)
+  for at in before..@job.network.size { @sent[id] += Int(@job.network[at].to != id) }
+}
 
-    if @network.is_empty() { return }
-    message = @network.swap_remove(@rng.below(@network.size))
-    if @repeats and @rng.below(3) == 0 { @network.push(message) }
-    @workers[message.to].receive(message)
+// Delivers every message. A repeat goes back on the network, so it may arrive much later.
+fn CountedRun.settle(edit self) {
+  while not @job.network.is_empty() {
+    message = @job.network.remove(@rng.below(@job.network.size))
+    if @repeats and @rng.below(3) == 0 { @job.network.push_back(message) }
+    @count(message.to, (edit job) => job.receive(message))
   }
+}
+
+fn CountedRun.complete(edit self, step: Int, states: States) {
+  for id, state in states { @count(id, (edit job) => job.save_one(id, step, state)) }
+  @settle()
+  @job.expect_completed(step)
 }
 
 // Makes a checkpoint, rebuilds one worker and makes another, and returns how much each one sent.
@@ -60,30 +56,24 @@ fn messages_sent(
   seed: u64,
   repeats: Bool,
 ) -> List<Int> {
-  layout = Layout.new(machines(states.size))
-  var job = Job {
-    workers: List.filled_by(states.size, id => Worker.new(layout, id, buffers)),
+  var run = CountedRun {
+    job: Job.on(one_each(states.size), buffers: [buffers]),
     rng: random.new(seed),
     repeats,
     sent: List.filled(states.size, 0),
   }
 
-  for id, state in states { job.workers[id].save(10, state) }
-  job.settle()
+  run.complete(10, states)
 
-  job.workers[victim] = Worker.spare(layout, victim, 1, buffers)
-  plan = Plan.new(layout, List.filled_by(states.size, id => job.workers[id].halt(1)))
-  for edit worker in job.workers { worker.recover(plan) }
-  job.settle()
+  run.job.start_spare(victim, buffers)
+  reports = run.job.halt(1)
+  plan = run.job.plan(reports)
+  for id in 0..states.size { run.count(id, (edit job) => job.recover_one(id, plan)) }
+  run.settle()
+  for id, state in states { expect run.job.workers[id].resume()?.state == state }
 
-  for id, state in states {
-    expect job.workers[id].resume()?.state == state
-    job.workers[id].save(20, state)
-  }
-
-  job.settle()
-  expect job.workers.all(worker => worker.completed_step() == 20)
-  job.sent
+  run.complete(20, states)
+  run.sent
 }
 
 type States = List<List<u8>> where 2 <= it.size <= 7

@@ -2,6 +2,7 @@
 import neighbors { Buffers, Message, PlanError, Step, Worker, WorkerError }
 import random
 import ./job { Job, first_states }
+import ./machines { one_each }
 
 fn Job.restart(edit self, id: Int, step: Int, state: Str) {
   @workers[id] = Worker.new(@layout, id, job: @id)
@@ -93,7 +94,7 @@ test "whoever restarts, and whenever, nobody resumes with bytes that it didn't s
   seed: u64,
 ) {
   buffers = Buffers { size: 2 }
-  job = Job.on(List.filled_by(members, id => "m{id}"), id: 7, buffers: [buffers])
+  job = Job.on(one_each(members), id: 7, buffers: [buffers])
   var run = Run { job, rng: random.new(seed) }
   for _ in 0..restarts {
     for _ in 0..run.rng.below(12 * members * members) { run.act() }

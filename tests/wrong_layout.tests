@@ -1,52 +1,41 @@
 // Each worker's process makes its own Layout, and so do a spare's and a launcher's. These tests
 // give them one that isn't the job's.
-import neighbors { Layout, Plan, PlanError, Worker }
+import neighbors { Epoch, Layout, PlanError, Worker }
 import ./job { Job }
+import ./machines { SmallGroupSize, machines_with }
 
 // The states are all of one size, so that a mix-up can't be caught by its size.
 fn state_of(id: Int) -> List<u8> { List.filled_by(12, at => u8.wrap(id * 37 + at * at)) }
 
-fn settle(edit workers: List<Worker>) {
-  var is_quiet = false
-  while not is_quiet {
-    is_quiet = true
-    for id in 0..workers.size {
-      while workers[id].next_message() is some(message) {
-        workers[message.to].receive(message)
-        is_quiet = false
-      }
-    }
-  }
+fn Job.save_step_10(edit self) {
+  for id in 0..@workers.size { @save_one(id, 10, state_of(id)) }
 }
 
-fn saved_workers(layout: Layout) -> List<Worker> {
-  var workers = List.filled_by(layout.worker_count(), id => Worker.new(layout, id))
-  for edit worker in workers { worker.save(10, state_of(worker.id)) }
-  settle(edit workers)
-  workers
+fn saved_job(machines: [Text], group_size: Int = 8) -> Job {
+  var job = Job.on(machines, group_size: group_size)
+  job.save_step_10()
+  job.run()
+  job
 }
 
-fn expect_recovery(edit workers: List<Worker>, launchers_layout: Layout, epoch: Size) {
-  plan = Plan.new(launchers_layout, List.filled_by(workers.size, id => workers[id].halt(epoch)))
-  for edit worker in workers { worker.recover(plan) }
-  settle(edit workers)
-  for edit worker in workers { expect worker.resume()?.state == state_of(worker.id) }
+fn Job.expect_recovery(edit self, epoch: Epoch) {
+  @begin_recovery(epoch)
+  @run()
+  for edit worker in @workers { expect worker.resume()?.state == state_of(worker.id) }
 }
 
 test "a spare that made its layout from today's machines is refused, and can be started again" {
-  var layout = Layout.new(["ash", "birch", "cedar", "elm"])
-  var workers = saved_workers(layout)
-  layout.replace("birch", "spare")
+  var job = saved_job(["ash", "birch", "cedar", "elm"])
+  job.layout.replace("birch", "spare")
 
-  workers[1] = Worker.spare(Layout.new(["ash", "spare", "cedar", "elm"]), 1, epoch: 1)
-  expect expect_recovery(edit workers, layout, 1) fails PlanError.wrong_layout(1)
+  job.workers[1] = Worker.spare(Layout.new(["ash", "spare", "cedar", "elm"]), 1, epoch: 1)
+  expect job.expect_recovery(1) fails PlanError.wrong_layout(1)
 
-  workers[1] = Worker.spare(layout, 1, epoch: 2)
-  expect_recovery(edit workers, layout, 2)
+  job.start_spare(1)
+  job.expect_recovery(2)
 }
 
 type Index = Int where 0 <= it < 12
-type SmallGroupSize = Int where 2 <= it <= 5
 type Loads = List<Load> where 4 <= it.size <= 6
 type Load = Int where 1 <= it <= 2
 type Misled = spares | launcher | both
@@ -74,12 +63,6 @@ fn mistaken_layout(take machines: List<Text>, group_size: Int, mistake: Mistake)
   Layout.new(machines, group_size)
 }
 
-fn machines_with(loads: Loads) -> List<Text> {
-  var machines = List<Text>()
-  for machine, load in loads { machines.grow_by(load, "m{machine}") }
-  machines
-}
-
 fn workers_by_group(layout: Layout) -> List<List<Int>> {
   layout.groups.map(group => group.map(member => Int(member.worker)))
 }
@@ -96,15 +79,16 @@ test "whatever layout the spares or the launcher have, a plan restores every byt
   other = mistaken_layout(machines, group_size, mistake)
   dead = [victims.0, victims.1 else victims.0].map(id => copy machines[id % machines.size])
 
-  var workers = saved_workers(layout)
+  var job = saved_job(machines, group_size)
   for id, machine in machines {
     if not dead.has(machine) { continue }
     is_misled = misled != :launcher and id < other.worker_count()
-    workers[id] = Worker.spare(if is_misled { other } else { layout }, id, epoch: 1)
+    job.workers[id] = Worker.spare(if is_misled { other } else { layout }, id, epoch: 1)
   }
 
-  launchers_layout = if misled == :spares { layout } else { other }
-  expect_recovery(edit workers, launchers_layout, 1) catch PlanError(_) {
+  // The job's own layout is the one that its launcher plans with.
+  if misled != :spares { job.layout = other }
+  job.expect_recovery(1) catch PlanError(_) {
     // Names alone are no reason to refuse.
     expect dead[0] != dead[1] or workers_by_group(other) != workers_by_group(layout)
   }
@@ -182,7 +166,7 @@ test "whatever layout some workers have, all resume with their bytes or none com
     }
   }
 
-  for id in 0..machines.size { job.save_one(id, 10, state_of(id)) }
+  job.save_step_10()
   if tries_at_once { job.try_again() }
   errors = job.run_past_refusals()
   is_same = workers_by_group(other).sorted() == workers_by_group(job.layout).sorted()
