@@ -1,88 +1,69 @@
 import ./checkpoint { Slice }
-import ./layout { Layout }
 import ./message { Body, Message, Parcel, RollCall, Round }
 import ./parity { Span }
 import ./recovery { Plan }
-
-// Workers 0 and 2 are one group, and 1 and 3 are the other.
-fn layout() -> Layout { Layout.new(["a", "a", "b", "b"]) }
+import ./tests/job { Job }
 
 const tiny = Buffers { size: 2, count: 2 }
 
-fn two_pairs() -> List<Worker> { List.filled_by(4, id => Worker.new(layout(), id, tiny)) }
-
-// Delivers messages until there are none left, and each of them `copies` times.
-fn settle(edit workers: List<Worker>, copies: Int = 1) {
-  var network = Deque<Message>()
-  loop {
-    for edit worker in workers {
-      while worker.next_message() is some(message) { network.push_back(message) }
-    }
-
-    message = network.pop_front() else return
-    for _ in 0..copies { workers[message.to].receive(message) }
-  }
-}
+// Workers 0 and 2 are one group, and 1 and 3 are the other.
+fn two_pairs() -> Job { Job.on(["a", "a", "b", "b"], buffers: [tiny]) }
 
 fn state_of(id: Int, step: Int) -> List<u8> { concat(["{step}:", "{id}".repeat(3 * id)]) }
 
-fn save(edit workers: List<Worker>, ids: [Int], step: Int) {
-  for id in ids { workers[id].save(step, state_of(id, step)) }
+fn Job.save_some(edit self, ids: [Int], step: Int) {
+  for id in ids { @save_one(id, step, state_of(id, step)) }
 }
 
-fn are_all_at(workers: [Worker], step: Int) -> Bool {
-  workers.all(worker => {
-    worker.checkpoint() is some(saved)
-      and saved.step == step
-      and saved.state == state_of(worker.id, step)
-  })
+fn Job.are_all_at(self, step: Int) -> Bool {
+  @workers.all(worker => worker.checkpoint() == Saved { step, state: state_of(worker.id, step) })
 }
 
 test "a checkpoint completes, even if every message arrives twice" {
-  var workers = two_pairs()
-  save(edit workers, [0, 1, 2, 3], 10)
-  expect workers.all(worker => worker.status == :saving and worker.checkpoint() is none)
+  var job = two_pairs()
+  job.save_some([0, 1, 2, 3], 10)
+  expect job.workers.all(worker => worker.status == :saving and worker.checkpoint() is none)
 
-  settle(edit workers, copies: each(1, 2))
-  expect are_all_at(workers, 10) and workers.all(worker => worker.status == :idle)
+  job.run(copies: each(1, 2))
+  expect job.are_all_at(10) and job.workers.all(worker => worker.status == :idle)
 }
 
 test "the previous checkpoint is kept until every group has finished" {
-  var workers = two_pairs()
-  save(edit workers, [0, 1, 2, 3], 10)
-  settle(edit workers)
-  held = workers[0].bytes_held()
+  var job = two_pairs()
+  job.save_some([0, 1, 2, 3], 10)
+  job.run()
+  held = job.workers[0].bytes_held()
 
-  save(edit workers, [0, 1, 2], 20)
-  settle(edit workers, copies: each(1, 2))
-  expect are_all_at(workers, 10) and workers[0].bytes_held() == 2 * held
+  job.save_some([0, 1, 2], 20)
+  job.run(copies: each(1, 2))
+  expect job.are_all_at(10) and job.workers[0].bytes_held() == 2 * held
 
-  save(edit workers, [3], 20)
-  settle(edit workers)
-  expect are_all_at(workers, 20) and workers[0].bytes_held() == held
+  job.save_some([3], 20)
+  job.run()
+  expect job.are_all_at(20) and job.workers[0].bytes_held() == held
 }
 
 test "a worker saves one checkpoint at a time, and only of a later step" {
-  var workers = two_pairs()
-  save(edit workers, [0, 1, 2, 3], 10)
-  expect workers[0].save(20, []) fails :not_now(:saving)
+  var job = two_pairs()
+  job.save_some([0, 1, 2, 3], 10)
+  expect job.workers[0].save(20, []) fails :not_now(:saving)
 
-  settle(edit workers)
-  expect workers[0].save(10, []) fails :step_too_old(10)
+  job.run()
+  expect job.workers[0].save(10, []) fails :step_too_old(10)
 }
 
 test "different steps never make one checkpoint, within a group or between groups" {
-  var workers = two_pairs()
+  var job = two_pairs()
   (some_ids, other_ids) = each(([0, 1], [2, 3]), ([0, 2], [1, 3]))
-  save(edit workers, some_ids, 10)
-  save(edit workers, other_ids, 11)
-  expect settle(edit workers) fails :steps_differ
-  expect workers.all(worker => worker.checkpoint() is none)
+  job.save_some(some_ids, 10)
+  job.save_some(other_ids, 11)
+  expect job.run() fails :steps_differ
+  expect job.workers.all(worker => worker.checkpoint() is none)
 }
 
 test "a message that makes no sense is refused" {
-  var workers = two_pairs()
-  save(edit workers, [0], 10)
+  var job = two_pairs()
+  job.save_some([0], 10)
   span = Span { start: 0, end: 2 }
   bodies: List<Body> = [
     :commit,
@@ -101,10 +82,10 @@ test "a message that makes no sense is refused" {
     :parcel(Parcel { asker: 0, slice: Slice { stripe: 0, span }, sum: [1], digest_sum: 0 }),
   ]
 
-  round = workers[0].round
-  layout_digest = layout().digest
+  round = job.workers[0].round
+  layout_digest = job.layout.digest
   for body in bodies {
-    expect workers[0].receive(Message {
+    expect job.workers[0].receive(Message {
       to: 0,
       job: none,
       layout_digest,
@@ -113,7 +94,7 @@ test "a message that makes no sense is refused" {
     }) fails :bad_message
   }
 
-  expect workers[0].receive(Message {
+  expect job.workers[0].receive(Message {
     to: 1,
     job: none,
     layout_digest,
@@ -123,141 +104,138 @@ test "a message that makes no sense is refused" {
 }
 
 // Replaces some workers with spares, halts everyone, and returns the plan.
-fn lose(edit workers: List<Worker>, dead: [Int], epoch: Size) -> Plan {
-  for id in dead { workers[id] = Worker.spare(layout(), id, epoch, tiny) }
-  Plan.new(layout(), List.filled_by(workers.size, id => workers[id].halt(epoch)))
+fn Job.kill_and_plan(edit self, dead: [Int]) -> Plan {
+  for id in dead { @start_spare(id, tiny) }
+  reports = @halt(@last_epoch + 1)
+  @plan(reports)
 }
 
-fn recover_all(edit workers: List<Worker>, plan: Plan) {
-  for edit worker in workers { worker.recover(plan) }
-  settle(edit workers)
-  for edit worker in workers { expect worker.resume()?.step == plan.step() }
+fn Job.kill_and_resume(edit self, dead: [Int]) {
+  plan = @kill_and_plan(dead)
+  @recover(plan)
+  @run()
+  for edit worker in @workers { expect worker.resume()?.step == plan.step() }
 }
 
 test "a machine's workers are rebuilt while the next checkpoint is half made" {
-  var workers = two_pairs()
-  save(edit workers, [0, 1, 2, 3], 10)
-  settle(edit workers)
-  save(edit workers, [0, 1, 2], 20)
-  settle(edit workers)
+  var job = two_pairs()
+  job.save_some([0, 1, 2, 3], 10)
+  job.run()
+  job.save_some([0, 1, 2], 20)
+  job.run()
 
-  recover_all(edit workers, lose(edit workers, each([0, 1], [2, 3]), 1))
-  expect are_all_at(workers, 10)
+  job.kill_and_resume(each([0, 1], [2, 3]))
+  expect job.are_all_at(10)
 
-  save(edit workers, [0, 1, 2, 3], 20)
-  settle(edit workers)
-  expect are_all_at(workers, 20)
+  job.save_some([0, 1, 2, 3], 20)
+  job.run()
+  expect job.are_all_at(20)
 }
 
 test "a failure during the first checkpoint sends everyone back to the beginning" {
-  var workers = two_pairs()
-  save(edit workers, [0, 2], 10)
-  settle(edit workers)
+  var job = two_pairs()
+  job.save_some([0, 2], 10)
+  job.run()
 
-  recover_all(edit workers, lose(edit workers, [0, 1], 1))
-  expect workers.all(worker => worker.checkpoint() is none and worker.bytes_held() == 0)
+  job.kill_and_resume([0, 1])
+  expect job.workers.all(worker => worker.checkpoint() is none and worker.bytes_held() == 0)
 }
 
 test "a worker can't save again until it has gone back to the checkpoint" {
-  var workers = two_pairs()
-  plan = lose(edit workers, [2, 3], 1)
-  expect workers[0].save(10, []) fails :not_now(:halted)
+  var job = two_pairs()
+  plan = job.kill_and_plan([2, 3])
+  expect job.workers[0].save(10, []) fails :not_now(:halted)
 
-  for edit worker in workers { worker.recover(plan) }
-  expect workers[0].resume() fails :not_now(:recovering)
+  job.recover(plan)
+  expect job.workers[0].resume() fails :not_now(:recovering)
 
-  settle(edit workers)
-  expect workers[0].save(10, []) fails :not_now(:resumable)
+  job.run()
+  expect job.workers[0].save(10, []) fails :not_now(:resumable)
 }
 
 test "an old epoch, an old plan and a plan for a step that isn't held are refused" {
-  var workers = two_pairs()
-  expect workers[0].halt(0) fails :wrong_epoch
+  var job = two_pairs()
+  expect job.workers[0].halt(0) fails :wrong_epoch
 
-  old_plan = lose(edit workers, [], 1)
-  expect workers[0].halt(2) == workers[0].halt(2)
-  expect workers[0].halt(1) fails :wrong_epoch
-  expect workers[0].recover(old_plan) fails :wrong_epoch
-  expect workers[0].recover(Plan { ..old_plan, epoch: 2, point: :step(99) }) fails :bad_plan
+  old_plan = job.kill_and_plan([])
+  expect job.workers[0].halt(2) == job.workers[0].halt(2)
+  expect job.workers[0].halt(1) fails :wrong_epoch
+  expect job.workers[0].recover(old_plan) fails :wrong_epoch
+  expect job.workers[0].recover(Plan { ..old_plan, epoch: 2, point: :step(99) }) fails :bad_plan
 }
 
 test "a spare that was told to start from the beginning counts as a survivor" {
-  var workers = two_pairs()
-  plan = lose(edit workers, [0], 1)
-  workers[0].recover(plan)
-  expect workers[0].recover(plan) fails :not_now(:recovering)
-  expect workers[0].halt(2).held == [:start]
+  var job = two_pairs()
+  plan = job.kill_and_plan([0])
+  job.workers[0].recover(plan)
+  expect job.workers[0].recover(plan) fails :not_now(:recovering)
+  expect job.workers[0].halt(2).held == [:start]
 }
 
 test "parity travels in a few small buffers, however large the states are" {
-  var workers = two_pairs(), network = Deque<Message>(), most_parcels = 0
-  for edit worker in workers { worker.save(10, List.filled(1000, u8(7))) }
-  loop {
-    for edit worker in workers {
-      while worker.next_message() is some(message) { network.push_back(message) }
-    }
-
-    most_parcels = max(most_parcels, network.count(message => message.body is :parcel(_)))
-    message = network.pop_front() else break
-    if message.body is :parcel(parcel) { expect parcel.sum.size <= 2 }
-    workers[message.to].receive(message)
+  var job = two_pairs(), most_parcels = 0
+  job.save(10, List.filled(4, "7".repeat(1000)))
+  while not job.network.is_empty() {
+    most_parcels = max(most_parcels, job.network.count(message => message.body is :parcel(_)))
+    if job.network[0].body is :parcel(parcel) { expect parcel.sum.size <= 2 }
+    job.deliver()
   }
 
-  expect most_parcels == 4 * 2 and workers.all(worker => worker.completed_step() == 10)
+  expect most_parcels == 4 * 2 and job.workers.all(worker => worker.completed_step() == 10)
 }
 
 fn entries_kept(worker: Worker) -> Int { worker.early.size + worker.tries_heard.size }
 
-fn try_all(edit workers: List<Worker>, times: Int) {
+fn Job.try_times(edit self, times: Int) {
   for _ in 0..times {
-    for edit worker in workers { worker.try_again() }
-    settle(edit workers, copies: 2)
+    @try_again()
+    @run(copies: 2)
   }
 }
 
-fn expect_tries_not_to_pile_up(edit workers: List<Worker>) {
-  settle(edit workers)
-  try_all(edit workers, 1)
-  kept = workers.map(entries_kept)
-  try_all(edit workers, 1000)
-  expect workers.map(entries_kept) == kept
+fn Job.expect_tries_not_to_pile_up(edit self) {
+  @run()
+  @try_times(1)
+  kept = @workers.map(entries_kept)
+  @try_times(1000)
+  expect @workers.map(entries_kept) == kept
 }
 
 test "tries don't pile up at a worker that's slow to save, or to take the plan" {
   slow = each(0..4)
   others = [0, 1, 2, 3].filter(id => id != slow)
-  var workers = two_pairs()
-  save(edit workers, others, 10)
-  expect_tries_not_to_pile_up(edit workers)
+  var job = two_pairs()
+  job.save_some(others, 10)
+  job.expect_tries_not_to_pile_up()
 
-  save(edit workers, [slow], 10)
-  settle(edit workers)
-  plan = lose(edit workers, each([0, 1], [2, 3]), 1)
-  for id in others { workers[id].recover(plan) }
-  expect_tries_not_to_pile_up(edit workers)
+  job.save_some([slow], 10)
+  job.run()
+  plan = job.kill_and_plan(each([0, 1], [2, 3]))
+  for id in others { job.recover_one(id, plan) }
+  job.expect_tries_not_to_pile_up()
 
-  workers[slow].recover(plan)
-  settle(edit workers)
-  expect are_all_at(workers, 10) and workers.all(worker => worker.status == :resumable)
+  job.recover_one(slow, plan)
+  job.run()
+  expect job.are_all_at(10) and job.workers.all(worker => worker.status == :resumable)
 }
 
 test "no try completes a checkpoint that was saved with different steps" {
-  var workers = two_pairs()
+  var job = two_pairs()
   (some_ids, other_ids) = each(([0, 1], [2, 3]), ([0, 2], [1, 3]))
-  save(edit workers, some_ids, 10)
-  save(edit workers, other_ids, 11)
+  job.save_some(some_ids, 10)
+  job.save_some(other_ids, 11)
   for _ in 0..20 {
-    try_all(edit workers, 1) catch :steps_differ {}
+    job.try_times(1) catch :steps_differ { job.network.clear() }
   }
 
-  expect workers.all(worker => worker.status == :saving and worker.checkpoint() is none)
+  expect job.workers.all(worker => worker.status == :saving and worker.checkpoint() is none)
 }
 
 test "a spare refuses the orders of any recovery before its own" {
-  var workers = two_pairs()
-  old_plan = lose(edit workers, [1], 1)
-  var spare = Worker.spare(layout(), 1, epoch: 2)
+  var job = two_pairs()
+  old_plan = job.kill_and_plan([1])
+  var spare = Worker.spare(job.layout, 1, epoch: 2)
   expect spare.halt(each(0, 1)) fails :wrong_epoch
   expect spare.recover(old_plan) fails :wrong_epoch
-  expect spare == Worker.spare(layout(), 1, epoch: 2)
+  expect spare == Worker.spare(job.layout, 1, epoch: 2)
 }
