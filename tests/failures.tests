@@ -1,25 +1,28 @@
 // Kills machines in the middle of a job, and checks SPEC.md's promises through the public calls.
 import neighbors { Buffers, Cluster, ClusterError, Step }
 import random
+import ./history { History }
+import ./machines { SmallGroupSize, machines_with }
 
-// A job that saves whenever it can, and remembers every byte that it saved.
-type Job {
+// A Cluster whose workers save whenever they can. Messages are reordered, but none is repeated, and
+// only those for a dead worker are lost.
+type ClusterRun {
   cluster: Cluster,
   rng: random.Rng,
-  saved: Map<(Int, Step), List<u8>> = Map(),
+  history: History = History.of_states_under(24),
   // The newest step that any worker, even a dead one, has heard was complete. 0 means none.
   promised: Step = 0,
   failures: Int = 0,
 }
 
-fn Job.new(machines: [Text], group_size: Int, seed: u64) -> Job {
+fn ClusterRun.new(machines: [Text], group_size: Int, seed: u64) -> ClusterRun {
   var rng = random.new(seed)
   buffers = Buffers { size: 1 + rng.below(8), count: 1 + rng.below(3) }
-  Job { cluster: Cluster.new(machines, group_size, buffers), rng }
+  ClusterRun { cluster: Cluster.new(machines, group_size, buffers), rng }
 }
 
 // Takes one action at random, or returns false if every worker is done and the network is quiet.
-fn Job.act(edit self, last_step: Step) -> Bool {
+fn ClusterRun.act(edit self, last_step: Step) -> Bool {
   var savers = List<(Int, Step)>()
   for id in 0..@cluster.layout.worker_count() {
     worker = @cluster.worker(id) catch _ { continue }
@@ -32,10 +35,7 @@ fn Job.act(edit self, last_step: Step) -> Bool {
 
   choice = @rng.below(choices)
   if savers.get(choice) is some((id, step)) {
-    // A step that's saved again after a failure gets other bytes, so that a mix-up would show.
-    state = List.filled_by(@rng.below(24), _ => u8(@rng.below(256)))
-    @saved[(id, step)] = state
-    @cluster.save(id, step, state)
+    @cluster.save(id, step, @history.draw(id, step, edit @rng))
   } else {
     @cluster.deliver(choice - savers.size)
   }
@@ -49,7 +49,7 @@ fn Job.act(edit self, last_step: Step) -> Bool {
 }
 
 // Returns false if the job ran out of things to do first.
-fn Job.act_times(edit self, times: Int, last_step: Step) -> Bool {
+fn ClusterRun.act_times(edit self, times: Int, last_step: Step) -> Bool {
   for _ in 0..times {
     if not @act(last_step) { return false }
   }
@@ -57,13 +57,13 @@ fn Job.act_times(edit self, times: Int, last_step: Step) -> Bool {
   true
 }
 
-fn Job.kill(edit self, machine: Str) {
+fn ClusterRun.kill(edit self, machine: Str) {
   @failures += 1
   @cluster.add_spare("spare {@failures}")
   @cluster.kill(machine)
 }
 
-fn Job.expect_recovery(edit self, share_out: Bool = false) {
+fn ClusterRun.expect_recovery(edit self, share_out: Bool = false) {
   step = @cluster.recover(share_out)
   while @act(0) {}
   expect (step else 0) >= @promised
@@ -71,7 +71,7 @@ fn Job.expect_recovery(edit self, share_out: Bool = false) {
   for id in 0..@cluster.layout.worker_count() {
     resumed = @cluster.resume(id)
     expect resumed?.step == step
-    if resumed is some(saved) { expect saved.state == @saved.get((id, saved.step)) }
+    @history.expect_right(id, resumed)
   }
 
   for group in @cluster.layout.groups {
@@ -79,10 +79,11 @@ fn Job.expect_recovery(edit self, share_out: Bool = false) {
   }
 }
 
-fn Job.expect_to_reach(edit self, last_step: Step) {
+fn ClusterRun.expect_to_reach(edit self, last_step: Step) {
   while @act(last_step) {}
   for id in 0..@cluster.layout.worker_count() {
-    expect @cluster.worker(id).checkpoint()?.state == @saved.get((id, last_step))
+    expect @cluster.worker(id).completed_step() == last_step
+    @history.expect_right(id, @cluster.worker(id).checkpoint())
   }
 }
 
@@ -90,48 +91,48 @@ const uneven: List<Text> = ["a", "b", "a", "c", "b", "d", "c"]
 
 test "any machine can die at any point of three checkpoints" {
   machine = each("a", "b", "c", "d")
-  var running = Job.new(uneven, 3, each(1, 2))
+  var alive = ClusterRun.new(uneven, 3, each(1, 2))
   loop {
-    var job = copy running
-    job.kill(machine)
-    job.expect_recovery()
-    job.expect_to_reach(4)
-    if not running.act(3) { break }
+    var run = copy alive
+    run.kill(machine)
+    run.expect_recovery()
+    run.expect_to_reach(4)
+    if not alive.act(3) { break }
   }
 
-  expect running.promised == 3
+  expect alive.promised == 3
 }
 
 test "the spare can die at any point of its rebuilding" {
-  var running = Job.new(uneven, 3, 1)
-  running.expect_to_reach(1)
-  _ = running.act_times(each(0, 20, 40, 60), 2)
-  running.kill(each("a", "d"))
-  _ = running.cluster.recover()
+  var alive = ClusterRun.new(uneven, 3, 1)
+  alive.expect_to_reach(1)
+  _ = alive.act_times(each(0, 20, 40, 60), 2)
+  alive.kill(each("a", "d"))
+  _ = alive.cluster.recover()
   loop {
-    var job = copy running
-    job.kill("spare 1")
-    job.expect_recovery()
-    job.expect_to_reach(3)
-    if not running.act(0) { break }
+    var run = copy alive
+    run.kill("spare 1")
+    run.expect_recovery()
+    run.expect_to_reach(3)
+    if not alive.act(0) { break }
   }
 }
 
 test "a second machine's death during a rebuild is survived or reported" {
-  var running = Job.new(uneven, 3, 1), survived = 0, reported = 0
-  running.expect_to_reach(1)
-  running.kill("a")
-  _ = running.cluster.recover()
+  var alive = ClusterRun.new(uneven, 3, 1), survived = 0, reported = 0
+  alive.expect_to_reach(1)
+  alive.kill("a")
+  _ = alive.cluster.recover()
   loop {
-    var job = copy running
-    job.kill("b")
-    job.expect_recovery() catch neighbors.PlanError(error) {
+    var run = copy alive
+    run.kill("b")
+    run.expect_recovery() catch neighbors.PlanError(error) {
       expect error == :lost
       reported += 1
     }
 
-    survived += Int(job.cluster.worker(0).status == :idle)
-    if not running.act(0) { break }
+    survived += Int(run.cluster.worker(0).status == :idle)
+    if not alive.act(0) { break }
   }
 
   expect survived > 0 and reported > 0
@@ -139,7 +140,6 @@ test "a second machine's death during a rebuild is survived or reported" {
 
 type Load = Int where 1 <= it <= 3
 type Loads = List<Load> where 4 <= it.size <= 6
-type SmallGroupSize = Int where 2 <= it <= 5
 
 // The victim picks a worker, whose machine dies after `before` actions. The others carry on for
 // `unnoticed` more.
@@ -152,18 +152,16 @@ test "a job outlives one failure after another" (
   failures: Failures,
   seed: u64,
 ) {
-  var machines = List<Text>()
-  for machine, load in loads { machines.grow_by(load, "m{machine}") }
-
-  var job = Job.new(machines, group_size, seed)
+  machines = machines_with(loads)
+  var run = ClusterRun.new(machines, group_size, seed)
   for failure in failures {
-    _ = job.act_times(4 * Int(failure.before), job.promised + 3)
-    job.kill(copy job.cluster.layout.machine_of(Int(failure.victim) % machines.size))
-    _ = job.act_times(failure.unnoticed, job.promised + 3)
-    job.expect_recovery()
+    _ = run.act_times(4 * Int(failure.before), run.promised + 3)
+    run.kill(copy run.cluster.layout.machine_of(Int(failure.victim) % machines.size))
+    _ = run.act_times(failure.unnoticed, run.promised + 3)
+    run.expect_recovery()
   }
 
-  job.expect_to_reach(job.promised + 1)
+  run.expect_to_reach(run.promised + 1)
 }
 
 // In groups of 2 or 3, these workers still fit when two of the machines have gone.
@@ -171,21 +169,21 @@ const roomy: List<Text> = ["a", "b", "a", "c", "b", "d", "e"]
 
 test "any machine can be shared out at any point of two checkpoints, and then another" {
   machine = each("a", "b", "c", "d", "e")
-  var running = Job.new(roomy, 2, 1)
+  var alive = ClusterRun.new(roomy, 2, 1)
   loop {
-    var job = copy running
+    var run = copy alive
     victim = roomy.find(machine) else panic("the machine has a worker")
     for last_step in [3, 4] {
       // The second to die is the one that the first's worker moved to.
-      job.cluster.kill(copy job.cluster.layout.machine_of(victim))
-      job.expect_recovery(share_out: true)
-      job.expect_to_reach(last_step)
+      run.cluster.kill(copy run.cluster.layout.machine_of(victim))
+      run.expect_recovery(share_out: true)
+      run.expect_to_reach(last_step)
     }
 
-    if not running.act(2) { break }
+    if not alive.act(2) { break }
   }
 
-  expect running.promised == 2
+  expect alive.promised == 2
 }
 
 test "a job is squeezed onto ever fewer machines, and only needs a spare for a group on them all" (
@@ -194,27 +192,25 @@ test "a job is squeezed onto ever fewer machines, and only needs a spare for a g
   failures: Failures,
   seed: u64,
 ) {
-  var machines = List<Text>()
-  for machine, load in loads { machines.grow_by(load, "m{machine}") }
-
-  var job = Job.new(machines, group_size, seed), machine_count = loads.size
+  machines = machines_with(loads)
+  var run = ClusterRun.new(machines, group_size, seed), machine_count = loads.size
   for number, failure in failures {
-    _ = job.act_times(4 * Int(failure.before), job.promised + 3)
-    dead = copy job.cluster.layout.machine_of(Int(failure.victim) % machines.size)
-    job.cluster.kill(dead)
-    _ = job.act_times(failure.unnoticed, job.promised + 3)
+    _ = run.act_times(4 * Int(failure.before), run.promised + 3)
+    dead = copy run.cluster.layout.machine_of(Int(failure.victim) % machines.size)
+    run.cluster.kill(dead)
+    _ = run.act_times(failure.unnoticed, run.promised + 3)
 
-    if job.cluster.layout.groups.any(group => group.size == machine_count) {
-      before = copy job.cluster
-      expect job.cluster.recover(share_out: true) fails ClusterError.no_spare
-      expect job.cluster == before
-      job.cluster.add_spare("spare {number}")
+    if run.cluster.layout.groups.any(group => group.size == machine_count) {
+      before = copy run.cluster
+      expect run.cluster.recover(share_out: true) fails ClusterError.no_spare
+      expect run.cluster == before
+      run.cluster.add_spare("spare {number}")
     } else {
       machine_count -= 1
     }
 
-    job.expect_recovery(share_out: true)
+    run.expect_recovery(share_out: true)
   }
 
-  job.expect_to_reach(job.promised + 1)
+  run.expect_to_reach(run.promised + 1)
 }

@@ -32,7 +32,7 @@ test "a process that restarts at any point of a checkpoint spoils nobody's bytes
 }
 
 // One group, which saves steps 1 and 2 on a network that loses, repeats and reorders messages.
-type Run {
+type RestartingRun {
   job: Job,
   rng: random.Rng,
   // Any of these may arrive again, even at a later process.
@@ -44,7 +44,7 @@ type Run {
 // There are few of these, so that a restarted process often saves the same bytes, or as many.
 const drawn_states: List<Text> = ["", "x", "AAAAAA", "aaaaaa", "AAAAAa", "a longer one"]
 
-fn Run.save(edit self, id: Int) {
+fn RestartingRun.save(edit self, id: Int) {
   step = (@job.workers[id].completed_step() else 0) + 1
   if @job.workers[id].status != :idle or step > 2 { return }
   state = drawn_states[@rng.below(drawn_states.size)]
@@ -52,7 +52,7 @@ fn Run.save(edit self, id: Int) {
   @job.save_one(id, step, state)
 }
 
-fn Run.act(edit self) {
+fn RestartingRun.act(edit self) {
   id = @rng.below(@job.workers.size)
   match @rng.below(20) {
     0 | 1 => @save(id)
@@ -68,7 +68,7 @@ fn Run.act(edit self) {
 }
 
 // Kills a machine in a copy of the job, and returns the step that everyone resumes from, if any.
-fn Run.step_after_death(self, victim: Int) -> Step? {
+fn RestartingRun.step_after_death(self, victim: Int) -> Step? {
   var job = copy @job
   job.replace("m{victim}", "spare")
   job.begin_recovery() catch PlanError(_) { return none }
@@ -95,7 +95,7 @@ test "whoever restarts, and whenever, nobody resumes with bytes that it didn't s
 ) {
   buffers = Buffers { size: 2 }
   job = Job.on(one_each(members), id: 7, buffers: [buffers])
-  var run = Run { job, rng: random.new(seed) }
+  var run = RestartingRun { job, rng: random.new(seed) }
   for _ in 0..restarts {
     for _ in 0..run.rng.below(12 * members * members) { run.act() }
     id = run.rng.below(members)

@@ -67,7 +67,7 @@ test "if a later worker has no place, the earlier ones don't move either" {
   expect layout == before
 }
 
-// The ticket's rule, worked out slowly from each worker's machine and group.
+// README.md's rule, worked out slowly from each worker's machine and group.
 fn shared_slowly(
   take machines: List<Text>,
   groups: [Int],
@@ -93,11 +93,11 @@ fn shared_slowly(
 
 type Host = a | b | c | d | e | f | g
 type Hosts = List<Host> where it.size <= 30
-type SmallGroupSize = Int where 2 <= it <= 4
+type TinyGroupSize = Int where 2 <= it <= 4
 
 test "one sharing out after another matches a slow model" (
   hosts: Hosts,
-  size: SmallGroupSize,
+  size: TinyGroupSize,
   deaths: List<(Host, Hosts)>,
 ) {
   // The machines before the drawn ones see to it that most layouts can be made.
