@@ -19,7 +19,7 @@ pub spec fn is_report_of(report: Report, worker: Worker) -> Bool {
     and report.first_epoch == worker.first_epoch
     and report.job == worker.job
     and report.epoch == worker.round.epoch
-    and report.role == worker.role()
+    and report.role == worker.role
     and report.held.is_empty() == is_lost(worker)
     and every point: Point { report.held.has(point) == holds(worker, point) }
 }
@@ -57,7 +57,7 @@ pub spec fn is_unchanged(before: Worker, after: Worker) -> Bool {
 }
 
 pub spec fn has_heard_from_all(worker: Worker) -> Bool {
-  every id in 0..worker.tally.worker_count { worker.tally.finished.has(id) }
+  every id in 0..worker.role.worker_count { worker.tally.finished.has(id) }
 }
 
 // Whether a worker has begun a checkpoint, and done nothing else.
@@ -125,14 +125,14 @@ pub spec fn has_joined(before: Worker, point: Point, after: Worker) -> Bool {
 }
 
 pub spec fn is_new_share(share: Checkpoint, worker: Worker, step: Step) -> Bool {
-  share.step == step and share.place == worker.place and share.state_sizes is none
+  share.step == step and share.place == worker.role.place and share.state_sizes is none
 }
 
 pub spec fn is_own_roll_call(worker: Worker, message: Message) -> Bool {
-  message.to == worker.next_in_group
+  message.to == worker.role.next_in_group
     and message.round == worker.round
     and message.body is :roll_call(call)
-    and call.asker == worker.place.position
+    and call.asker == worker.role.place.position
 }
 
 // Whether a worker has asked again for what it awaits, and done nothing else.
@@ -148,8 +148,8 @@ pub spec fn may_send_again(worker: Worker, message: Message) -> Bool {
     :roll_call(_) => is_own_roll_call(worker, message)
       and worker.pending is some(share)
       and share.state_sizes is none
-    :parcel(parcel) => message.to == worker.next_in_group
-      and parcel.asker == worker.place.position
+    :parcel(parcel) => message.to == worker.role.next_in_group
+      and parcel.asker == worker.role.place.position
       and parcel.sum.is_empty()
       and worker.pending is some(share)
       and share.requested.has(parcel.slice)
@@ -197,7 +197,7 @@ pub spec fn is_filled_further(before: Worker, body: Body, after: Worker) -> Bool
     and fuller.step == share.step
     and fuller.place == share.place
     and fuller.is_on_spare == share.is_on_spare
-    and asker_of(body) == before.place.position
+    and asker_of(body) == before.role.place.position
     and every stripes: Stripes {
       if share.agrees_with(stripes) and has_right_answer(share, body, stripes) {
         fuller.agrees_with(stripes)
@@ -250,7 +250,7 @@ pub spec fn has_finished(worker: Worker) -> Bool {
 // Whether a worker may send this reply to a message.
 pub spec fn may_reply(before: Worker, message: Message, after: Worker, reply: Message) -> Bool {
   is_listening(before, message) and reply.round == before.round and match reply.body {
-    :roll_call(_) | :parcel(_) => reply.to == before.next_in_group
+    :roll_call(_) | :parcel(_) => reply.to == before.role.next_in_group
       and asker_of(reply.body) == asker_of(message.body)
       and is_passed_on(before, message.body, after, reply.body)
     :finished(id) => id == before.id and has_finished(after) and asker_of(message.body) is not none
@@ -280,7 +280,7 @@ pub spec fn asker_of(body: Body) -> Int? {
 // Whether a reply is the same roll call or parcel one member further on, or else the asker's next
 // parcel.
 pub spec fn is_passed_on(before: Worker, body: Body, after: Worker, reply: Body) -> Bool {
-  if asker_of(body) == before.place.position {
+  if asker_of(body) == before.role.place.position {
     return not has_finished(before)
       and after.pending is some(share)
       and share.state_sizes is not none

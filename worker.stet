@@ -18,9 +18,8 @@ part transitions
 
 import ./checkpoint { Checkpoint, Slice, SliceSize, Step }
 import ./digests { add_unknown, clash, xor_without }
-import ./layout { Layout, LayoutDigest, Role, WorkerId }
+import ./layout { Layout, Role, WorkerId }
 import ./message { Attempt, Body, Epoch, JobId, Message, Parcel, Point, RollCall, Round, Subject }
-import ./parity { Place }
 import ./recovery { Plan, Report }
 import ./relay { Relay }
 import ./stripes { Stripes }
@@ -89,9 +88,7 @@ pub type Worker {
   pub readonly status: Status = :idle,
   internal readonly job: JobId?,
   internal readonly first_epoch: Epoch = 0,
-  internal readonly layout_digest: LayoutDigest,
-  internal readonly place: Place,
-  internal readonly next_in_group: WorkerId,
+  internal readonly role: Role,
   internal readonly buffers: Buffers,
   internal readonly round: Round = Round { epoch: 0, number: 0, point: :start },
   // Unlike a new worker, a spare can't tell that no checkpoint came before it.
@@ -114,6 +111,7 @@ pub type Worker {
     share.requested.size <= @buffers.count
       and every slice in share.requested { slice.span.size() <= @buffers.size }
   }
+  claim @tally.worker_count == @role.worker_count
   // It stays in one job, and never keeps or sends a message of another.
   claim every pub method { @job == old @job }
   claim every _, message in @early { message.job == @job }
@@ -126,10 +124,10 @@ pub fn Worker.new(
   job: JobId? = none,
 ) -> Worker {
   require id < layout.worker_count()
-  claim layout.gives_role(id, result.role()) and result.job == job
+  claim layout.gives_role(id, result.role) and result.job == job
 
-  Role { place, next_in_group, worker_count, layout_digest } = layout.role_of(id)
-  Worker { id, job, layout_digest, place, next_in_group, buffers, tally: Tally.new(worker_count) }
+  role = layout.role_of(id)
+  Worker { id, job, role, buffers, tally: Tally.new(role.worker_count) }
 }
 
 // Makes the replacement for a worker whose machine has died. It then halts, reports and recovers
@@ -155,15 +153,6 @@ pub fn Worker.spare(
     first_epoch: epoch,
     round,
     is_spare: true,
-  }
-}
-
-internal fn Worker.role(self) -> Role {
-  Role {
-    place: @place,
-    next_in_group: @next_in_group,
-    worker_count: @tally.worker_count,
-    layout_digest: @layout_digest,
   }
 }
 
@@ -206,7 +195,7 @@ pub fn Worker.unheard_from(self) -> List<WorkerId> {
   spec is_counting = @id == 0 and @status is :saving | :recovering
 
   claim every id: WorkerId {
-    result.has(id) == (is_counting and id < @tally.worker_count and not @tally.finished.has(id))
+    result.has(id) == (is_counting and id < @role.worker_count and not @tally.finished.has(id))
   }
 
   claim every i in 1..result.size { result[i - 1] < result[i] }
@@ -226,7 +215,7 @@ pub fn Worker.save(edit self, step: Step, take state: List<u8>) fails WorkerErro
   if @completed is some(last) and step <= last.step { fail :step_too_old(step) }
 
   @status = :saving
-  @pending = Checkpoint.of_state(@place, step, state)
+  @pending = Checkpoint.of_state(@role.place, step, state)
   @join_round(:step(step))
   @call_roll()
 }
@@ -275,7 +264,7 @@ pub fn Worker.halt(edit self, epoch: Epoch) -> Report fails WorkerError {
     job: @job,
     epoch,
     held: @points_held(),
-    role: @role(),
+    role: @role,
   }
 }
 
@@ -318,7 +307,7 @@ pub fn Worker.recover(edit self, plan: Plan) fails WorkerError {
   @join_round(plan.point)
   if plan.point == :start { @is_spare = false }
   if held.is_empty() and plan.point is :step(step) {
-    @pending = Checkpoint.to_rebuild(@place, step)
+    @pending = Checkpoint.to_rebuild(@role.place, step)
     @call_roll()
   } else {
     // An abandoned checkpoint has to go now. Once anyone resumes, its step may be saved again with
@@ -371,13 +360,13 @@ pub fn Worker.receive(edit self, take message: Message) fails WorkerError {
   claim has_handled(old self, old message, self)
   claim (fails :wrong_job) == ((old message).job != @job)
   claim (fails :layouts_differ)
-    == ((old message).job == @job and (old message).layout_digest != @layout_digest)
-  claim if (old message).job != @job or (old message).layout_digest != @layout_digest {
+    == ((old message).job == @job and (old message).layout_digest != @role.layout_digest)
+  claim if (old message).job != @job or (old message).layout_digest != @role.layout_digest {
     identical(self, old self)
   }
 
   if message.job != @job { fail :wrong_job }
-  if message.layout_digest != @layout_digest { fail :layouts_differ }
+  if message.layout_digest != @role.layout_digest { fail :layouts_differ }
   if not @is_well_formed(message) { fail :bad_message }
   if message.round.epoch != @round.epoch { return }
 
@@ -408,13 +397,13 @@ pub fn Worker.receive(edit self, take message: Message) fails WorkerError {
 
 fn Worker.is_well_formed(self, message: Message) -> Bool {
   message.to == @id and match message.body {
-    :roll_call(call) => call.asker < @place.members
-      and call.sizes.size == @place.members
-      and call.digests.size == @place.members
-    :parcel(parcel) => parcel.asker < @place.members
-      and parcel.slice.stripe < @place.members
+    :roll_call(call) => call.asker < @role.place.members
+      and call.sizes.size == @role.place.members
+      and call.digests.size == @role.place.members
+    :parcel(parcel) => parcel.asker < @role.place.members
+      and parcel.slice.stripe < @role.place.members
       and parcel.slice.span.size() > 0
-    :finished(worker) => @id == leader and worker < @tally.worker_count
+    :finished(worker) => @id == leader and worker < @role.worker_count
     :commit => true
   }
 }
@@ -433,7 +422,7 @@ fn Worker.join_round(edit self, point: Point) {
   }
 
   @round = Round { ..@round, number: @round.number + 1, point }
-  @tally = Tally.new(@tally.worker_count)
+  @tally = Tally.new(@role.worker_count)
   @relay = Relay.new()
 
   // They're sent again to this worker, so that all messages are handled in one place.
@@ -451,16 +440,16 @@ fn Worker.newest_share(self) -> read Checkpoint fails WorkerError {
 
 fn Worker.call_roll(edit self, attempt: Attempt = 0) {
   some(share) = @pending else panic("only a worker that's filling in a share calls the roll")
-  sizes = List.filled(@place.members, Size(0))
-  call = RollCall { asker: @place.position, sizes, digests: share.digests }
-  @send(@next_in_group, :roll_call(call), attempt)
+  sizes = List.filled(@role.place.members, Size(0))
+  call = RollCall { asker: @role.place.position, sizes, digests: share.digests }
+  @send(@role.next_in_group, :roll_call(call), attempt)
 }
 
 fn Worker.on_roll_call(edit self, take call: RollCall, attempt: Attempt) fails WorkerError {
   spec message = Message {
     to: old @id,
     job: old @job,
-    layout_digest: old @layout_digest,
+    layout_digest: old @role.layout_digest,
     round: old @round,
     body: :roll_call(old call),
     attempt,
@@ -469,12 +458,12 @@ fn Worker.on_roll_call(edit self, take call: RollCall, attempt: Attempt) fails W
   claim if is_listening(old self, message) { has_handled(old self, message, self) }
 
   if clash(@newest_share().digests, call.digests) { fail :states_differ }
-  if call.asker != @place.position {
+  if call.asker != @role.place.position {
     if not @relay.add_roll_call(call.asker, attempt) { return }
     if edit @pending is some(share) { share.learn_digests(call.digests) }
     add_unknown(edit call.digests, @newest_share().digests)
     @newest_share().tell_sizes(edit call.sizes)
-    @send(@next_in_group, :roll_call(call), attempt)
+    @send(@role.next_in_group, :roll_call(call), attempt)
     return
   }
 
@@ -503,24 +492,24 @@ fn Worker.send_parcel(edit self, slice: Slice, take buffer: List<u8>, attempt: A
   buffer.clear()
   buffer.reserve(slice.span.size())
   @send(
-    @next_in_group,
-    :parcel(Parcel { asker: @place.position, slice, sum: buffer, digest_sum: 0 }),
+    @role.next_in_group,
+    :parcel(Parcel { asker: @role.place.position, slice, sum: buffer, digest_sum: 0 }),
     attempt,
   )
 }
 
 fn Worker.on_parcel(edit self, take parcel: Parcel, attempt: Attempt) fails WorkerError {
-  if parcel.asker != @place.position {
+  if parcel.asker != @role.place.position {
     if not @relay.add_parcel(parcel.asker, parcel.slice, attempt) { return }
     share = @newest_share()
-    parcel.digest_sum ^= share.digests[@place.position] else fail :bad_message
+    parcel.digest_sum ^= share.digests[@role.place.position] else fail :bad_message
     share.contribute(parcel.slice, edit parcel.sum)
-    @send(@next_in_group, :parcel(parcel), attempt)
+    @send(@role.next_in_group, :parcel(parcel), attempt)
     return
   }
 
   edit share = @pending else fail :bad_message
-  if parcel.digest_sum != xor_without(share.digests, @place.position) { fail :states_differ }
+  if parcel.digest_sum != xor_without(share.digests, @role.place.position) { fail :states_differ }
   if parcel.sum.size != parcel.slice.span.size() { fail :bad_message }
   if not share.store_slice(parcel.slice, parcel.sum) { return }
   if share.is_complete() {
@@ -533,10 +522,10 @@ fn Worker.on_parcel(edit self, take parcel: Parcel, attempt: Attempt) fails Work
 fn Worker.on_finished(edit self, worker: WorkerId, is_new_try: Bool) {
   // No commit goes out until every worker has finished.
   claim @outbox.size == old @outbox.size
-    or every id in 0..@tally.worker_count { @tally.finished.has(id) }
+    or every id in 0..@role.worker_count { @tally.finished.has(id) }
 
   if @tally.add(worker) {
-    for each_worker in 0..@tally.worker_count { @send(each_worker, :commit) }
+    for each_worker in 0..@role.worker_count { @send(each_worker, :commit) }
   } else if is_new_try and @tally.is_full() {
     @send(worker, :commit)
   }
@@ -563,7 +552,7 @@ fn Worker.send(edit self, to: WorkerId, take body: Body, attempt: Attempt = 0) {
   @outbox.push_back(Message {
     to,
     job: @job,
-    layout_digest: @layout_digest,
+    layout_digest: @role.layout_digest,
     round: @round,
     body,
     attempt,

@@ -25,7 +25,7 @@ spec fn after_leader(progress: Progress, leader: Worker) -> Progress {
 spec fn are_seated(layout: Layout, workers: [Worker]) -> Bool {
   workers.size == layout.worker_count()
     and workers.size > 0
-    and every id, worker in workers { worker.id == id and layout.gives_role(id, worker.role()) }
+    and every id, worker in workers { worker.id == id and layout.gives_role(id, worker.role) }
 }
 
 spec fn are_in_step(workers: [Worker], plan: Plan?, progress: Progress) -> Bool {
@@ -91,10 +91,7 @@ spec fn has_shares_in_order(worker: Worker) -> Bool {
 spec fn is_halted_from(before: Worker, has_died: Bool, epoch: Int, after: Worker) -> Bool {
   after.id == before.id
     and after.job == before.job
-    and after.layout_digest == before.layout_digest
-    and after.place == before.place
-    and after.next_in_group == before.next_in_group
-    and after.tally.worker_count == before.tally.worker_count
+    and after.role == before.role
     and after.status == :halted
     and after.round.epoch == epoch
     and after.round.number == 0
@@ -178,7 +175,7 @@ proof fn delivery_keeps_them_in_step(
 
 // The leader only decides a round that every worker has finished.
 proof fn deciding_keeps_them_in_step(workers: [Worker], plan: Plan?, progress: Progress) {
-  require are_in_step(workers, plan, progress) and workers[0].tally.worker_count == workers.size
+  require are_in_step(workers, plan, progress) and workers[0].role.worker_count == workers.size
   claim are_in_step(workers, plan, after_leader(progress, workers[0]))
   claim not is_newer(progress.point, after_leader(progress, workers[0]).point)
 }

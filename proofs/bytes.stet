@@ -197,15 +197,19 @@ proof fn reply_is_right(
   claim scene.is_right_message(reply)
 
   worker = scene.workers[message.to]
-  position = worker.place.position
+  position = worker.role.place.position
   unfold scene.is_right_message(message)
   if is_open(reply, scene.progress)
       and asker_of(reply.body) is some(asker)
       and message.round.point is :step(step) {
     stripes = scene.stripes(message.to, step)
-    neighbors_share_a_group(scene.layout, message.to, next_position(position, worker.place.members))
+    neighbors_share_a_group(
+      scene.layout,
+      message.to,
+      next_position(position, worker.role.place.members),
+    )
     prove scene.layout.group_of(reply.to) == scene.layout.group_of(message.to)
-    prove scene.layout.position_of(reply.to) == next_position(position, worker.place.members)
+    prove scene.layout.position_of(reply.to) == next_position(position, worker.role.place.members)
     prove newest_share(worker) is some(share) and share.step == step and share.agrees_with(stripes)
     prove if asker != position and scene.progress.is_rebuilding() {
       newest_share(worker) is some(share) and share.is_complete()
@@ -216,7 +220,7 @@ proof fn reply_is_right(
       prove every at in 0..slice.span.size() {
         (parcel.sum.get(at) else 0) == stripes.gathered(
           asker,
-          next_position(position, worker.place.members),
+          next_position(position, worker.role.place.members),
           slice.stripe,
           slice.span.start + at,
         )
@@ -375,8 +379,8 @@ proof fn copy_is_right(scene: Scene, plan: Plan?, id: WorkerId, message: Message
   claim scene.is_right_message(message)
 
   worker = scene.workers[id]
-  position = worker.place.position
-  next = next_position(position, worker.place.members)
+  position = worker.role.place.position
+  next = next_position(position, worker.role.place.members)
   if asker_of(message.body) is not none and worker.pending is some(share) {
     neighbors_share_a_group(scene.layout, id, next)
     prove scene.layout.group_of(message.to) == scene.layout.group_of(id)
