@@ -20,6 +20,17 @@ pub type Epoch = Size
 // up from 1, so a message that's still in flight from before a failure can't pass for a new one.
 pub data Round { epoch: Epoch, number: Size, point: Point }
 
+// Where a message's round is for the worker that it reaches, within one epoch.
+pub type Timing =
+  // The worker hasn't joined that round yet.
+  | early
+  // The worker is waiting for that round to end.
+  | current
+  // It would be current, but the sender has saved another step for it.
+  | other_step
+  // The worker has had that round's commit.
+  | over
+
 // Numbers a worker's tries, counting up from 1 through all its rounds, so that what it sends again
 // can be told from the network's repeats. Whatever is sent for the first time has 0.
 pub type Attempt = Size

@@ -46,18 +46,18 @@ pub spec fn has_queued(worker: Worker, message: Message) -> Bool {
 // Whether a worker is the same, apart from its queues and its notes of what it has sent or
 // answered.
 pub spec fn is_unchanged(before: Worker, after: Worker) -> Bool {
-  identical(after, Worker {
+  identical(after.as_leader.finished, before.as_leader.finished) and identical(after, Worker {
     ..before,
     outbox: after.outbox,
     early: after.early,
     relay: after.relay,
     last_try: after.last_try,
-    tries_heard: after.tries_heard,
+    as_leader: after.as_leader,
   })
 }
 
 pub spec fn has_heard_from_all(worker: Worker) -> Bool {
-  every id in 0..worker.role.worker_count { worker.tally.finished.has(id) }
+  every id in 0..worker.role.worker_count { worker.as_leader.finished.has(id) }
 }
 
 // Whether a worker has begun a checkpoint, and done nothing else.
@@ -68,7 +68,7 @@ pub spec fn has_saved(before: Worker, step: Step, state: [u8], after: Worker) ->
       status: :saving,
       pending: after.pending,
       round: after.round,
-      tally: after.tally,
+      as_leader: after.as_leader,
     },
     after,
   )
@@ -93,7 +93,7 @@ pub spec fn has_taken_plan(before: Worker, point: Point, after: Worker) -> Bool 
       is_spare: before.is_spare and point != :start,
       pending: after.pending,
       round: after.round,
-      tally: after.tally,
+      as_leader: after.as_leader,
     },
     after,
   )
@@ -120,8 +120,7 @@ pub spec fn has_joined(before: Worker, point: Point, after: Worker) -> Bool {
   after.round.epoch == before.round.epoch
     and after.round.number == before.round.number + 1
     and after.round.point == point
-    and after.tally.worker_count == before.tally.worker_count
-    and after.tally.finished.is_empty()
+    and after.as_leader.finished.is_empty()
 }
 
 pub spec fn is_new_share(share: Checkpoint, worker: Worker, step: Step) -> Bool {
@@ -218,10 +217,9 @@ pub spec fn has_right_answer(share: Checkpoint, body: Body, stripes: Stripes) ->
 }
 
 pub spec fn is_counted(before: Worker, id: Int, after: Worker) -> Bool {
-  is_unchanged(Worker { ..before, tally: after.tally }, after)
-    and after.tally.worker_count == before.tally.worker_count
-    and every counted in after.tally.finished {
-      counted == id or before.tally.finished.has(counted)
+  is_unchanged(Worker { ..before, as_leader: after.as_leader }, after)
+    and every counted in after.as_leader.finished {
+      counted == id or before.as_leader.finished.has(counted)
     }
 }
 
@@ -254,13 +252,13 @@ pub spec fn may_reply(before: Worker, message: Message, after: Worker, reply: Me
       and asker_of(reply.body) == asker_of(message.body)
       and is_passed_on(before, message.body, after, reply.body)
     :finished(id) => id == before.id and has_finished(after) and asker_of(message.body) is not none
-    :commit => before.id == leader and has_heard_from_all(after) and message.body is :finished(_)
+    :commit => before.id == leader_id and has_heard_from_all(after) and message.body is :finished(_)
   }
 }
 
 // Whether a message is a commit of a round that this worker has left.
 pub spec fn may_commit_again(worker: Worker, message: Message) -> Bool {
-  worker.id == leader
+  worker.id == leader_id
     and message.body is :commit
     and message.round.epoch == worker.round.epoch
     and (message.round.number < worker.round.number

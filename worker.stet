@@ -19,14 +19,13 @@ part transitions
 import ./checkpoint { Checkpoint, Slice, SliceSize, Step }
 import ./digests { add_unknown, clash, xor_without }
 import ./layout { Layout, Role, WorkerId }
-import ./message { Attempt, Body, Epoch, JobId, Message, Parcel, Point, RollCall, Round, Subject }
+import ./leader { Leader, leader_id }
+import ./message {
+  Attempt, Body, Epoch, JobId, Message, Parcel, Point, RollCall, Round, Subject, Timing,
+}
 import ./recovery { Plan, Report }
 import ./relay { Relay }
 import ./stripes { Stripes }
-import ./tally { Tally }
-
-// The leader only counts who has finished, so nothing is lost when it dies.
-const leader = 0
 
 pub type BufferCount = Size where it >= 1
 
@@ -95,12 +94,10 @@ pub type Worker {
   internal readonly is_spare: Bool = false,
   internal readonly completed: Checkpoint? = none,
   internal readonly pending: Checkpoint? = none,
-  // The workers that have finished this round, which only the leader hears about.
-  internal readonly tally: Tally,
+  // Every worker has this, but only the leader's ever hears anything.
+  internal readonly as_leader: Leader,
   internal readonly relay: Relay = Relay.new(),
   internal readonly last_try: Attempt = 0,
-  // The newest try that the leader has heard from each worker. It outlasts a round, as tries do.
-  internal readonly tries_heard: Map<WorkerId, Attempt> = Map(),
   // Messages of a round that this worker hasn't joined yet. It keeps just the newest copy of each.
   internal readonly early: Map<(Round, Subject), Message> = Map(),
   internal readonly outbox: Deque<Message> = Deque(),
@@ -111,7 +108,7 @@ pub type Worker {
     share.requested.size <= @buffers.count
       and every slice in share.requested { slice.span.size() <= @buffers.size }
   }
-  claim @tally.worker_count == @role.worker_count
+  claim @as_leader.worker_count == @role.worker_count
   // It stays in one job, and never keeps or sends a message of another.
   claim every pub method { @job == old @job }
   claim every _, message in @early { message.job == @job }
@@ -127,7 +124,7 @@ pub fn Worker.new(
   claim layout.gives_role(id, result.role) and result.job == job
 
   role = layout.role_of(id)
-  Worker { id, job, role, buffers, tally: Tally.new(role.worker_count) }
+  Worker { id, job, role, buffers, as_leader: Leader.new(role.worker_count) }
 }
 
 // Makes the replacement for a worker whose machine has died. It then halts, reports and recovers
@@ -195,12 +192,12 @@ pub fn Worker.unheard_from(self) -> List<WorkerId> {
   spec is_counting = @id == 0 and @status is :saving | :recovering
 
   claim every id: WorkerId {
-    result.has(id) == (is_counting and id < @role.worker_count and not @tally.finished.has(id))
+    result.has(id) == (is_counting and id < @role.worker_count and not @as_leader.finished.has(id))
   }
 
   claim every i in 1..result.size { result[i - 1] < result[i] }
 
-  if @id == leader and @is_waiting() { @tally.unfinished() } else { [] }
+  if @id == leader_id and @is_waiting() { @as_leader.unfinished() } else { [] }
 }
 
 // Begins a checkpoint. Every worker has to save the same step, though not at the same moment, and
@@ -236,7 +233,7 @@ pub fn Worker.try_again(edit self) {
       slices = share.requested.keys()
       for slice in slices { @send_parcel(slice, [], @last_try) }
     }
-    else => @send(leader, :finished(@id), @last_try)
+    else => @send(leader_id, :finished(@id), @last_try)
   }
 }
 
@@ -253,7 +250,7 @@ pub fn Worker.halt(edit self, epoch: Epoch) -> Report fails WorkerError {
   if epoch > @round.epoch {
     @status = :halted
     @round = Round { epoch, number: 0, point: :start }
-    @tries_heard.clear()  // A spare counts its tries from 1 again.
+    @as_leader = Leader.new(@role.worker_count)  // A spare counts its tries from 1 again.
     @early.clear()
     @outbox.clear()
   }
@@ -313,7 +310,7 @@ pub fn Worker.recover(edit self, plan: Plan) fails WorkerError {
     // An abandoned checkpoint has to go now. Once anyone resumes, its step may be saved again with
     // other bytes, and a later recovery mustn't mix the two.
     if point_of(@pending) != plan.point { @pending = none }
-    @send(leader, :finished(@id))
+    @send(leader_id, :finished(@id))
   }
 }
 
@@ -370,27 +367,27 @@ pub fn Worker.receive(edit self, take message: Message) fails WorkerError {
   if not @is_well_formed(message) { fail :bad_message }
   if message.round.epoch != @round.epoch { return }
 
-  is_new_try = message.body is :finished(sender) and @hear_try(sender, message.attempt)
-  if message.round.number > @round.number {
-    @keep_for_later(message)
-    return
+  timing = @timing_of(message.round)
+  if message.body is :finished(sender) { @lead(message.round, sender, message.attempt, timing) }
+  match timing {
+    :early => @keep_for_later(message)
+    :current => @handle(message)
+    :other_step => fail :steps_differ
+    :over => {}
   }
+}
 
-  if message.round.number < @round.number or not @is_waiting() {
-    // That round is over, but its commit may not have reached the sender.
-    if is_new_try and message.body is :finished(worker) {
-      @outbox.push_back(Message { ..message, to: worker, body: :commit, attempt: 0 })
-    }
+fn Worker.timing_of(self, round: Round) -> Timing {
+  if round.number > @round.number { return :early }
+  if round.number < @round.number or not @is_waiting() { return :over }
+  if round.point == @round.point { :current } else { :other_step }
+}
 
-    return
-  }
-
-  if message.round.point != @round.point { fail :steps_differ }
-
+fn Worker.handle(edit self, take message: Message) fails WorkerError {
   match take message.body {
     :roll_call(call) => @on_roll_call(call, message.attempt)
     :parcel(parcel) => @on_parcel(parcel, message.attempt)
-    :finished(worker) => @on_finished(worker, is_new_try)
+    :finished(_) => {}  // `lead` has heard it, as it does whatever the round.
     :commit => @on_commit()
   }
 }
@@ -403,7 +400,7 @@ fn Worker.is_well_formed(self, message: Message) -> Bool {
     :parcel(parcel) => parcel.asker < @role.place.members
       and parcel.slice.stripe < @role.place.members
       and parcel.slice.span.size() > 0
-    :finished(worker) => @id == leader and worker < @role.worker_count
+    :finished(worker) => @id == leader_id and worker < @role.worker_count
     :commit => true
   }
 }
@@ -422,7 +419,7 @@ fn Worker.join_round(edit self, point: Point) {
   }
 
   @round = Round { ..@round, number: @round.number + 1, point }
-  @tally = Tally.new(@role.worker_count)
+  @as_leader.begin_round()
   @relay = Relay.new()
 
   // They're sent again to this worker, so that all messages are handled in one place.
@@ -470,7 +467,7 @@ fn Worker.on_roll_call(edit self, take call: RollCall, attempt: Attempt) fails W
   edit share = @pending else fail :bad_message
   if not share.learn_sizes(take call.sizes) { return }
   share.learn_digests(call.digests)
-  if share.is_complete() { @send(leader, :finished(@id)) }
+  if share.is_complete() { @send(leader_id, :finished(@id)) }
   for used in 0..@buffers.count {
     invariant if @pending is some(filling) { filling.requested.size <= used }
 
@@ -513,29 +510,22 @@ fn Worker.on_parcel(edit self, take parcel: Parcel, attempt: Attempt) fails Work
   if parcel.sum.size != parcel.slice.span.size() { fail :bad_message }
   if not share.store_slice(parcel.slice, parcel.sum) { return }
   if share.is_complete() {
-    @send(leader, :finished(@id))
+    @send(leader_id, :finished(@id))
   } else {
     _ = @request_slice(take parcel.sum)
   }
 }
 
-fn Worker.on_finished(edit self, worker: WorkerId, is_new_try: Bool) {
-  // No commit goes out until every worker has finished.
-  claim @outbox.size == old @outbox.size
-    or every id in 0..@role.worker_count { @tally.finished.has(id) }
+// Does the leader's duty for a worker's word that it has finished a round.
+fn Worker.lead(edit self, round: Round, sender: WorkerId, attempt: Attempt, timing: Timing) {
+  // No commit goes out until every worker has finished, unless it's of a round that's over.
+  claim @outbox.size == old @outbox.size or timing == :over or has_heard_from_all(self)
 
-  if @tally.add(worker) {
-    for each_worker in 0..@role.worker_count { @send(each_worker, :commit) }
-  } else if is_new_try and @tally.is_full() {
-    @send(worker, :commit)
+  match @as_leader.hear(sender, attempt, timing) {
+    :nobody => {}
+    :sender => @send_in(round, sender, :commit)
+    :everyone => for id in 0..@role.worker_count { @send_in(round, id, :commit) }
   }
-}
-
-// Notes a worker's try, and returns false if it's no try, or a repeat, or a newer one has come.
-fn Worker.hear_try(edit self, worker: WorkerId, attempt: Attempt) -> Bool {
-  if attempt == 0 or attempt <= (@tries_heard.get(worker) else 0) { return false }
-  @tries_heard[worker] = attempt
-  true
 }
 
 fn Worker.on_commit(edit self) fails WorkerError {
@@ -549,12 +539,10 @@ fn Worker.on_commit(edit self) fails WorkerError {
 }
 
 fn Worker.send(edit self, to: WorkerId, take body: Body, attempt: Attempt = 0) {
-  @outbox.push_back(Message {
-    to,
-    job: @job,
-    layout_digest: @role.layout_digest,
-    round: @round,
-    body,
-    attempt,
-  })
+  @send_in(@round, to, body, attempt)
+}
+
+fn Worker.send_in(edit self, round: Round, to: WorkerId, take body: Body, attempt: Attempt = 0) {
+  layout_digest = @role.layout_digest
+  @outbox.push_back(Message { to, job: @job, layout_digest, round, body, attempt })
 }

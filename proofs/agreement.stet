@@ -38,7 +38,7 @@ spec fn are_in_step(workers: [Worker], plan: Plan?, progress: Progress) -> Bool 
     })
     and workers.get(0) is some(leader)
     and if leader.round.number > progress.decided {
-      every id in leader.tally.finished {
+      every id in leader.as_leader.finished {
         workers.get(id) is some(worker) and worker.round == leader.round and has_finished(worker)
       }
     }
