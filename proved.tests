@@ -13,7 +13,7 @@ fn Job.settle(edit self) {
   var next = @network.size
   loop {
     for id in 0..@workers.size {
-      while not @workers[id].outbox.is_empty() { @send(id) }
+      while not @workers[id].mailbox.outbox.is_empty() { @send(id) }
     }
 
     if next == @network.size { return }

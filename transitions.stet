@@ -39,17 +39,14 @@ pub spec fn is_listening(worker: Worker, message: Message) -> Bool {
 }
 
 // Whether a worker has a message that it's yet to send, or to handle.
-pub spec fn has_queued(worker: Worker, message: Message) -> Bool {
-  worker.outbox.items().has(message) or any _, kept in worker.early { kept == message }
-}
+pub spec fn has_queued(worker: Worker, message: Message) -> Bool { worker.mailbox.has(message) }
 
 // Whether a worker is the same, apart from its queues and its notes of what it has sent or
 // answered.
 pub spec fn is_unchanged(before: Worker, after: Worker) -> Bool {
   identical(after.as_leader.finished, before.as_leader.finished) and identical(after, Worker {
     ..before,
-    outbox: after.outbox,
-    early: after.early,
+    mailbox: after.mailbox,
     relay: after.relay,
     last_try: after.last_try,
     as_leader: after.as_leader,

@@ -20,9 +20,8 @@ import ./checkpoint { Checkpoint, Slice, SliceSize, Step }
 import ./digests { add_unknown, clash, xor_without }
 import ./layout { Layout, Role, WorkerId }
 import ./leader { Leader, leader_id }
-import ./message {
-  Attempt, Body, Epoch, JobId, Message, Parcel, Point, RollCall, Round, Subject, Timing,
-}
+import ./mailbox { Mailbox }
+import ./message { Attempt, Body, Epoch, JobId, Message, Parcel, Point, RollCall, Round, Timing }
 import ./recovery { Plan, Report }
 import ./relay { Relay }
 import ./stripes { Stripes }
@@ -98,9 +97,7 @@ pub type Worker {
   internal readonly as_leader: Leader,
   internal readonly relay: Relay = Relay.new(),
   internal readonly last_try: Attempt = 0,
-  // Messages of a round that this worker hasn't joined yet. It keeps just the newest copy of each.
-  internal readonly early: Map<(Round, Subject), Message> = Map(),
-  internal readonly outbox: Deque<Message> = Deque(),
+  internal readonly mailbox: Mailbox = Mailbox.new(),
 }
   // However large the states are, a worker never awaits more slices than it has buffers, or one
   // that's larger than a buffer.
@@ -111,8 +108,8 @@ pub type Worker {
   claim @as_leader.worker_count == @role.worker_count
   // It stays in one job, and never keeps or sends a message of another.
   claim every pub method { @job == old @job }
-  claim every _, message in @early { message.job == @job }
-  claim every message in @outbox.items() { message.job == @job }
+  claim every _, message in @mailbox.early { message.job == @job }
+  claim every message in @mailbox.outbox.items() { message.job == @job }
 
 pub fn Worker.new(
   layout: Layout,
@@ -222,7 +219,7 @@ pub fn Worker.save(edit self, step: Step, take state: List<u8>) fails WorkerErro
 pub fn Worker.try_again(edit self) {
   claim has_tried(old self, self)
   claim if old @status is not :saving | :recovering { identical(self, old self) }
-  claim @outbox.size <= old @outbox.size + @buffers.count
+  claim @mailbox.outbox.size <= old @mailbox.outbox.size + @buffers.count
 
   if not @is_waiting() { return }
 
@@ -251,8 +248,7 @@ pub fn Worker.halt(edit self, epoch: Epoch) -> Report fails WorkerError {
     @status = :halted
     @round = Round { epoch, number: 0, point: :start }
     @as_leader = Leader.new(@role.worker_count)  // A spare counts its tries from 1 again.
-    @early.clear()
-    @outbox.clear()
+    @mailbox = Mailbox.new()
   }
 
   Report {
@@ -341,7 +337,7 @@ pub fn Worker.next_message(edit self) -> Message? {
     if has_queued(self, queued) { has_queued(old self, queued) }
   }
 
-  @outbox.pop_front()
+  @mailbox.next_to_send()
 }
 
 // Handles a message. Messages may arrive in any order, and more than once. A repeat isn't passed
@@ -362,18 +358,36 @@ pub fn Worker.receive(edit self, take message: Message) fails WorkerError {
     identical(self, old self)
   }
 
-  if message.job != @job { fail :wrong_job }
-  if message.layout_digest != @role.layout_digest { fail :layouts_differ }
-  if not @is_well_formed(message) { fail :bad_message }
+  @check(message)
   if message.round.epoch != @round.epoch { return }
 
   timing = @timing_of(message.round)
   if message.body is :finished(sender) { @lead(message.round, sender, message.attempt, timing) }
   match timing {
-    :early => @keep_for_later(message)
+    :early => @mailbox.keep_early(message)
     :current => @handle(message)
     :other_step => fail :steps_differ
     :over => {}
+  }
+}
+
+// Refuses a message that no worker of this job and layout could have sent to this one.
+fn Worker.check(self, message: Message) fails WorkerError {
+  if message.job != @job { fail :wrong_job }
+  if message.layout_digest != @role.layout_digest { fail :layouts_differ }
+  if not @is_well_formed(message) { fail :bad_message }
+}
+
+fn Worker.is_well_formed(self, message: Message) -> Bool {
+  message.to == @id and match message.body {
+    :roll_call(call) => call.asker < @role.place.members
+      and call.sizes.size == @role.place.members
+      and call.digests.size == @role.place.members
+    :parcel(parcel) => parcel.asker < @role.place.members
+      and parcel.slice.stripe < @role.place.members
+      and parcel.slice.span.size() > 0
+    :finished(worker) => @id == leader_id and worker < @role.worker_count
+    :commit => true
   }
 }
 
@@ -392,27 +406,6 @@ fn Worker.handle(edit self, take message: Message) fails WorkerError {
   }
 }
 
-fn Worker.is_well_formed(self, message: Message) -> Bool {
-  message.to == @id and match message.body {
-    :roll_call(call) => call.asker < @role.place.members
-      and call.sizes.size == @role.place.members
-      and call.digests.size == @role.place.members
-    :parcel(parcel) => parcel.asker < @role.place.members
-      and parcel.slice.stripe < @role.place.members
-      and parcel.slice.span.size() > 0
-    :finished(worker) => @id == leader_id and worker < @role.worker_count
-    :commit => true
-  }
-}
-
-fn Worker.keep_for_later(edit self, take message: Message) {
-  proved require message.job == @job
-
-  key = (message.round, message.body.subject())
-  if @early.get(key) is some(kept) and kept.attempt >= message.attempt { return }
-  @early[key] = message
-}
-
 fn Worker.join_round(edit self, point: Point) {
   claim every queued: Message {
     if has_queued(self, queued) { has_queued(old self, queued) }
@@ -421,12 +414,11 @@ fn Worker.join_round(edit self, point: Point) {
   @round = Round { ..@round, number: @round.number + 1, point }
   @as_leader.begin_round()
   @relay = Relay.new()
-
-  // They're sent again to this worker, so that all messages are handled in one place.
-  for _, message in take replace(edit @early, Map()) {
+  for _, message in @mailbox.early {
     if message.body is :roll_call(call) { @relay.expect_roll_call(call.asker, message.attempt) }
-    @outbox.push_back(message)
   }
+
+  @mailbox.resend_early()
 }
 
 // Returns the share that this round is about. Only a recovery can be about the completed one.
@@ -519,7 +511,9 @@ fn Worker.on_parcel(edit self, take parcel: Parcel, attempt: Attempt) fails Work
 // Does the leader's duty for a worker's word that it has finished a round.
 fn Worker.lead(edit self, round: Round, sender: WorkerId, attempt: Attempt, timing: Timing) {
   // No commit goes out until every worker has finished, unless it's of a round that's over.
-  claim @outbox.size == old @outbox.size or timing == :over or has_heard_from_all(self)
+  claim @mailbox.outbox.size == old @mailbox.outbox.size
+    or timing == :over
+    or has_heard_from_all(self)
 
   match @as_leader.hear(sender, attempt, timing) {
     :nobody => {}
@@ -544,5 +538,5 @@ fn Worker.send(edit self, to: WorkerId, take body: Body, attempt: Attempt = 0) {
 
 fn Worker.send_in(edit self, round: Round, to: WorkerId, take body: Body, attempt: Attempt = 0) {
   layout_digest = @role.layout_digest
-  @outbox.push_back(Message { to, job: @job, layout_digest, round, body, attempt })
+  @mailbox.send(Message { to, job: @job, layout_digest, round, body, attempt })
 }

@@ -184,7 +184,9 @@ test "parity travels in a few small buffers, however large the states are" {
   expect most_parcels == 4 * 2 and job.workers.all(worker => worker.completed_step() == 10)
 }
 
-fn entries_kept(worker: Worker) -> Int { worker.early.size + worker.as_leader.tries_heard.size }
+fn entries_kept(worker: Worker) -> Int {
+  worker.mailbox.early.size + worker.as_leader.tries_heard.size
+}
 
 fn Job.try_times(edit self, times: Int) {
   for _ in 0..times {

@@ -95,8 +95,8 @@ spec fn is_halted_from(before: Worker, has_died: Bool, epoch: Int, after: Worker
     and after.status == :halted
     and after.round.epoch == epoch
     and after.round.number == 0
-    and after.outbox.is_empty()
-    and after.early.is_empty()
+    and after.mailbox.outbox.is_empty()
+    and after.mailbox.early.is_empty()
     and if has_died {
       after.first_epoch == epoch
         and after.is_spare
