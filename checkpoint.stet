@@ -4,7 +4,9 @@
 // spare. Either way it's filled in a slice at a time, with the XOR of what every other member of
 // the group has in that slice.
 
-import ./digests { Digest, Digests, add_unknown, digest_of }
+part exchange
+
+import xxh
 import ./parity { Place, Span, accumulate, cut_before, cuts_span_the_state, piece_size }
 import ./stripes { Stripes, parity_ends_with_the_pieces }
 
@@ -22,7 +24,7 @@ pub type Checkpoint {
   pub readonly place: Place,
   pub readonly is_on_spare: Bool,
   // Which states this share is of. It has heard of every member's once it knows their sizes.
-  pub readonly digests: Digests,
+  digests: Digests,
   parity: List<u8> = [],
   // The size of every member's state, once it's known. A spare learns its own size from this.
   pub readonly state_sizes: List<Size>? = none,
@@ -120,8 +122,7 @@ pub fn Checkpoint.of_state(place: Place, step: Step, take state: List<u8>) -> Ch
     }
   }
 
-  var digests: Digests = List.filled(place.members, none)
-  digests[place.position] = digest_of(state, place.position)
+  digests = first_digests(place, state)
   Checkpoint { step, state, place, is_on_spare: false, digests }
 }
 
@@ -130,13 +131,7 @@ pub fn Checkpoint.to_rebuild(place: Place, step: Step) -> Checkpoint {
     if stripes.states.size == place.members { result.agrees_with(stripes) }
   }
 
-  Checkpoint {
-    step,
-    state: [],
-    place,
-    is_on_spare: true,
-    digests: List.filled(place.members, none),
-  }
+  Checkpoint { step, state: [], place, is_on_spare: true, digests: first_digests(place, none) }
 }
 
 pub fn Checkpoint.is_complete(self) -> Bool {
@@ -151,22 +146,8 @@ pub fn Checkpoint.bytes_lacking(self) -> Int? {
   @lacking
 }
 
-// Notes the digests that a roll call has collected.
-pub fn Checkpoint.learn_digests(edit self, told: [Digest?]) {
-  require told.size == @digests.size
-  claim @differs_only_in_digests(old self)
-  claim every at, digest in @digests { digest == ((old @digests)[at] else told[at]) }
-
-  add_unknown(edit @digests, told)
-}
-
-pub spec fn Checkpoint.differs_only_in_digests(self, before: Checkpoint) -> Bool {
-  identical(self, Checkpoint { ..before, digests: @digests })
-    and every stripes: Stripes { @agrees_with(stripes) == before.agrees_with(stripes) }
-}
-
 // Writes the sizes that this member knows into a list with an entry for each member.
-pub fn Checkpoint.tell_sizes(self, edit sizes: [Size]) {
+fn Checkpoint.tell_sizes(self, edit sizes: [Size]) {
   require sizes.size == @place.members
   claim @has_told(old sizes, sizes)
 
@@ -191,7 +172,7 @@ pub spec fn Checkpoint.is_told_right(self, sizes: [Size], stripes: Stripes) -> B
 
 // Makes room for the missing parts, given the sizes that all the other members have told. It
 // returns false, and changes nothing, if they were known already.
-pub fn Checkpoint.learn_sizes(edit self, take sizes: List<Size>) -> Bool {
+fn Checkpoint.learn_sizes(edit self, take sizes: List<Size>) -> Bool {
   require sizes.size == @place.members
   claim result == (old @state_sizes is none) and @state_sizes is not none
   claim if result { @requested.is_empty() }
@@ -263,7 +244,7 @@ pub fn Checkpoint.request_slice(edit self, max_size: SliceSize) -> Slice? {
 }
 
 // XORs what this member has in a slice into the sum that's going around the group.
-pub fn Checkpoint.contribute(self, slice: Slice, edit sum: List<u8>) {
+fn Checkpoint.contribute(self, slice: Slice, edit sum: List<u8>) {
   require slice.stripe < @place.members
   claim sum.size <= max(old sum.size, slice.span.size())
   claim @has_contributed(slice, old sum, sum)

@@ -2,9 +2,8 @@
 
 import bytes { Bytes }
 import format { Levels, Reader, Writer }
-import ./checkpoint { Slice, Step }
+import ./checkpoint { Parcel, RollCall, Slice, Step }
 import ./checksum { decode_checked, encode_checked }
-import ./digests { Digest, Digests }
 import ./layout { LayoutDigest, WorkerId }
 
 // A point that the simulation can be resumed from.
@@ -100,9 +99,3 @@ pub fn Body.subject(self) -> Subject {
     :commit => :commit
   }
 }
-
-// Collects the size and the digest of each member's state.
-pub data RollCall { asker: Size, sizes: List<Size>, digests: Digests }
-
-// Collects the XOR of what the members have in one slice, and of their states' digests.
-pub data Parcel { asker: Size, slice: Slice, sum: List<u8>, digest_sum: Digest }

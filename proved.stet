@@ -5,9 +5,9 @@
 
 part proofs/agreement, proofs/bytes, proofs/survival
 
-import ./checkpoint { Checkpoint, Step, a_complete_share_has_the_saved_state }
+import ./checkpoint { Checkpoint, Parcel, RollCall, Step, a_complete_share_has_the_saved_state }
 import ./layout { Layout, Member, WorkerId, have_same_groups, neighbors_share_a_group }
-import ./message { Epoch, JobId, Message, Parcel, Point, RollCall }
+import ./message { Epoch, JobId, Message, Point }
 import ./recovery {
   Plan, Report, can_rebuild, has_nothing, is_newer, is_one_from_each, survivors_hold,
 }

@@ -4,9 +4,7 @@
 // To make a checkpoint, each worker sends a roll call around its group, and then a few parcels that
 // keep going around until its parity is complete. It tells the leader when it has finished, and
 // keeps its previous checkpoint until the leader says that everyone has.
-//
-// The roll calls tell each member a digest of the others' states. It refuses any later roll call,
-// and any parcel of its own, that has been through a process which saved something else.
+// exchange.stet says what those carry, and why a process that restarts can't spoil the parity.
 //
 // A recovery is the same kind of round. There the survivors have finished from the start, and the
 // spares collect their states as well as their parity.
@@ -16,12 +14,11 @@
 
 part transitions
 
-import ./checkpoint { Checkpoint, Slice, SliceSize, Step }
-import ./digests { add_unknown, clash, xor_without }
+import ./checkpoint { Checkpoint, Parcel, RollCall, Slice, SliceSize, Step }
 import ./layout { Layout, Role, WorkerId }
 import ./leader { Leader, leader_id }
 import ./mailbox { Mailbox }
-import ./message { Attempt, Body, Epoch, JobId, Message, Parcel, Point, RollCall, Round, Timing }
+import ./message { Attempt, Body, Epoch, JobId, Message, Point, Round, Timing }
 import ./recovery { Plan, Report }
 import ./relay { Relay }
 import ./stripes { Stripes }
@@ -380,12 +377,8 @@ fn Worker.check(self, message: Message) fails WorkerError {
 
 fn Worker.is_well_formed(self, message: Message) -> Bool {
   message.to == @id and match message.body {
-    :roll_call(call) => call.asker < @role.place.members
-      and call.sizes.size == @role.place.members
-      and call.digests.size == @role.place.members
-    :parcel(parcel) => parcel.asker < @role.place.members
-      and parcel.slice.stripe < @role.place.members
-      and parcel.slice.span.size() > 0
+    :roll_call(call) => call.fits(@role.place)
+    :parcel(parcel) => parcel.fits(@role.place)
     :finished(worker) => @id == leader_id and worker < @role.worker_count
     :commit => true
   }
@@ -429,9 +422,7 @@ fn Worker.newest_share(self) -> read Checkpoint fails WorkerError {
 
 fn Worker.call_roll(edit self, attempt: Attempt = 0) {
   some(share) = @pending else panic("only a worker that's filling in a share calls the roll")
-  sizes = List.filled(@role.place.members, Size(0))
-  call = RollCall { asker: @role.place.position, sizes, digests: share.digests }
-  @send(@role.next_in_group, :roll_call(call), attempt)
+  @send(@role.next_in_group, :roll_call(share.roll_call()), attempt)
 }
 
 fn Worker.on_roll_call(edit self, take call: RollCall, attempt: Attempt) fails WorkerError {
@@ -446,19 +437,17 @@ fn Worker.on_roll_call(edit self, take call: RollCall, attempt: Attempt) fails W
 
   claim if is_listening(old self, message) { has_handled(old self, message, self) }
 
-  if clash(@newest_share().digests, call.digests) { fail :states_differ }
+  if @newest_share().clashes_with_call(call) { fail :states_differ }
   if call.asker != @role.place.position {
     if not @relay.add_roll_call(call.asker, attempt) { return }
-    if edit @pending is some(share) { share.learn_digests(call.digests) }
-    add_unknown(edit call.digests, @newest_share().digests)
-    @newest_share().tell_sizes(edit call.sizes)
+    if edit @pending is some(share) { share.note_states(call) }
+    @newest_share().answer(edit call)
     @send(@role.next_in_group, :roll_call(call), attempt)
     return
   }
 
   edit share = @pending else fail :bad_message
-  if not share.learn_sizes(take call.sizes) { return }
-  share.learn_digests(call.digests)
+  if not share.learn_from(call) { return }
   if share.is_complete() { @send(leader_id, :finished(@id)) }
   for used in 0..@buffers.count {
     invariant if @pending is some(filling) { filling.requested.size <= used }
@@ -478,27 +467,19 @@ fn Worker.request_slice(edit self, take buffer: List<u8>) -> Bool {
 }
 
 fn Worker.send_parcel(edit self, slice: Slice, take buffer: List<u8>, attempt: Attempt = 0) {
-  buffer.clear()
-  buffer.reserve(slice.span.size())
-  @send(
-    @role.next_in_group,
-    :parcel(Parcel { asker: @role.place.position, slice, sum: buffer, digest_sum: 0 }),
-    attempt,
-  )
+  @send(@role.next_in_group, :parcel(Parcel.new(@role.place.position, slice, buffer)), attempt)
 }
 
 fn Worker.on_parcel(edit self, take parcel: Parcel, attempt: Attempt) fails WorkerError {
   if parcel.asker != @role.place.position {
     if not @relay.add_parcel(parcel.asker, parcel.slice, attempt) { return }
-    share = @newest_share()
-    parcel.digest_sum ^= share.digests[@role.place.position] else fail :bad_message
-    share.contribute(parcel.slice, edit parcel.sum)
+    if not @newest_share().add_to(edit parcel) { fail :bad_message }
     @send(@role.next_in_group, :parcel(parcel), attempt)
     return
   }
 
   edit share = @pending else fail :bad_message
-  if parcel.digest_sum != xor_without(share.digests, @role.place.position) { fail :states_differ }
+  if share.clashes_with_parcel(parcel) { fail :states_differ }
   if parcel.sum.size != parcel.slice.span.size() { fail :bad_message }
   if not share.store_slice(parcel.slice, parcel.sum) { return }
   if share.is_complete() {

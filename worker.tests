@@ -1,5 +1,5 @@
-import ./checkpoint { Slice }
-import ./message { Body, Message, Parcel, RollCall, Round }
+import ./checkpoint { Parcel, RollCall, Slice }
+import ./message { Body, Message, Round }
 import ./parity { Span }
 import ./recovery { Plan }
 import ./tests/job { Job }
