@@ -1,5 +1,11 @@
 // Guards the bytes of a message, a report or a plan against damage on the way, by following them
 // with their CRC-32C.
+//
+// A type has just one line for Bytes, so one whose line adds the checksum can't also have its
+// fields written for it. That takes a second record. A Plan simply holds that record. A Message and
+// a Report can't, since `to`, `worker` and `first_epoch` are public fields of theirs, which travel
+// in the one record with the rest. So those two repeat their fields in a twin. No field of either
+// has a default, so the compiler refuses a conversion that leaves one out.
 
 import bytes { Anywhere, Bytes }
 import crc

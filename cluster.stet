@@ -222,7 +222,7 @@ pub fn Cluster.recover(edit self, share_out: Bool = false) -> Step? fails Cluste
 
   plan = Plan.new(@layout, reports)
   for id, edit slot in @workers {
-    invariant every done in 0..id { is_recovering(@workers[done], plan.point) }
+    invariant every done in 0..id { is_recovering(@workers[done], plan.terms.point) }
 
     edit worker = slot else panic("every dead worker was replaced")
     worker.recover(plan) catch _ { panic("the plan was made from this worker's report") }

@@ -42,10 +42,11 @@ pub type Message {
   internal layout_digest: LayoutDigest,
   internal round: Round,
   internal body: Body,
-  internal attempt: Attempt = 0,
+  internal attempt: Attempt,
 }
 
-// No field has a default, so that a message from an older build is refused.
+// A Message as it travels, and checksum.stet says why that takes a twin. No field has a default, so
+// that a message from an older build is refused.
 data MessageFields is Bytes {
   to: WorkerId,
   job: JobId?,
@@ -74,8 +75,14 @@ pub Message is Bytes {
 
   fn get_from<I: Reader of bytes.In>(edit input: I, _: Levels) -> Message? {
     fields = try decode_checked<MessageFields>(try input.byte_view())
-    MessageFields { to, job, layout_digest, round, body, attempt } = take fields
-    Message { to, job, layout_digest, round, body, attempt }
+    Message {
+      to: fields.to,
+      job: fields.job,
+      layout_digest: fields.layout_digest,
+      round: fields.round,
+      body: take fields.body,
+      attempt: fields.attempt,
+    }
   }
 }
 

@@ -3,7 +3,7 @@ import ./message { Round }
 
 fn numbered(to: Size) -> Message {
   round = Round { epoch: 0, number: 0, point: :start }
-  Message { to, job: none, layout_digest: 0, round, body: :commit }
+  Message { to, job: none, layout_digest: 0, round, body: :commit, attempt: 0 }
 }
 
 fn Network.depth(self) -> Int {

@@ -40,7 +40,7 @@ pub type Job {
   claim are_seated(@layout, @workers)
   claim every worker in @workers { worker.job == @id and worker.first_epoch <= @epoch }
   claim if @plan is some(plan) {
-    plan.job == @id
+    plan.terms.job == @id
       and every id, worker in @workers { plan.first_epoch_of(id) == worker.first_epoch }
   }
   claim @progress.epoch == @epoch and not is_newer(@promised, @progress.point)
@@ -49,7 +49,7 @@ pub type Job {
     if is_in_flight(@network, @workers, message) { is_timely(message, @workers, @progress) }
   }
   claim @scene().is_right(@network)
-  claim if @plan is some(plan) and plan.point != :start and @progress.is_rebuilding() {
+  claim if @plan is some(plan) and plan.terms.point != :start and @progress.is_rebuilding() {
     @scene().can_be_rebuilt()
   }
 
@@ -151,7 +151,7 @@ pub fn Job.deliver_stray(edit self, id: WorkerId, message: Message) {
 
 // The same for another job's plan.
 pub fn Job.give_stray_plan(edit self, id: WorkerId, plan: Plan) {
-  require id < @workers.size, plan.job != @id
+  require id < @workers.size, plan.terms.job != @id
   claim identical(self, old self)
 
   @workers[id].recover(plan) catch _ {}
@@ -159,17 +159,17 @@ pub fn Job.give_stray_plan(edit self, id: WorkerId, plan: Plan) {
 
 // The same for any halt and plan of an earlier recovery.
 pub fn Job.give_late_orders(edit self, id: WorkerId, plan: Plan) {
-  require id < @workers.size, plan.epoch < @epoch
+  require id < @workers.size, plan.terms.epoch < @epoch
   claim identical(self, old self)
 
   give_late_orders(edit @workers[id], plan)
 }
 
 fn give_late_orders(edit worker: Worker, plan: Plan) {
-  proved require plan.epoch < worker.round.epoch
+  proved require plan.terms.epoch < worker.round.epoch
   claim identical(worker, old worker)
 
-  _ = worker.halt(plan.epoch) catch _ {}
+  _ = worker.halt(plan.terms.epoch) catch _ {}
   worker.recover(plan) catch _ {}
 }
 
@@ -188,7 +188,7 @@ pub fn Job.give_plan_to_replaced(self, edit replaced: Worker) {
 // Any set of workers dies, and spares take their places. Those may be given any `late` orders of
 // earlier recoveries as they start. Then everyone halts, and a plan is made.
 pub fn Job.lose(edit self, dead: [WorkerId], buffers: [Buffers], late: [Plan] = []) {
-  require buffers.size == @workers.size, every plan in late { plan.epoch <= @epoch }
+  require buffers.size == @workers.size, every plan in late { plan.terms.epoch <= @epoch }
 
   // Each of the dead counts as replaced from now on.
   claim every id, worker in @workers {
@@ -211,8 +211,9 @@ pub fn Job.lose(edit self, dead: [WorkerId], buffers: [Buffers], late: [Plan] = 
   @workers = workers
   @epoch += 1
   @plan = some(Plan.new(@layout, reports, @id)) catch _ { none }
-  @progress =
-    proof_only(Progress { epoch: @epoch, decided: 0, point: @plan?.point else @progress.point })
+  @progress = proof_only(
+    Progress { epoch: @epoch, decided: 0, point: @plan?.terms.point else @progress.point }
+  )
   spec after = Scene { ..before, workers: @workers, progress: @progress }
   proof halting_keeps_them_in_step(before.workers, dead, @workers, @plan, @progress)
   proof halting_keeps_it_right(before, @network, dead, after)
@@ -230,7 +231,7 @@ fn Job.halted(
   buffers: [Buffers],
   late: [Plan],
 ) -> (List<Worker>, List<Report>) {
-  require buffers.size == @workers.size, every plan in late { plan.epoch <= @epoch }
+  require buffers.size == @workers.size, every plan in late { plan.terms.epoch <= @epoch }
   claim result.0.size == @workers.size and result.1.size == @workers.size
   claim every id, worker in result.0 {
     is_halted_from(@workers[id], dead.has(id), @epoch + 1, worker)
@@ -255,7 +256,7 @@ fn Job.halted(
 }
 
 fn Job.started_spare(self, id: WorkerId, buffers: Buffers, late: [Plan]) -> Worker {
-  proved require id < @workers.size, every plan in late { plan.epoch <= @epoch }
+  proved require id < @workers.size, every plan in late { plan.terms.epoch <= @epoch }
   claim identical(result, Worker.spare(@layout, id, @epoch + 1, buffers, @id))
 
   var spare = Worker.spare(@layout, id, @epoch + 1, buffers, @id)
@@ -282,7 +283,7 @@ pub fn Job.recover(edit self, id: WorkerId) {
   plan = @plan else return
   spec before = @scene()
   @workers[id].recover(plan) catch _ { return }
-  proof plan_keeps_it_right(before, @network, id, plan.point, @workers[id])
+  proof plan_keeps_it_right(before, @network, id, plan.terms.point, @workers[id])
 }
 
 // A worker goes back to the recovered checkpoint, if it's ready to.

@@ -1,7 +1,6 @@
 // The proofs would hold of a Job in which nothing ever got done, so these show that things do.
 import ./layout { Layout }
 import ./message { Message }
-import ./recovery { Plan }
 import ./worker { Buffers, Saved }
 
 const tiny = [Buffers { size: 2, count: 2 }; 6]
@@ -81,7 +80,9 @@ test "a job's own messages and plan change nothing once they have another id" {
   job.lose([0, 1], tiny)
   before = copy job
   for message in before.network { job.deliver_stray(message.to, Message { ..message, job: 1 }) }
-  job.give_stray_plan(0, Plan { ..job.plan else panic("there's a plan"), job: 1 })
+  var plan = copy job.plan else panic("there's a plan")
+  plan.terms.job = 1
+  job.give_stray_plan(0, plan)
   expect job.workers == before.workers
 }
 

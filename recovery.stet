@@ -21,15 +21,7 @@ pub type Report {
   internal role: Role,
 }
 
-pub type Plan {
-  internal job: JobId?,
-  internal epoch: Epoch,
-  internal point: Point,
-  // Which processes it's for. Every worker gets a copy, so those whose first epoch is 0 are left
-  // out.
-  internal first_epochs: Map<WorkerId, Epoch>,
-}
-
+// A Report as it travels, and checksum.stet says why that takes a twin.
 data ReportFields is Bytes {
   worker: WorkerId,
   first_epoch: Epoch,
@@ -37,13 +29,6 @@ data ReportFields is Bytes {
   epoch: Epoch,
   held: List<Point>,
   role: Role,
-}
-
-data PlanFields is Bytes {
-  job: JobId?,
-  epoch: Epoch,
-  point: Point,
-  first_epochs: Map<WorkerId, Epoch>,
 }
 
 pub Report is Bytes {
@@ -62,21 +47,33 @@ pub Report is Bytes {
 
   fn get_from<I: Reader of bytes.In>(edit input: I, _: Levels) -> Report? {
     fields = try decode_checked<ReportFields>(try input.byte_view())
-    ReportFields { worker, first_epoch, job, epoch, held, role } = take fields
-    Report { worker, first_epoch, job, epoch, held, role }
+    Report {
+      worker: fields.worker,
+      first_epoch: fields.first_epoch,
+      job: fields.job,
+      epoch: fields.epoch,
+      held: fields.held,
+      role: fields.role,
+    }
   }
 }
 
+pub type Plan { internal terms: Terms }
+
+internal data Terms is Bytes {
+  job: JobId?,
+  epoch: Epoch,
+  point: Point,
+  // Which processes it's for. Every worker gets a copy, so those whose first epoch is 0 are left
+  // out.
+  first_epochs: Map<WorkerId, Epoch>,
+}
+
 pub Plan is Bytes {
-  fn put_to(self, edit out: bytes.Out, _: Levels) {
-    fields = PlanFields { job: @job, epoch: @epoch, point: @point, first_epochs: @first_epochs }
-    out.put_bytes(encode_checked(fields))
-  }
+  fn put_to(self, edit out: bytes.Out, _: Levels) { out.put_bytes(encode_checked(@terms)) }
 
   fn get_from<I: Reader of bytes.In>(edit input: I, _: Levels) -> Plan? {
-    fields = try decode_checked<PlanFields>(try input.byte_view())
-    PlanFields { job, epoch, point, first_epochs } = take fields
-    Plan { job, epoch, point, first_epochs }
+    Plan { terms: try decode_checked<Terms>(try input.byte_view()) }
   }
 }
 
@@ -98,16 +95,16 @@ PlanError is Shown {
 // It picks the newest checkpoint that every survivor has finished, whether or not any of them has
 // heard that it's committed, since a worker on the dead machine may have.
 pub fn Plan.new(layout: Layout, reports: [Report], job: JobId? = none) -> Plan fails PlanError {
-  claim if succeeds { survivors_hold(reports, result.point) }
+  claim if succeeds { survivors_hold(reports, result.terms.point) }
   claim if succeeds {
     every point: Point {
-      if survivors_hold(reports, point) { not is_newer(point, result.point) }
+      if survivors_hold(reports, point) { not is_newer(point, result.terms.point) }
     }
   }
 
-  claim if succeeds and result.point != :start { can_rebuild(layout, reports) }
+  claim if succeeds and result.terms.point != :start { can_rebuild(layout, reports) }
   claim if succeeds {
-    have_layout(layout, reports) and reports.first()?.epoch == result.epoch
+    have_layout(layout, reports) and reports.first()?.epoch == result.terms.epoch
   }
 
   // It's for just the processes that made the reports.
@@ -116,7 +113,7 @@ pub fn Plan.new(layout: Layout, reports: [Report], job: JobId? = none) -> Plan f
   }
 
   // A report from another job is named, whatever else is wrong with it.
-  claim if succeeds { are_from_job(reports, job) and result.job == job }
+  claim if succeeds { are_from_job(reports, job) and result.terms.job == job }
   claim (fails :wrong_job(_)) == not are_from_job(reports, job)
   claim every worker: WorkerId {
     if fails :wrong_job(worker) {
@@ -144,7 +141,9 @@ pub fn Plan.new(layout: Layout, reports: [Report], job: JobId? = none) -> Plan f
   point = newest_common_point(reports) else fail :lost
   if point != :start and not is_within_parity(layout, reports) { fail :lost }
 
-  Plan { job, epoch: reports[0].epoch, point, first_epochs: first_epochs_in(reports) }
+  Plan {
+    terms: Terms { job, epoch: reports[0].epoch, point, first_epochs: first_epochs_in(reports) },
+  }
 }
 
 fn first_epochs_in(reports: [Report]) -> Map<WorkerId, Epoch> {
@@ -167,15 +166,15 @@ fn first_epochs_in(reports: [Report]) -> Map<WorkerId, Epoch> {
 }
 
 internal fn Plan.first_epoch_of(self, worker: WorkerId) -> Epoch {
-  @first_epochs.get(worker) else 0
+  @terms.first_epochs.get(worker) else 0
 }
 
 // Returns the step that the workers will resume from, or none if they have to start from the
 // beginning because no checkpoint was ever completed.
 pub fn Plan.step(self) -> Step? {
-  claim every step: Step { (result == step) == (@point == :step(step)) }
+  claim every step: Step { (result == step) == (@terms.point == :step(step)) }
 
-  match @point {
+  match @terms.point {
     :start => none
     :step(step) => step
   }

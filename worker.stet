@@ -276,33 +276,33 @@ fn point_of(share: Checkpoint?) -> Point {
 pub fn Worker.recover(edit self, plan: Plan) fails WorkerError {
   claim identical(@completed, old @completed)
   claim if fails { identical(self, old self) }
-  claim if (old self).points_held().has(plan.point) { @points_held().has(plan.point) }
-  claim if succeeds { has_taken_plan(old self, plan.point, self) }
-  claim (fails :wrong_job) == (plan.job != @job)
+  claim if (old self).points_held().has(plan.terms.point) { @points_held().has(plan.terms.point) }
+  claim if succeeds { has_taken_plan(old self, plan.terms.point, self) }
+  claim (fails :wrong_job) == (plan.terms.job != @job)
   claim succeeds
-    == (plan.job == @job
+    == (plan.terms.job == @job
       and old @status == :halted
-      and plan.epoch == old @round.epoch
+      and plan.terms.epoch == old @round.epoch
       and plan.first_epoch_of(@id) == @first_epoch
-      and (is_lost(old self) or holds(old self, plan.point)))
+      and (is_lost(old self) or holds(old self, plan.terms.point)))
 
-  if plan.job != @job { fail :wrong_job }
+  if plan.terms.job != @job { fail :wrong_job }
   if @status != :halted { fail :not_now(@status) }
-  if plan.epoch != @round.epoch { fail :wrong_epoch }
+  if plan.terms.epoch != @round.epoch { fail :wrong_epoch }
   if plan.first_epoch_of(@id) != @first_epoch { fail :bad_plan }
   held = @points_held()
-  if not held.is_empty() and not held.has(plan.point) { fail :bad_plan }
+  if not held.is_empty() and not held.has(plan.terms.point) { fail :bad_plan }
 
   @status = :recovering
-  @join_round(plan.point)
-  if plan.point == :start { @is_spare = false }
-  if held.is_empty() and plan.point is :step(step) {
+  @join_round(plan.terms.point)
+  if plan.terms.point == :start { @is_spare = false }
+  if held.is_empty() and plan.terms.point is :step(step) {
     @pending = Checkpoint.to_rebuild(@role.place, step)
     @call_roll()
   } else {
     // An abandoned checkpoint has to go now. Once anyone resumes, its step may be saved again with
     // other bytes, and a later recovery mustn't mix the two.
-    if point_of(@pending) != plan.point { @pending = none }
+    if point_of(@pending) != plan.terms.point { @pending = none }
     @send(leader_id, :finished(@id))
   }
 }

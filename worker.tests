@@ -1,7 +1,7 @@
 import ./checkpoint { Parcel, RollCall, Slice }
-import ./message { Body, Message, Round }
+import ./message { Body, Message }
 import ./parity { Span }
-import ./recovery { Plan }
+import ./recovery { Plan, Terms }
 import ./tests/job { Job }
 
 const tiny = Buffers { size: 2, count: 2 }
@@ -82,25 +82,13 @@ test "a message that makes no sense is refused" {
     :parcel(Parcel { asker: 0, slice: Slice { stripe: 0, span }, sum: [1], digest_sum: 0 }),
   ]
 
-  round = job.workers[0].round
-  layout_digest = job.layout.digest
+  // The worker's own roll call has the right job, layout and round.
+  own = job.network[0]
   for body in bodies {
-    expect job.workers[0].receive(Message {
-      to: 0,
-      job: none,
-      layout_digest,
-      round,
-      body,
-    }) fails :bad_message
+    expect job.workers[0].receive(Message { ..own, to: 0, body }) fails :bad_message
   }
 
-  expect job.workers[0].receive(Message {
-    to: 1,
-    job: none,
-    layout_digest,
-    round,
-    body: :finished(1),
-  }) fails :bad_message
+  expect job.workers[0].receive(Message { ..own, to: 1, body: :finished(1) }) fails :bad_message
 }
 
 // Replaces some workers with spares, halts everyone, and returns the plan.
@@ -161,7 +149,8 @@ test "an old epoch, an old plan and a plan for a step that isn't held are refuse
   expect job.workers[0].halt(2) == job.workers[0].halt(2)
   expect job.workers[0].halt(1) fails :wrong_epoch
   expect job.workers[0].recover(old_plan) fails :wrong_epoch
-  expect job.workers[0].recover(Plan { ..old_plan, epoch: 2, point: :step(99) }) fails :bad_plan
+  terms = Terms { ..old_plan.terms, epoch: 2, point: :step(99) }
+  expect job.workers[0].recover(Plan { terms }) fails :bad_plan
 }
 
 test "a spare that was told to start from the beginning counts as a survivor" {

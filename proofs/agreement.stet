@@ -32,9 +32,9 @@ spec fn are_in_step(workers: [Worker], plan: Plan?, progress: Progress) -> Bool 
   progress.decided >= 0
     and (every worker in workers { is_in_step(worker, plan, progress) })
     and (if plan is some(made) {
-      made.epoch == progress.epoch
+      made.terms.epoch == progress.epoch
         and progress.epoch > 0
-        and (progress.decided > 1 or made.point == progress.point)
+        and (progress.decided > 1 or made.terms.point == progress.point)
     })
     and workers.get(0) is some(leader)
     and if leader.round.number > progress.decided {
