@@ -1,8 +1,8 @@
 // One worker's share of a checkpoint, which is its own state and some parity for its neighbors.
 //
-// A share starts with parts missing: just the parity if the worker saved it, or everything on a
-// spare. Either way it's filled in a slice at a time, with the XOR of what every other member of
-// the group has in that slice.
+// A share starts with parts missing: just the parity if the worker saved it, or everything if a
+// spare is rebuilding it. Either way it's filled in a slice at a time, with the XOR of what every
+// other member of the group has in that slice.
 
 part exchange
 
@@ -22,7 +22,8 @@ pub type Checkpoint {
   pub readonly step: Step,
   pub readonly state: List<u8>,
   pub readonly place: Place,
-  pub readonly is_on_spare: Bool,
+  // Whether the state is rebuilt from the rest of the group, and wasn't saved by this process.
+  pub readonly is_from_parity: Bool,
   // Which states this share is of. It has heard of every member's once it knows their sizes.
   digests: Digests,
   parity: List<u8> = [],
@@ -36,22 +37,22 @@ pub type Checkpoint {
 }
   claim if @state_sizes is none { @unrequested.is_empty() and @requested.is_empty() }
   claim every slice in @unrequested {
-    is_missing_part(slice, @place, @is_on_spare, @state.size, @parity.size)
+    is_missing_part(slice, @place, @is_from_parity, @state.size, @parity.size)
   }
   claim every slice in @requested {
-    is_missing_part(slice, @place, @is_on_spare, @state.size, @parity.size)
+    is_missing_part(slice, @place, @is_from_parity, @state.size, @parity.size)
   }
 
 // Whether a slice lies inside a part that starts out missing.
 spec fn is_missing_part(
   slice: Slice,
   place: Place,
-  is_on_spare: Bool,
+  is_from_parity: Bool,
   state_size: Int,
   parity_size: Int,
 ) -> Bool {
   if slice.stripe == place.position { return slice.span.end <= parity_size }
-  is_on_spare
+  is_from_parity
     and slice.span.end <= piece_size(slice.stripe, place.position, place.members, state_size)
 }
 
@@ -60,7 +61,7 @@ pub spec fn Checkpoint.agrees_with(self, stripes: Stripes) -> Bool {
   opaque
 
   stripes.states.size == @place.members
-    and (@is_on_spare or @state == stripes.states[@place.position])
+    and (@is_from_parity or @state == stripes.states[@place.position])
     and if @state_sizes is some(sizes) {
       stripes.has_sizes(sizes)
         and @has_room_for(stripes)
@@ -123,7 +124,7 @@ pub fn Checkpoint.of_state(place: Place, step: Step, take state: List<u8>) -> Ch
   }
 
   digests = first_digests(place, state)
-  Checkpoint { step, state, place, is_on_spare: false, digests }
+  Checkpoint { step, state, place, is_from_parity: false, digests }
 }
 
 pub fn Checkpoint.to_rebuild(place: Place, step: Step) -> Checkpoint {
@@ -131,7 +132,7 @@ pub fn Checkpoint.to_rebuild(place: Place, step: Step) -> Checkpoint {
     if stripes.states.size == place.members { result.agrees_with(stripes) }
   }
 
-  Checkpoint { step, state: [], place, is_on_spare: true, digests: first_digests(place, none) }
+  Checkpoint { step, state: [], place, is_from_parity: true, digests: first_digests(place, none) }
 }
 
 pub fn Checkpoint.is_complete(self) -> Bool {
@@ -166,7 +167,7 @@ pub spec fn Checkpoint.has_told(self, before: [Size], after: [Size]) -> Bool {
 // Whether a roll call has brought back every size that this member doesn't know by itself.
 pub spec fn Checkpoint.is_told_right(self, sizes: [Size], stripes: Stripes) -> Bool {
   every member, state in stripes.states {
-    (member == @place.position and not @is_on_spare) or sizes.get(member) == state.size
+    (member == @place.position and not @is_from_parity) or sizes.get(member) == state.size
   }
 }
 
@@ -184,7 +185,7 @@ fn Checkpoint.learn_sizes(edit self, take sizes: List<Size>) -> Bool {
   }
 
   if @state_sizes is not none { return false }
-  if @is_on_spare {
+  if @is_from_parity {
     @state = List.filled(sizes[@place.position], u8(0))
   } else {
     sizes[@place.position] = @state.size
@@ -196,7 +197,7 @@ fn Checkpoint.learn_sizes(edit self, take sizes: List<Size>) -> Bool {
   // The pieces run from one end of the state to the other, so every missing byte gets a slice.
   proof cuts_span_the_state(@place.position, @place.members, @state.size)
   for stripe in 0..@place.members {
-    invariant if @is_on_spare {
+    invariant if @is_from_parity {
       every at in 0..cut_before(stripe, @place.position, @place.members, @state.size) {
         covers_state(@unrequested, @place, @state.size, at)
       }
@@ -207,7 +208,7 @@ fn Checkpoint.learn_sizes(edit self, take sizes: List<Size>) -> Bool {
     }
 
     size = @part(stripe).size
-    if size > 0 and (@is_on_spare or stripe == @place.position) {
+    if size > 0 and (@is_from_parity or stripe == @place.position) {
       @unrequested.push(Slice { stripe, span: Span { start: 0, end: size } })
       @lacking += size
     }
@@ -227,7 +228,7 @@ pub fn Checkpoint.request_slice(edit self, max_size: SliceSize) -> Slice? {
 
   claim (result is none) == (old @unrequested).is_empty()
   claim if result is none { identical(self, old self) } else { not @is_complete() }
-  claim if result is some(slice) { @is_on_spare or slice.stripe == @place.position }
+  claim if result is some(slice) { @is_from_parity or slice.stripe == @place.position }
   claim every stripes: Stripes {
     if (old self).agrees_with(stripes) { @agrees_with(stripes) }
   }
@@ -267,7 +268,7 @@ pub spec fn Checkpoint.has_contributed(self, slice: Slice, before: [u8], after: 
 
 // Whether this member's part of a stripe has nothing missing.
 pub spec fn Checkpoint.has_all_of(self, stripe: Int) -> Bool {
-  @is_complete() or (not @is_on_spare and stripe != @place.position)
+  @is_complete() or (not @is_from_parity and stripe != @place.position)
 }
 
 // Stores the sum that came back for a slice. It returns false, and changes nothing, if that slice

@@ -13,7 +13,8 @@ pub type Cluster {
   // The idle machines, in the order that they'll be used.
   pub readonly spares: List<Text> = [],
   buffers: Buffers,
-  // A worker is none from when its machine dies until a spare takes over.
+  // A worker is none from when its machine dies until `recover` starts it again, either on a spare
+  // or, if that machine is shared out, on a running one.
   workers: List<Worker?>,
   dead_machines: List<Text> = [],
   network: Network = Network.new(),

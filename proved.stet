@@ -37,7 +37,7 @@ pub type Job {
   progress: ProofOnly<Progress> = proof_only(Progress { epoch: 0, decided: 0, point: :start }),
 }
   // These are why the claims on the methods hold. proofs/ defines them, and shows that they last.
-  claim are_seated(@layout, @workers)
+  claim have_their_roles(@layout, @workers)
   claim every worker in @workers { worker.job == @id and worker.first_epoch <= @epoch }
   claim if @plan is some(plan) {
     plan.terms.job == @id
@@ -57,7 +57,7 @@ spec fn Job.scene(self) -> Scene {
   Scene { layout: @layout, workers: @workers, saved: @saved, progress: @progress }
 }
 
-// Each worker has its own entry in `buffers`, and so does each spare in `lose`.
+// Each worker has its own entry in `buffers`, and so does each spare in `kill`.
 pub fn Job.new(layout: Layout, buffers: [Buffers], job: JobId?) -> Job {
   require buffers.size == layout.worker_count()
 
@@ -187,7 +187,7 @@ pub fn Job.give_plan_to_replaced(self, edit replaced: Worker) {
 
 // Any set of workers dies, and spares take their places. Those may be given any `late` orders of
 // earlier recoveries as they start. Then everyone halts, and a plan is made.
-pub fn Job.lose(edit self, dead: [WorkerId], buffers: [Buffers], late: [Plan] = []) {
+pub fn Job.kill(edit self, dead: [WorkerId], buffers: [Buffers], late: [Plan] = []) {
   require buffers.size == @workers.size, every plan in late { plan.terms.epoch <= @epoch }
 
   // Each of the dead counts as replaced from now on.
@@ -264,7 +264,7 @@ fn Job.started_spare(self, id: WorkerId, buffers: Buffers, late: [Plan]) -> Work
   spare
 }
 
-// A machine is shared out, unless that fails. It's `lose` that starts the spare workers.
+// A machine is shared out, unless that fails. It's `kill` that starts the spare workers.
 pub fn Job.share_out(edit self, dead: Str, among: [Text]) {
   spec before = @scene()
   @layout.share_out(dead, among) catch _ {}

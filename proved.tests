@@ -35,7 +35,7 @@ test "a job resumes after a failure, even if every message so far then arrives a
   for id in 0..savers { job.save(id, 20, state_of(id, 20)) }
   job.settle()
 
-  job.lose(each([0, 1], [4, 5]), tiny)
+  job.kill(each([0, 1], [4, 5]), tiny)
   for id in 0..6 { job.recover(id) }
   job.settle()
   for index in reverse 0..job.network.size { job.deliver(index) }
@@ -52,7 +52,7 @@ test "a job resumes after a machine is shared out" {
   job.share_out("a", ["b", "d", "e"])
   expect job.layout.machine_of(0) == "d" and job.layout.machine_of(1) == "e"
 
-  job.lose([0, 1], tiny)
+  job.kill([0, 1], tiny)
   for id in 0..6 { job.recover(id) }
   job.settle()
   for id in 0..6 {
@@ -77,7 +77,7 @@ test "a job whose roll calls were all lost completes its checkpoint once the wor
 
 test "a job's own messages and plan change nothing once they have another id" {
   var job = saved_job()
-  job.lose([0, 1], tiny)
+  job.kill([0, 1], tiny)
   before = copy job
   for message in before.network { job.deliver_stray(message.to, Message { ..message, job: 1 }) }
   var plan = copy job.plan else panic("there's a plan")
@@ -88,7 +88,7 @@ test "a job's own messages and plan change nothing once they have another id" {
 
 test "a job that has lost two members of a group has no plan, and can't resume" {
   var job = saved_job()
-  job.lose([0, 2], tiny)
+  job.kill([0, 2], tiny)
   for id in 0..6 { job.recover(id) }
   job.settle()
   expect job.plan is none
@@ -99,7 +99,7 @@ test "what was rolled back is forgotten, and what's saved since is kept" {
   var job = saved_job()
   for id in 0..5 { job.save(id, 20, [1]) }
   job.settle()
-  job.lose([], tiny)
+  job.kill([], tiny)
   for id in 0..6 { job.recover(id) }
   job.settle()
 
@@ -112,12 +112,12 @@ test "what was rolled back is forgotten, and what's saved since is kept" {
 test "a job resumes despite late orders, another layout's messages and a worker that was replaced" {
   var job = saved_job()
   var replaced = copy job.workers[2]
-  job.lose([0, 1], tiny)
+  job.kill([0, 1], tiny)
   late = job.plan else panic("there's a plan")
   for id in 0..6 { job.recover(id) }
   job.settle()
 
-  job.lose([2, 3], tiny, [late])
+  job.kill([2, 3], tiny, [late])
   _ = replaced.halt(job.epoch)
   job.give_plan_to_replaced(edit replaced)
   expect replaced.status == :halted

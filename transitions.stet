@@ -3,15 +3,15 @@
 
 part of worker
 
-// Whether a worker has a complete share of this point. The start needs none, but a spare can't tell
-// that it's still the latest.
+// Whether a worker has a complete share of this point. The start needs none, but a new spare can't
+// tell that it's still the latest.
 pub spec fn holds(worker: Worker, point: Point) -> Bool {
-  (not worker.is_spare and is_of(worker.completed, point))
+  (not worker.is_new_spare and is_of(worker.completed, point))
     or (worker.pending is some(share) and share.is_complete() and is_of(share, point))
 }
 
 pub spec fn is_lost(worker: Worker) -> Bool {
-  worker.is_spare and not (worker.pending is some(share) and share.is_complete())
+  worker.is_new_spare and not (worker.pending is some(share) and share.is_complete())
 }
 
 pub spec fn is_report_of(report: Report, worker: Worker) -> Bool {
@@ -72,7 +72,7 @@ pub spec fn has_saved(before: Worker, step: Step, state: [u8], after: Worker) ->
     and has_joined(before, :step(step), after)
     and after.pending is some(share)
     and is_new_share(share, before, step)
-    and not share.is_on_spare
+    and not share.is_from_parity
     and share.state == state
     and every queued: Message {
       if has_queued(after, queued) {
@@ -87,7 +87,7 @@ pub spec fn has_taken_plan(before: Worker, point: Point, after: Worker) -> Bool 
     Worker {
       ..before,
       status: :recovering,
-      is_spare: before.is_spare and point != :start,
+      is_new_spare: before.is_new_spare and point != :start,
       pending: after.pending,
       round: after.round,
       as_leader: after.as_leader,
@@ -96,7 +96,7 @@ pub spec fn has_taken_plan(before: Worker, point: Point, after: Worker) -> Bool 
   )
     and has_joined(before, point, after)
     and (if is_lost(before) and point is :step(step) {
-      after.pending is some(share) and is_new_share(share, before, step) and share.is_on_spare
+      after.pending is some(share) and is_new_share(share, before, step) and share.is_from_parity
     } else if is_of(before.pending, point) {
       identical(after.pending, before.pending)
     } else {
@@ -192,7 +192,7 @@ pub spec fn is_filled_further(before: Worker, body: Body, after: Worker) -> Bool
     and after.pending is some(fuller)
     and fuller.step == share.step
     and fuller.place == share.place
-    and fuller.is_on_spare == share.is_on_spare
+    and fuller.is_from_parity == share.is_from_parity
     and asker_of(body) == before.role.place.position
     and every stripes: Stripes {
       if share.agrees_with(stripes) and has_right_answer(share, body, stripes) {
@@ -226,7 +226,7 @@ pub spec fn is_committed(before: Worker, after: Worker) -> Bool {
       ..before,
       completed: newest_share(before),
       pending: none,
-      is_spare: false,
+      is_new_spare: false,
       status: if before.status == :recovering { :resumable } else { :idle },
     },
     after,
@@ -281,7 +281,7 @@ pub spec fn is_passed_on(before: Worker, body: Body, after: Worker, reply: Body)
       and share.state_sizes is not none
       and reply is :parcel(parcel)
       and parcel.sum.is_empty()
-      and (share.is_on_spare or parcel.slice.stripe == share.place.position)
+      and (share.is_from_parity or parcel.slice.stripe == share.place.position)
   }
 
   share = newest_share(before) else return false

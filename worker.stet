@@ -82,12 +82,14 @@ pub type Worker {
   pub readonly id: WorkerId,
   pub readonly status: Status = :idle,
   internal readonly job: JobId?,
+  // The epoch that a spare was started with, or 0 if the process began with the job.
   internal readonly first_epoch: Epoch = 0,
   internal readonly role: Role,
   internal readonly buffers: Buffers,
   internal readonly round: Round = Round { epoch: 0, number: 0, point: :start },
-  // Unlike a new worker, a spare can't tell that no checkpoint came before it.
-  internal readonly is_spare: Bool = false,
+  // A spare is new until a recovery has ended on it, or a plan has sent it back to the beginning.
+  // Until then, unlike a new worker, it can't tell that no checkpoint came before it.
+  internal readonly is_new_spare: Bool = false,
   internal readonly completed: Checkpoint? = none,
   internal readonly pending: Checkpoint? = none,
   // Every worker has this, but only the leader's ever hears anything.
@@ -143,7 +145,7 @@ pub fn Worker.spare(
     status: :halted,
     first_epoch: epoch,
     round,
-    is_spare: true,
+    is_new_spare: true,
   }
 }
 
@@ -263,7 +265,7 @@ fn Worker.points_held(self) -> List<Point> {
   claim every point: Point { result.has(point) == holds(self, point) }
 
   var held = List<Point>()
-  if not @is_spare { held.push(point_of(@completed)) }
+  if not @is_new_spare { held.push(point_of(@completed)) }
   if @pending is some(share) and share.is_complete() { held.push(:step(share.step)) }
   held
 }
@@ -295,7 +297,7 @@ pub fn Worker.recover(edit self, plan: Plan) fails WorkerError {
 
   @status = :recovering
   @join_round(plan.terms.point)
-  if plan.terms.point == :start { @is_spare = false }
+  if plan.terms.point == :start { @is_new_spare = false }
   if held.is_empty() and plan.terms.point is :step(step) {
     @pending = Checkpoint.to_rebuild(@role.place, step)
     @call_roll()
@@ -509,7 +511,7 @@ fn Worker.on_commit(edit self) fails WorkerError {
     @completed = @pending.take()
   }
 
-  @is_spare = false
+  @is_new_spare = false
   @status = if @status == :recovering { :resumable } else { :idle }
 }
 

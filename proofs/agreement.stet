@@ -22,7 +22,7 @@ spec fn after_leader(progress: Progress, leader: Worker) -> Progress {
   }
 }
 
-spec fn are_seated(layout: Layout, workers: [Worker]) -> Bool {
+spec fn have_their_roles(layout: Layout, workers: [Worker]) -> Bool {
   workers.size == layout.worker_count()
     and workers.size > 0
     and every id, worker in workers { worker.id == id and layout.gives_role(id, worker.role) }
@@ -51,14 +51,14 @@ spec fn is_in_step(worker: Worker, plan: Plan?, progress: Progress) -> Bool {
   round.epoch == progress.epoch and has_shares_in_order(worker) and match worker.status {
     :idle | :resumable => round.number == progress.decided
       and not progress.is_rebuilding()
-      and not worker.is_spare
+      and not worker.is_new_spare
       and worker.pending is none
       and is_of(worker.completed, progress.point)
       and (worker.status == :idle or (round.number == 1 and plan is not none))
     :saving => not progress.is_rebuilding()
-      and not worker.is_spare
+      and not worker.is_new_spare
       and worker.pending is some(share)
-      and not share.is_on_spare
+      and not share.is_from_parity
       and is_of(share, round.point)
       and if round.number == progress.decided {
         round.point == progress.point and share.is_complete()
@@ -74,15 +74,15 @@ spec fn is_in_step(worker: Worker, plan: Plan?, progress: Progress) -> Bool {
       and plan is not none
       and round.point == progress.point
       and is_of(newest_share(worker), progress.point)
-      and (not worker.is_spare or worker.pending is not none)
-      and (has_finished(worker) or (worker.is_spare and progress.decided == 0))
+      and (not worker.is_new_spare or worker.pending is not none)
+      and (has_finished(worker) or (worker.is_new_spare and progress.decided == 0))
   }
 }
 
 spec fn has_shares_in_order(worker: Worker) -> Bool {
   if worker.completed is some(last) {
     last.is_complete()
-      and not worker.is_spare
+      and not worker.is_new_spare
       and if worker.pending is some(next) { last.step < next.step }
   }
 }
@@ -99,12 +99,12 @@ spec fn is_halted_from(before: Worker, has_died: Bool, epoch: Int, after: Worker
     and after.mailbox.early.is_empty()
     and if has_died {
       after.first_epoch == epoch
-        and after.is_spare
+        and after.is_new_spare
         and after.completed is none
         and after.pending is none
     } else {
       after.first_epoch == before.first_epoch
-        and after.is_spare == before.is_spare
+        and after.is_new_spare == before.is_new_spare
         and identical(after.completed, before.completed)
         and identical(after.pending, before.pending)
     }

@@ -44,7 +44,7 @@ spec fn Scene.is_right_share(self, id: Int, share: Checkpoint?) -> Bool {
   if share is some(kept) {
     kept.place.position == @layout.position_of(id)
       and kept.agrees_with(@stripes(id, kept.step))
-      and (kept.is_on_spare or @is_fixed(id, kept.step))
+      and (kept.is_from_parity or @is_fixed(id, kept.step))
       and (kept.state_sizes is none or @is_group_fixed(id, kept.step))
   }
 }
@@ -149,7 +149,7 @@ proof fn message_stays_right(before: Scene, after: Scene, message: Message) {
 
 // What's known of a worker that handles a roll call or a parcel of the open round.
 spec fn is_handling(scene: Scene, plan: Plan?, message: Message, after: Worker) -> Bool {
-  are_seated(scene.layout, scene.workers)
+  have_their_roles(scene.layout, scene.workers)
     and scene.workers.get(message.to) is some(worker)
     and is_in_step(worker, plan, scene.progress)
     and scene.is_right_share(message.to, newest_share(worker))
@@ -265,7 +265,7 @@ proof fn delivery_keeps_it_right(
   spec after = before.with_worker(message.to, worker)
 
   require message.to < before.workers.size and network.has(message)
-  require are_seated(before.layout, before.workers)
+  require have_their_roles(before.layout, before.workers)
     and is_in_step(before.workers[message.to], plan, before.progress)
   require before.is_right(network) and has_handled(before.workers[message.to], message, worker)
 
@@ -295,7 +295,8 @@ proof fn deciding_keeps_it_right(
 ) {
   spec after = Scene { ..before, progress }
 
-  require are_seated(before.layout, before.workers) and are_in_step(before.workers, plan, progress)
+  require have_their_roles(before.layout, before.workers)
+    and are_in_step(before.workers, plan, progress)
   require before.is_right(network)
   require every worker in before.workers { worker.round.number == progress.decided }
   require every message: Message {
@@ -315,7 +316,7 @@ proof fn saving_keeps_it_right(
   after: Scene,
 ) {
   require id < before.workers.size and after.workers.size == before.workers.size
-  require are_seated(before.layout, before.workers)
+  require have_their_roles(before.layout, before.workers)
     and is_in_step(before.workers[id], plan, before.progress)
   require before.is_right(network) and before.workers[id].status == :idle
   require if before.workers[id].completed is some(last) { step > last.step }
@@ -352,7 +353,7 @@ proof fn plan_keeps_it_right(
 ) {
   spec after = before.with_worker(id, worker)
 
-  require id < before.workers.size and are_seated(before.layout, before.workers)
+  require id < before.workers.size and have_their_roles(before.layout, before.workers)
   require before.is_right(network) and (point == :start or before.can_be_rebuilt())
   require has_taken_plan(before.workers[id], point, worker)
     and (is_lost(before.workers[id]) or holds(before.workers[id], point))
@@ -366,7 +367,7 @@ proof fn plan_keeps_it_right(
 
 // What a worker sends again sets out just as the first copy did.
 proof fn copy_is_right(scene: Scene, plan: Plan?, id: WorkerId, message: Message) {
-  require id < scene.workers.size and are_seated(scene.layout, scene.workers)
+  require id < scene.workers.size and have_their_roles(scene.layout, scene.workers)
   require is_in_step(scene.workers[id], plan, scene.progress)
     and scene.is_right_share(id, scene.workers[id].pending)
   require if plan is not none
@@ -406,7 +407,7 @@ proof fn trying_keeps_it_right(
 ) {
   spec after = before.with_worker(id, worker)
 
-  require id < before.workers.size and are_seated(before.layout, before.workers)
+  require id < before.workers.size and have_their_roles(before.layout, before.workers)
   require is_in_step(before.workers[id], plan, before.progress)
   require if plan is not none
       and before.progress.is_rebuilding()
@@ -435,7 +436,9 @@ proof fn nothing_else_matters(before: Scene, network: [Message], id: WorkerId, w
   require id < before.workers.size
     and before.workers.size == before.layout.worker_count()
     and before.is_right(network)
-  require worker.id == was.id and worker.round == was.round and worker.is_spare == was.is_spare
+  require worker.id == was.id
+    and worker.round == was.round
+    and worker.is_new_spare == was.is_new_spare
   require identical(worker.completed, was.completed) and identical(worker.pending, was.pending)
 
   claim after.has_right_shares()
@@ -452,7 +455,7 @@ proof fn nothing_else_matters(before: Scene, network: [Message], id: WorkerId, w
 proof fn forgetting_keeps_it_right(before: Scene, network: [Message], saved: History) {
   spec after = Scene { ..before, saved }
 
-  require are_seated(before.layout, before.workers) and before.is_right(network)
+  require have_their_roles(before.layout, before.workers) and before.is_right(network)
   require not before.progress.is_rebuilding()
   require every worker in before.workers { worker.round.number <= before.progress.decided }
   require every key: (WorkerId, Step) {
@@ -466,7 +469,7 @@ proof fn forgetting_keeps_it_right(before: Scene, network: [Message], saved: His
 
 // A failure changes no survivor's shares, and leaves no message open.
 proof fn halting_keeps_it_right(before: Scene, network: [Message], dead: [WorkerId], after: Scene) {
-  require are_seated(before.layout, before.workers) and before.is_right(network)
+  require have_their_roles(before.layout, before.workers) and before.is_right(network)
   require identical(after.layout, before.layout) and identical(after.saved, before.saved)
   require after.progress.is_rebuilding() and after.workers.size == before.workers.size
   require every id, worker in after.workers {
@@ -499,7 +502,7 @@ proof fn moving_keeps_it_right(before: Scene, network: [Message], layout: Layout
 }
 
 proof fn a_plan_can_be_carried_out(scene: Scene, reports: [Report]) {
-  require are_seated(scene.layout, scene.workers) and can_rebuild(scene.layout, reports)
+  require have_their_roles(scene.layout, scene.workers) and can_rebuild(scene.layout, reports)
   require reports.size == scene.workers.size
     and every id, worker in scene.workers { is_report_of(reports[id], worker) }
   claim scene.can_be_rebuilt()

@@ -5,7 +5,7 @@ part of proved
 proof fn a_plan_is_possible(before: Scene, dead: [WorkerId], after: Scene, reports: [Report]) {
   spec point = before.progress.point
 
-  require are_seated(before.layout, before.workers)
+  require have_their_roles(before.layout, before.workers)
     and loses_one_at_most(before.layout, before.workers, dead)
   require every worker in before.workers { holds(worker, point) or is_lost(worker) }
   require after.workers.size == before.workers.size and reports.size == before.workers.size
