@@ -83,21 +83,9 @@ simd fn xor_into(edit sum: [u8], bytes: [u8]) {
   for i in 0..sum.size { sum[i] ^= bytes[i] }
 }
 
-// No byte of a state is left out of the parity, and none goes into it twice: the pieces follow one
-// another from the start of the state to its end.
-pub proof fn pieces_tile_the_state(place: Place, stripe: Size, state_size: Size) {
-  require stripe < place.members, stripe != place.position
-
-  spec piece = place.piece(stripe, state_size)
-  spec first = if place.position == 0 { 1 } else { 0 }
-  spec next = if stripe + 1 == place.position { stripe + 2 } else { stripe + 1 }
-
-  claim if stripe == first { piece.start == 0 }
-  claim piece.end
-    == if next < place.members { place.piece(next, state_size).start } else { state_size }
-}
-
-// The same, in terms of the cuts. A member's own stripe gets none of its state.
+// No byte of a state is left out of the parity, and none goes into it twice. `Place.piece` claims
+// that each piece runs from one cut to the next, and this adds that the cuts run from the start of
+// the state to its end, with nothing in the member's own stripe.
 pub proof fn cuts_span_the_state(position: Int, members: Int, state_size: Int) {
   require 0 <= position < members and members >= 2 and state_size >= 0
   claim cut_before(0, position, members, state_size) == 0
