@@ -4,7 +4,9 @@
 // To make a checkpoint, each worker sends a roll call around its group, and then a few parcels that
 // keep going around until its parity is complete. It tells the leader when it has finished, and
 // keeps its previous checkpoint until the leader says that everyone has.
-// exchange.stet says what those carry, and why a process that restarts can't spoil the parity.
+//
+// exchange.stet says what roll calls and parcels carry, and why a process that restarts can't spoil
+// the parity. leader.stet has the leader's duty.
 //
 // A recovery is the same kind of round. There the survivors have finished from the start, and the
 // spares collect their states as well as their parity.
@@ -104,7 +106,9 @@ pub type Worker {
     share.requested.size <= @buffers.count
       and every slice in share.requested { slice.span.size() <= @buffers.size }
   }
+  // Its parts agree with its role.
   claim @as_leader.worker_count == @role.worker_count
+  claim if @pending is some(share) { share.place == @role.place }
   // It stays in one job, and never keeps or sends a message of another.
   claim every pub method { @job == old @job }
   claim every _, message in @mailbox.early { message.job == @job }
@@ -392,7 +396,11 @@ fn Worker.timing_of(self, round: Round) -> Timing {
   if round.point == @round.point { :current } else { :other_step }
 }
 
+// Handles a message of the round that this worker is waiting for.
 fn Worker.handle(edit self, take message: Message) fails WorkerError {
+  claim if is_listening(old self, old message) { has_handled(old self, old message, self) }
+  claim if (old message).body is :finished(_) { identical(self, old self) }
+
   match take message.body {
     :roll_call(call) => @on_roll_call(call, message.attempt)
     :parcel(parcel) => @on_parcel(parcel, message.attempt)
@@ -494,9 +502,22 @@ fn Worker.on_parcel(edit self, take parcel: Parcel, attempt: Attempt) fails Work
 // Does the leader's duty for a worker's word that it has finished a round.
 fn Worker.lead(edit self, round: Round, sender: WorkerId, attempt: Attempt, timing: Timing) {
   // No commit goes out until every worker has finished, unless it's of a round that's over.
+  claim every queued: Message {
+    if has_queued(self, queued) and not has_queued(old self, queued) {
+      queued.body is :commit
+        and queued.round == round
+        and (timing == :over or (timing == :current and has_heard_from_all(self)))
+    }
+  }
+
   claim @mailbox.outbox.size == old @mailbox.outbox.size
     or timing == :over
     or has_heard_from_all(self)
+  claim if timing == :current {
+    is_counted(old self, sender, self)
+  } else {
+    is_unchanged(old self, self)
+  }
 
   match @as_leader.hear(sender, attempt, timing) {
     :nobody => {}
