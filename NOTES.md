@@ -18,22 +18,25 @@ None.
 12. Time grows about in proportion to the bytes, whatever the count of buffers or the order of arrival.
 
 ## Other rules
-- A spare is a whole idle machine, which takes over all the workers of one dead machine, in the same groups.
+- A spare machine can't have workers already, and takes over all those of one dead machine.
 - Machine names are compared exactly, so "Node1" and "node1" are two machines.
 - When a dead machine is shared out, names sort by their bytes, so "node10" comes before "node2", and "Z" before "a".
+- A machine that's listed for sharing out may have no workers yet, and the list's order and repeats don't matter.
 - If several workers can't be placed, `:no_place` names the lowest.
 - A checkpoint that every survivor has finished counts as completed, even if the dead machine may not have finished it.
 - A state may be empty, and may change size from one checkpoint to the next.
 - A step may be any Int, but has to be later than the last completed one. After a recovery, the steps that were rolled back can be saved again.
-- If workers save different steps for one checkpoint, it never completes, however often they try, and `receive` fails with `:steps_differ`. A recovery with no dead machine goes back to the last good one.
 - If a group loses a second member before the first is rebuilt, planning fails with `:lost` and the workers stay halted, unless a survivor never finished the first checkpoint, in which case everyone starts from the beginning.
-- Which group comes first makes no difference to whether two layouts are the same. A plan that fails with `:wrong_layout` loses nothing.
+- Which group comes first makes no difference to whether two layouts are the same, and the machines' names only matter if they change the groups. A plan that fails with `:wrong_layout` loses nothing.
 - If a process restarts with other bytes after its first share was complete, the others may still complete that checkpoint. It then has the bytes that the first process saved.
+- `Plan.new` can't tell if it's given a replaced process's report in place of its spare's. The spare then refuses the plan.
+- Builds whose `Worker.spare` takes no epoch can't share a job with this one, which refuses their messages, reports and plans.
 - A spare's epoch has to be at least 1, and `Worker.spare` panics on 0.
 - Of two copies of a message, the one that reaches a worker first counts. If a try's copy overtakes an older one and is then lost, it takes another try.
 - Worker 0 has heard from a worker once it has counted that worker's word that it finished. A word that came before worker 0 saved, or took the plan, is counted when worker 0 has sent it on to itself.
 - A job's id may be any Int. A job that's given none is a different job from every one that has an id, even 0. A cluster has none, since nothing else can reach its network.
 - If several reports are from another job, planning names the first one's worker.
 - A cluster uses its spares in the order that they were added, and the machine that died first gets the first. It keeps to that order when it's told to share, even if another would let the rest be shared out. It then shares out the dead machines that are left in the order that they died, and the spares that it has just used count as running machines.
+- A cluster can't restart a machine under its own name until that machine's workers have moved.
 - A cluster's recovery that fails with `:lost` has already moved the workers, whether to spares or by sharing them out.
 - A cluster's messages in flight are numbered from the oldest, and one that's delivered to a dead worker is lost.
