@@ -101,7 +101,7 @@ fn add_unknown(edit known: [Digest?], told: [Digest?]) {
 }
 
 // Returns a parcel as it sets out, which uses `buffer` for its sum.
-pub fn Parcel.new(asker: Size, slice: Slice, take buffer: List<u8>) -> Parcel {
+pub inline fn Parcel.new(asker: Size, slice: Slice, take buffer: List<u8>) -> Parcel {
   buffer.clear()
   buffer.reserve(slice.span.size())
   Parcel { asker, slice, sum: buffer, digest_sum: 0 }
@@ -113,7 +113,7 @@ pub fn Parcel.fits(self, place: Place) -> Bool {
 
 // Adds this member's bytes and its digest to a neighbor's parcel. It returns false on a spare that
 // hasn't yet heard which state it had.
-pub fn Checkpoint.add_to(self, edit parcel: Parcel) -> Bool {
+pub inline fn Checkpoint.add_to(self, edit parcel: Parcel) -> Bool {
   parcel.digest_sum ^= @digests[@place.position] else return false
   @contribute(parcel.slice, edit parcel.sum)
   true

@@ -14,9 +14,9 @@ pub spec fn Mailbox.has(self, message: Message) -> Bool {
   @outbox.items().has(message) or any _, kept in @early { kept == message }
 }
 
-pub fn Mailbox.send(edit self, take message: Message) { @outbox.push_back(message) }
+pub inline fn Mailbox.send(edit self, take message: Message) { @outbox.push_back(message) }
 
-pub fn Mailbox.next_to_send(edit self) -> Message? { @outbox.pop_front() }
+pub inline fn Mailbox.next_to_send(edit self) -> Message? { @outbox.pop_front() }
 
 // It keeps just the newest copy of each message, so that tries don't pile up at a slow worker.
 pub fn Mailbox.keep_early(edit self, take message: Message) {

@@ -344,7 +344,7 @@ pub fn Worker.next_message(edit self) -> Message? {
 }
 
 // Handles a message. Messages may arrive in any order, and more than once. A repeat isn't passed
-// on.
+// on. The small helpers on this path are `inline`, since each call would move the message again.
 pub fn Worker.receive(edit self, take message: Message) fails WorkerError {
   // Only the leader's commit discards a checkpoint, and only if its replacement is complete.
   claim identical(@completed, old @completed)
@@ -375,7 +375,7 @@ pub fn Worker.receive(edit self, take message: Message) fails WorkerError {
 }
 
 // Refuses a message that no worker of this job and layout could have sent to this one.
-fn Worker.check(self, message: Message) fails WorkerError {
+inline fn Worker.check(self, message: Message) fails WorkerError {
   if message.job != @job { fail :wrong_job }
   if message.layout_digest != @role.layout_digest { fail :layouts_differ }
   if not @is_well_formed(message) { fail :bad_message }
@@ -397,7 +397,7 @@ fn Worker.timing_of(self, round: Round) -> Timing {
 }
 
 // Handles a message of the round that this worker is waiting for.
-fn Worker.handle(edit self, take message: Message) fails WorkerError {
+inline fn Worker.handle(edit self, take message: Message) fails WorkerError {
   claim if is_listening(old self, old message) { has_handled(old self, old message, self) }
   claim if (old message).body is :finished(_) { identical(self, old self) }
 
@@ -540,7 +540,13 @@ fn Worker.send(edit self, to: WorkerId, take body: Body, attempt: Attempt = 0) {
   @send_in(@round, to, body, attempt)
 }
 
-fn Worker.send_in(edit self, round: Round, to: WorkerId, take body: Body, attempt: Attempt = 0) {
+inline fn Worker.send_in(
+  edit self,
+  round: Round,
+  to: WorkerId,
+  take body: Body,
+  attempt: Attempt = 0,
+) {
   layout_digest = @role.layout_digest
   @mailbox.send(Message { to, job: @job, layout_digest, round, body, attempt })
 }
